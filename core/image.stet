@@ -1,0 +1,53 @@
+// The process image, which is all that a controller's program sees of the hardware.
+
+import ./bits { Width }
+
+// The size of an image, in 64-bit words. The inputs start at address 0, and the outputs follow
+// them.
+pub data Shape { input_words: Size, output_words: Size }
+
+pub fn Shape.first_output(self) -> Size { @input_words * 64 }
+
+// One more than the last address.
+pub fn Shape.bit_count(self) -> Size { (@input_words + @output_words) * 64 }
+
+pub type Image {
+  pub readonly shape: Shape,
+  // The whole block. Address n is bit n % 64 of word n / 64. An invalid input is 0 here.
+  pub readonly words: List<u64>,
+  // A bit for each address, which is 1 if the address has a value. An output always has one.
+  pub readonly valid: List<u64>,
+}
+
+// Returns an image whose inputs are all invalid, and whose outputs are all off.
+pub fn Image.new(shape: Shape) -> Image {
+  size = shape.input_words + shape.output_words
+  var valid = List.filled(size, u64(0))
+  bits.set_range(edit valid, shape.first_output(), shape.output_words * 64)
+  Image { shape, words: List.filled(size, u64(0)), valid }
+}
+
+// Returns the bit at an address, or none if it's an invalid input.
+pub fn Image.get(self, address: Size) -> Bool? { (try @get_field(address, 1)) == 1 }
+
+// Returns `width` bits as a number whose lowest bit is the one at `address`, or none if any of them
+// is an invalid input.
+pub fn Image.get_field(self, address: Size, width: Width) -> u64? {
+  require address + width <= @shape.bit_count()
+
+  if bits.read_field(@valid, address, width) != bits.low_mask(width) { return none }
+  bits.read_field(@words, address, width)
+}
+
+// Sets an output, which keeps its value until it's set again.
+pub fn Image.set(edit self, address: Size, is_on: Bool) {
+  @set_field(address, 1, if is_on { 1 } else { 0 })
+}
+
+// Sets `width` outputs to a number, which has to fit in them.
+pub fn Image.set_field(edit self, address: Size, width: Width, value: u64) {
+  require @shape.first_output() <= address, address + width <= @shape.bit_count()
+  require value <= bits.low_mask(width)
+
+  bits.write_field(edit @words, address, width, value)
+}
