@@ -4,9 +4,15 @@
 pub module
 
 import ./core/bits
+import ./core/bus
 import ./core/image
 
 // What a program sees.
 pub type Shape = image.Shape
 pub type Image = image.Image
 pub type Width = bits.Width
+
+// The simulated hardware.
+pub type Bus = bus.Bus
+pub type Module = bus.Module
+pub type ModuleId = bus.ModuleId

@@ -36,3 +36,14 @@ pub fn set_range(edit words: [u64], at: Size, count: Size) {
     write_field(edit words, at + done, width, low_mask(width))
   }
 }
+
+// Copies `count` bits from one block to another, and leaves the rest of `to` alone.
+pub fn copy_range(from: [u64], from_at: Size, edit to: [u64], to_at: Size, count: Size) {
+  for done in 0..count by 64 {
+    width = min(64, count - done)
+    write_field(edit to, to_at + done, width, read_field(from, from_at + done, width))
+  }
+}
+
+// Returns a block of zeros with room for `bit_count` bits.
+pub fn zeros(bit_count: Size) -> List<u64> { List.filled(bit_count.ceil_div(64), u64(0)) }

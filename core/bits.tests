@@ -25,3 +25,12 @@ test "a range is set, and nothing else" (before: [u64; 6], at: Start, count: u8)
     expect bit(words, i) == (at <= i < at + count or bit(before, i))
   }
 }
+
+test "a range is copied" (from: [u64; 6], from_at: Start, to: [u64; 6], to_at: Start, count: u8) {
+  var words = to
+  copy_range(from, from_at, edit words, to_at, count)
+  for i in 0..384 {
+    expected = if to_at <= i < to_at + count { bit(from, from_at + i - to_at) } else { bit(to, i) }
+    expect bit(words, i) == expected
+  }
+}

@@ -1,0 +1,116 @@
+// A simulated bus of modules.
+//
+// As on a real backplane, the modules' bits travel in two frames, packed in the order of the
+// modules with no gaps. So plugging or unplugging one moves the bits of every module after it.
+// Hiding that from programs is the mapper's job.
+
+import sha256
+import ./bits { Width }
+
+// The number that's set on a module, like a station address. It doesn't depend on its position.
+pub type ModuleId = u32
+
+pub data Module { id: ModuleId, input_bits: Size = 0, output_bits: Size = 0 }
+
+// Where a module's bits start in each frame.
+pub data Offsets { input: Size, output: Size }
+
+pub type Fingerprint = [u8; 32]
+
+pub type Bus {
+  // In their order along the bus. An index into this list is a module's position.
+  pub readonly modules: List<Module>,
+  internal offsets: List<Offsets>,
+  // A hash of `modules`. It lets a mapper notice a change in constant time, and unlike a counter,
+  // it also works if the mapper is given another Bus.
+  internal fingerprint: Fingerprint,
+  internal input_frame: List<u64>,
+  internal output_frame: List<u64>,
+}
+
+// Returns a bus with these modules in this order, and all of their bits off. As in a real cabinet,
+// nothing stops two modules from having the same id.
+pub fn Bus.new(take modules: List<Module>) -> Bus {
+  var offsets = List<Offsets>(), end = Offsets { input: 0, output: 0 }, hash = sha256.Sha256.new()
+  for module in modules {
+    offsets.push(end)
+    end.input += module.input_bits
+    end.output += module.output_bits
+    hash.add(module.id.le_bytes())
+    hash.add(u64(module.input_bits).le_bytes())
+    hash.add(u64(module.output_bits).le_bytes())
+  }
+
+  Bus {
+    modules,
+    offsets,
+    fingerprint: hash.digest(),
+    input_frame: bits.zeros(end.input),
+    output_frame: bits.zeros(end.output),
+  }
+}
+
+// Returns the position of the first module that has this id.
+pub fn Bus.find(self, id: ModuleId) -> Size? { @modules.find_where(module => module.id == id) }
+
+// Inserts a module with all of its bits off. The other modules keep theirs.
+pub fn Bus.plug(edit self, position: Size, module: Module) {
+  require position <= @modules.size
+
+  var next = Bus.new(@modules[..position] + [module] + @modules[position..])
+  for from in 0..@modules.size {
+    next.copy_module_bits(self, from, if from < position { from } else { from + 1 })
+  }
+
+  self = next
+}
+
+// Removes a module and returns it. The other modules keep their bits.
+pub fn Bus.unplug(edit self, position: Size) -> ignorable Module {
+  require position < @modules.size
+
+  module = @modules[position]
+  var next = Bus.new(@modules[..position] + @modules[position + 1..])
+  for to in 0..next.modules.size {
+    next.copy_module_bits(self, if to < position { to } else { to + 1 }, to)
+  }
+
+  self = next
+  module
+}
+
+fn Bus.copy_module_bits(edit self, source: Bus, from_position: Size, to_position: Size) {
+  module = source.modules[from_position]
+  from = source.offsets[from_position]
+  to = @offsets[to_position]
+  bits.copy_range(source.input_frame, from.input, edit @input_frame, to.input, module.input_bits)
+  bits.copy_range(
+    source.output_frame,
+    from.output,
+    edit @output_frame,
+    to.output,
+    module.output_bits,
+  )
+}
+
+// Sets `width` inputs of the module at a position, starting with its input `bit`, as sensors would.
+pub fn Bus.set_inputs(edit self, position: Size, bit: Size, width: Width, value: u64) {
+  require position < @modules.size, bit + width <= @modules[position].input_bits
+  require value <= bits.low_mask(width)
+
+  bits.write_field(edit @input_frame, @offsets[position].input + bit, width, value)
+}
+
+// Returns `width` inputs of the module at a position, starting with its input `bit`.
+pub fn Bus.inputs(self, position: Size, bit: Size, width: Width) -> u64 {
+  require position < @modules.size, bit + width <= @modules[position].input_bits
+
+  bits.read_field(@input_frame, @offsets[position].input + bit, width)
+}
+
+// Returns `width` outputs of the module at a position, starting with its output `bit`.
+pub fn Bus.outputs(self, position: Size, bit: Size, width: Width) -> u64 {
+  require position < @modules.size, bit + width <= @modules[position].output_bits
+
+  bits.read_field(@output_frame, @offsets[position].output + bit, width)
+}

@@ -1,0 +1,45 @@
+const narrow = Module { id: 1, input_bits: 4, output_bits: 4 }
+const wide = Module { id: 2, input_bits: 64, output_bits: 8 }
+
+test "the frames are packed, so unplugging a module moves the later ones' bits" {
+  var bus = Bus.new([narrow, wide])
+  bus.set_inputs(0, 0, 4, 0x5)
+  bus.set_inputs(1, 0, 64, 0xf000_0000_0000_00ab)
+  bus.output_frame[0] = 0xcd7
+  expect bus.input_frame == [0xab5, 0xf]
+
+  expect bus.unplug(0) == narrow
+  expect bus.input_frame == [0xf000_0000_0000_00ab] and bus.output_frame == [0xcd]
+  expect bus.find(2) == 0 and bus.find(1) is none
+}
+
+test "a module is plugged in with its bits off, and the others keep theirs" {
+  var bus = Bus.new([narrow, wide])
+  bus.set_inputs(0, 0, 4, 0x5)
+  bus.set_inputs(1, 56, 8, 0xff)
+  bus.output_frame[0] = 0xcd7
+
+  bus.plug(1, Module { id: 3, input_bits: 3, output_bits: 61 })
+  expect bus.inputs(0, 0, 4) == 0x5 and bus.outputs(0, 0, 4) == 0x7
+  expect bus.inputs(1, 0, 3) == 0 and bus.outputs(1, 0, 61) == 0
+  expect bus.inputs(2, 56, 8) == 0xff and bus.outputs(2, 0, 8) == 0xcd
+}
+
+test "only buses with the same modules in the same order have the same fingerprint" {
+  lists: List<List<Module>> = [
+    [],
+    [Module { id: 0 }],
+    [narrow],
+    [narrow, wide],
+    [wide, narrow],
+    [Module { ..narrow, id: 9 }],
+    [Module { ..narrow, input_bits: 5 }],
+    [Module { ..narrow, output_bits: 5 }],
+  ]
+
+  for a in lists {
+    for b in lists {
+      expect (Bus.new(a).fingerprint == Bus.new(b).fingerprint) == (a == b)
+    }
+  }
+}
