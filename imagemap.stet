@@ -6,6 +6,7 @@ pub module
 import ./core/bits
 import ./core/bus
 import ./core/image
+import ./core/layout
 
 // What a program sees.
 pub type Shape = image.Shape
@@ -16,3 +17,10 @@ pub type Width = bits.Width
 pub type Bus = bus.Bus
 pub type Module = bus.Module
 pub type ModuleId = bus.ModuleId
+
+// Which module bits stand behind which addresses.
+pub type Layout = layout.Layout
+pub type Assignment = layout.Assignment
+pub type BitCount = layout.BitCount
+pub type Direction = layout.Direction
+pub type Refusal = layout.Refusal

@@ -1,0 +1,126 @@
+// A layout says which module bits stand behind which addresses. This module decides whether one is
+// safe to run.
+
+import ./bus { Module, ModuleId }
+import ./image { Shape }
+
+// Ties `width` addresses, starting with `address`, to as many bits of a module, starting with
+// `bit`.
+pub data Assignment { address: Size, module: ModuleId, bit: Size = 0, width: BitCount = 1 }
+
+pub type BitCount = Size where it >= 1
+
+// The order of each list doesn't matter, since modules are found on the bus by their ids.
+pub data Layout {
+  shape: Shape,
+  modules: List<Module>,
+  inputs: List<Assignment> = [],
+  outputs: List<Assignment> = [],
+}
+
+pub type Direction = input | output
+
+// Why a layout can't be used.
+pub type Refusal =
+  | duplicate_module(ModuleId)
+  | unknown_module(Direction, Assignment)
+  | outside_module(Direction, Assignment)
+  | outside_image(Direction, Assignment)
+  | input_fed_twice(Assignment, Assignment)
+  | output_driven_twice(Assignment, Assignment)
+
+pub Refusal is Shown {
+  fn text(self) -> Text {
+    match self {
+      :duplicate_module(id) => "module {id} is listed twice"
+      :unknown_module(direction, a) =>
+        "{describe(direction, a)} names module {a.module}, which the layout doesn't list"
+      :outside_module(direction, a) =>
+        "{describe(direction, a)} goes past the {direction.name}s of module {a.module}"
+      :outside_image(direction, a) =>
+        "{describe(direction, a)} doesn't fit in the image's {direction.name}s"
+      :input_fed_twice(a, b) => {
+        address = max(a.address, b.address)
+        "address {address} is fed by both {source(a, address)} and {source(b, address)}"
+      }
+      :output_driven_twice(a, b) => {
+        bit = max(a.bit, b.bit)
+        drivers = "address {a.address + bit - a.bit} and address {b.address + bit - b.bit}"
+        "output {bit} of module {a.module} is driven by both {drivers}"
+      }
+    }
+  }
+}
+
+fn describe(direction: Direction, assignment: Assignment) -> Text {
+  "the {direction.name} assignment at address {assignment.address}"
+}
+
+fn source(assignment: Assignment, address: Size) -> Text {
+  "input {assignment.bit + address - assignment.address} of module {assignment.module}"
+}
+
+// Fails if the layout can't be used. Otherwise returns it with its modules sorted by id, and its
+// assignments by the bits that they write.
+pub fn check(layout: Layout) -> Layout fails Refusal {
+  modules = sorted_modules(layout.modules)
+  for assignment in layout.inputs { check_assignment(layout.shape, modules, :input, assignment) }
+  for assignment in layout.outputs { check_assignment(layout.shape, modules, :output, assignment) }
+
+  Layout {
+    shape: layout.shape,
+    modules,
+    inputs: sorted_inputs(layout.inputs),
+    outputs: sorted_outputs(layout.outputs),
+  }
+}
+
+// Returns a module's index in a list that's sorted by id.
+pub fn find_module(modules: [Module], id: ModuleId) -> Size? {
+  index = modules.partition_point(module => module.id < id)
+  if index < modules.size and modules[index].id == id { index } else { none }
+}
+
+fn check_assignment(shape: Shape, modules: [Module], direction: Direction, assignment: Assignment)
+    fails Refusal {
+  index = find_module(modules, assignment.module) else fail :unknown_module(direction, assignment)
+  (module_bits, area_start, area_end) = match direction {
+    :input => (modules[index].input_bits, 0, shape.first_output())
+    :output => (modules[index].output_bits, shape.first_output(), shape.bit_count())
+  }
+
+  if assignment.bit + assignment.width > module_bits { fail :outside_module(direction, assignment) }
+  if assignment.address < area_start or assignment.address + assignment.width > area_end {
+    fail :outside_image(direction, assignment)
+  }
+}
+
+fn sorted_modules(modules: [Module]) -> List<Module> fails Refusal {
+  sorted = modules.sorted_by(module => module.id)
+  for i in 1..sorted.size {
+    if sorted[i - 1].id == sorted[i].id { fail :duplicate_module(sorted[i].id) }
+  }
+
+  sorted
+}
+
+// Once ranges are sorted by their starts, any overlap shows up between two neighbors.
+fn sorted_inputs(inputs: [Assignment]) -> List<Assignment> fails Refusal {
+  sorted = inputs.sorted_by(assignment => assignment.address)
+  for i in 1..sorted.size {
+    (a, b) = (sorted[i - 1], sorted[i])
+    if b.address < a.address + a.width { fail :input_fed_twice(a, b) }
+  }
+
+  sorted
+}
+
+fn sorted_outputs(outputs: [Assignment]) -> List<Assignment> fails Refusal {
+  sorted = outputs.sorted_by(assignment => (assignment.module, assignment.bit))
+  for i in 1..sorted.size {
+    (a, b) = (sorted[i - 1], sorted[i])
+    if a.module == b.module and b.bit < a.bit + a.width { fail :output_driven_twice(a, b) }
+  }
+
+  sorted
+}

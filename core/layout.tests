@@ -1,0 +1,80 @@
+const shape = Shape { input_words: 1, output_words: 1 }
+
+const modules: List<Module> = [
+  Module { id: 2, input_bits: 16, output_bits: 8 },
+  Module { id: 1, input_bits: 8, output_bits: 16 },
+]
+
+fn wire(address: Size, module: ModuleId, bit: Size, width: BitCount) -> Assignment {
+  Assignment { address, module, bit, width }
+}
+
+fn verdict(inputs: [Assignment] = [], outputs: [Assignment] = []) -> Text {
+  _ = check(Layout { shape, modules, inputs, outputs }) catch refusal { return refusal.text() }
+  "accepted"
+}
+
+test "an output bit can't be driven from two places, however far apart they're listed" {
+  expect verdict(outputs: [wire(100, 1, 7, 4), wire(80, 2, 0, 8), wire(64, 1, 0, 8)])
+    == "output 7 of module 1 is driven by both address 71 and address 100"
+
+  expect verdict(outputs: [wire(64, 1, 0, 1), wire(64, 1, 0, 1)])
+    == "output 0 of module 1 is driven by both address 64 and address 64"
+}
+
+test "an address can't be fed from two places" {
+  expect verdict(inputs: [wire(7, 2, 3, 1), wire(0, 1, 0, 8)])
+    == "address 7 is fed by both input 7 of module 1 and input 3 of module 2"
+}
+
+test "one source may go to several places" {
+  expect verdict(inputs: [wire(0, 1, 0, 8), wire(8, 1, 0, 8)]) == "accepted"
+  expect verdict(outputs: [wire(64, 1, 0, 8), wire(64, 1, 8, 8), wire(64, 2, 0, 8)]) == "accepted"
+}
+
+test "an assignment has to stay inside a listed module" {
+  expect verdict(inputs: [wire(0, 3, 0, 1)])
+    == "the input assignment at address 0 names module 3, which the layout doesn't list"
+
+  expect verdict(inputs: [wire(0, 1, 1, 8)])
+    == "the input assignment at address 0 goes past the inputs of module 1"
+
+  expect verdict(outputs: [wire(64, 2, 1 << 56, 1 << 56)])
+    == "the output assignment at address 64 goes past the outputs of module 2"
+}
+
+test "an assignment has to stay inside its own part of the image" {
+  expect verdict([wire(56, 1, 0, 8)], [wire(120, 2, 0, 8)]) == "accepted"
+  expect verdict(inputs: [wire(57, 1, 0, 8)])
+    == "the input assignment at address 57 doesn't fit in the image's inputs"
+
+  address = each(63, 121, 1 << 56)
+  expect verdict(outputs: [wire(address, 2, 0, 8)])
+    == "the output assignment at address {address} doesn't fit in the image's outputs"
+}
+
+test "a module can't be listed twice" {
+  layout = Layout { shape, modules: modules + [Module { id: 2 }] }
+  expect check(layout) fails :duplicate_module(2)
+  expect Refusal.duplicate_module(2).text() == "module 2 is listed twice"
+}
+
+type Id = u32 where 1 <= it <= 2
+type Start = Int where 0 <= it <= 5
+type Few = Int where 1 <= it <= 3
+
+test "a layout is refused exactly when a bit has two sources" (wires: List<(Id, Start, Few)>) {
+  var inputs = List<Assignment>(), outputs = List<Assignment>()
+  var fed = Map<Int, Int>(), driven = Map<(u32, Int), Int>()
+  for (id, start, width) in wires {
+    inputs.push(wire(start, id, 0, width))
+    outputs.push(wire(64, id, start, width))
+    for at in start..start + width {
+      fed.increment(at)
+      driven.increment((id, at))
+    }
+
+    expect (verdict(inputs: inputs) == "accepted") == fed.all((_, count) => count == 1)
+    expect (verdict(outputs: outputs) == "accepted") == driven.all((_, count) => count == 1)
+  }
+}
