@@ -7,6 +7,8 @@ import ./core/bits
 import ./core/bus
 import ./core/image
 import ./core/layout
+import ./core/mapper
+import ./core/plan
 
 // What a program sees.
 pub type Shape = image.Shape
@@ -24,3 +26,8 @@ pub type Assignment = layout.Assignment
 pub type BitCount = layout.BitCount
 pub type Direction = layout.Direction
 pub type Refusal = layout.Refusal
+
+// Compiling a layout, and running it.
+pub type Plan = plan.Plan
+pub type Mapper = mapper.Mapper
+pub type Status = plan.Status

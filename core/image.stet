@@ -1,6 +1,7 @@
 // The process image, which is all that a controller's program sees of the hardware.
 
 import ./bits { Width }
+import ./transfer { Transfer }
 
 // The size of an image, in 64-bit words. The inputs start at address 0, and the outputs follow
 // them.
@@ -50,4 +51,10 @@ pub fn Image.set_field(edit self, address: Size, width: Width, value: u64) {
   require value <= bits.low_mask(width)
 
   bits.write_field(edit @words, address, width, value)
+}
+
+// Replaces every input and its validity bit, and leaves the outputs alone.
+internal fn Image.load_inputs(edit self, transfer: Transfer, frame: [u64], valid: [u64]) {
+  transfer.run(frame, edit @words[..@shape.input_words])
+  @valid[..@shape.input_words].copy_from(valid)
 }

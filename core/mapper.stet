@@ -1,0 +1,47 @@
+// Runs a plan in every cycle.
+
+import ./bus { Bus, ModuleId }
+import ./image { Image, Shape }
+import ./layout { Layout }
+import ./plan { Plan, Status }
+
+pub type Mapper { active: Plan, pub readonly is_in_cycle: Bool = false }
+
+pub fn Mapper.new(take plan: Plan) -> Mapper { Mapper { active: plan } }
+
+// The layout of the current cycle, or between cycles, of the last one.
+pub fn Mapper.layout(self) -> read Layout { @active.layout }
+
+// The shape of the images that this mapper works with.
+pub fn Mapper.shape(self) -> Shape { @active.layout.shape }
+
+// Starts a cycle by reading the modules' inputs into the image. If the last cycle wasn't ended,
+// it's abandoned, and sends nothing.
+pub fn Mapper.begin_cycle(edit self, bus: Bus, edit image: Image) {
+  require image.shape == @shape()
+  claim never allocates
+  claim never frees
+
+  @active.read_inputs(bus, edit image)
+  @is_in_cycle = true
+}
+
+// Ends the cycle by sending the image's outputs to the modules, wherever they are by now. Every
+// other output on the bus is turned off.
+pub fn Mapper.end_cycle(edit self, image: Image, edit bus: Bus) {
+  require @is_in_cycle, image.shape == @shape()
+  claim never allocates
+  claim never frees
+
+  @active.write_outputs(image, edit bus)
+  @is_in_cycle = false
+}
+
+// Says what the last transfer found of a module, or returns none if the layout doesn't list it.
+pub fn Mapper.status(self, id: ModuleId) -> Status? { @active.status(id) }
+
+// The number of copies and masked moves that a cycle runs, on the bus as it was last seen.
+pub fn Mapper.step_count(self) -> Size { @active.step_count() }
+
+// Those steps, one on each line, for a person to read.
+pub fn Mapper.listing(self) -> Text { @active.listing() }

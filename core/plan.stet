@@ -1,0 +1,124 @@
+// A checked layout, together with the transfers that carry it out.
+//
+// The transfers depend on where the modules are on the bus, which can change at any time. So
+// `compile` does all that can fail or allocate, and `link` builds the transfers in the room that it
+// set aside, whenever the bus isn't the one that they were built for.
+
+import ./bits
+import ./bus { Bus, Fingerprint, ModuleId }
+import ./image { Image }
+import ./layout { Layout, Refusal, check, find_module }
+import ./transfer { Transfer }
+
+// Only a module that's present is read or driven. One that's mismatched has the right id but other
+// sizes, and one that's duplicated shares its id with another module on the bus.
+pub type Status = present | missing | mismatched | duplicated
+
+type Placement = at(Size) | absent(Status)
+
+pub type Plan {
+  // Its modules are sorted by id, its inputs by address, and its outputs by module and bit.
+  pub readonly layout: Layout,
+  // For each input assignment, the index of its module.
+  input_modules: List<Size>,
+  // Module i has the output assignments from output_starts[i] up to output_starts[i + 1].
+  output_starts: List<Size>,
+  // The bus that the remaining fields were built for.
+  linked_to: Fingerprint?,
+  placements: List<Placement>,
+  valid_inputs: List<u64>,
+  inputs: Transfer,
+  outputs: Transfer,
+}
+
+// Checks a layout, and sets aside all the memory that it can need on any bus. This needs no mapper,
+// so it can run on another core while the cycles go on.
+pub fn Plan.compile(layout: Layout) -> Plan fails Refusal {
+  checked = check(layout)
+  input_modules = checked.inputs.map(assignment => {
+    find_module(checked.modules, assignment.module) else panic("a checked layout lists its modules")
+  })
+
+  starts = checked.modules.map(m => Size(checked.outputs.partition_point(a => a.module < m.id)))
+  Plan {
+    input_modules,
+    output_starts: starts + [checked.outputs.size],
+    linked_to: none,
+    placements: List.filled(checked.modules.size, :absent(:missing)),
+    valid_inputs: List.filled(checked.shape.input_words, u64(0)),
+    inputs: Transfer.new(checked.inputs.map(assignment => Size(assignment.width))),
+    outputs: Transfer.new(checked.outputs.map(assignment => Size(assignment.width))),
+    layout: checked,
+  }
+}
+
+internal fn Plan.read_inputs(edit self, bus: Bus, edit image: Image) {
+  @link(bus)
+  image.load_inputs(@inputs, bus.input_frame, @valid_inputs)
+}
+
+internal fn Plan.write_outputs(edit self, image: Image, edit bus: Bus) {
+  @link(bus)
+  @outputs.run(image.words, edit bus.output_frame)
+}
+
+fn Plan.link(edit self, bus: Bus) {
+  if @linked_to == bus.fingerprint { return }
+
+  @place_modules(bus)
+  @link_inputs(bus)
+  @link_outputs(bus)
+  @linked_to = bus.fingerprint
+}
+
+fn Plan.place_modules(edit self, bus: Bus) {
+  @placements.fill(:absent(:missing))
+  for position, module in bus.modules {
+    index = find_module(@layout.modules, module.id) else continue
+    @placements[index] = match @placements[index] {
+      :absent(:missing) if module == @layout.modules[index] => :at(position)
+      :absent(:missing) => :absent(:mismatched)
+      else => :absent(:duplicated)
+    }
+  }
+}
+
+fn Plan.link_inputs(edit self, bus: Bus) {
+  @inputs.clear()
+  @valid_inputs.fill(0)
+  for i, assignment in @layout.inputs {
+    :at(position) = @placements[@input_modules[i]] else continue
+    @inputs.add(bus.offsets[position].input + assignment.bit, assignment.address, assignment.width)
+    bits.set_range(edit @valid_inputs, assignment.address, assignment.width)
+  }
+
+  @inputs.finish()
+}
+
+// This follows the order of the bus, since a transfer takes its spans in order of destination.
+fn Plan.link_outputs(edit self, bus: Bus) {
+  @outputs.clear()
+  for position, module in bus.modules {
+    index = find_module(@layout.modules, module.id) else continue
+    if @placements[index] is not :at(_) { continue }
+    offset = bus.offsets[position].output
+    for assignment in @layout.outputs[@output_starts[index]..@output_starts[index + 1]] {
+      @outputs.add(assignment.address, offset + assignment.bit, assignment.width)
+    }
+  }
+
+  @outputs.finish()
+}
+
+internal fn Plan.status(self, id: ModuleId) -> Status? {
+  match @placements[try find_module(@layout.modules, id)] {
+    :at(_) => :present
+    :absent(why) => why
+  }
+}
+
+internal fn Plan.step_count(self) -> Size { @inputs.step_count() + @outputs.step_count() }
+
+internal fn Plan.listing(self) -> Text {
+  @inputs.listing("input frame", "image") + @outputs.listing("image", "output frame")
+}

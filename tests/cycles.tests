@@ -1,0 +1,112 @@
+import imagemap { Assignment, Bus, Image, Layout, Mapper, Module, ModuleId, Plan, Shape }
+
+const shape = Shape { input_words: 1, output_words: 1 }
+const left = Module { id: 1, input_bits: 8, output_bits: 8 }
+const right = Module { id: 2, input_bits: 8, output_bits: 8 }
+
+// The left module has the first byte of each area, and the right one has the second.
+const layout = Layout {
+  shape,
+  modules: [left, right],
+  inputs: [
+    Assignment { address: 0, module: 1, width: 8 },
+    Assignment { address: 8, module: 2, width: 8 },
+  ],
+  outputs: [
+    Assignment { address: 64, module: 1, width: 8 },
+    Assignment { address: 72, module: 2, width: 8 },
+  ],
+}
+
+type Rig { mapper: Mapper, bus: Bus, image: Image }
+
+// Each module's inputs read 0x11 times its id, and the program asks for 0xaa and 0xbb.
+fn Rig.new(modules: [Module]) -> Rig {
+  var bus = Bus.new(modules), image = Image.new(shape)
+  for position, module in modules { bus.set_inputs(position, 0, 8, 0x11 * u64(module.id)) }
+  image.set_field(64, 16, 0xbbaa)
+  Rig { mapper: Mapper.new(Plan.compile(layout)), bus, image }
+}
+
+fn Rig.begin(edit self) { @mapper.begin_cycle(@bus, edit @image) }
+
+fn Rig.end(edit self) { @mapper.end_cycle(@image, edit @bus) }
+
+fn Rig.cycle(edit self) {
+  @begin()
+  @end()
+}
+
+// The first byte of each module's outputs, along the bus.
+fn Rig.outputs(self) -> List<u64> {
+  List.filled_by(@bus.modules.size, at => @bus.outputs(at, 0, 8))
+}
+
+test "modules in the order of their addresses take one step each way" {
+  var rig = Rig.new([left, right])
+  rig.cycle()
+  expect rig.image.get_field(0, 16) == 0x2211 and rig.outputs() == [0xaa, 0xbb]
+  expect rig.mapper.step_count() == 2
+  expect rig.mapper.listing() == """
+    image[0] |= input frame[0] rotated left 0, mask 0x000000000000ffff
+    output frame[0] |= image[1] rotated left 0, mask 0x000000000000ffff
+
+    """
+}
+
+test "addresses stay the same when the modules are rearranged around a stranger" {
+  var rig = Rig.new([right, Module { id: 3, input_bits: 53, output_bits: 51 }, left])
+  rig.cycle()
+  expect rig.image.get_field(0, 16) == 0x2211 and rig.outputs() == [0xbb, 0, 0xaa]
+  expect rig.image.get(16) is none and rig.mapper.status(3) is none
+}
+
+test "a missing module's inputs are invalid until it's back, and the others don't shift" {
+  var rig = Rig.new([left, right])
+  rig.cycle()
+  rig.bus.unplug(0)
+  rig.cycle()
+  for address in 0..8 { expect rig.image.get(address) is none }
+  expect rig.image.words[0] == 0x2200 and rig.image.get_field(8, 8) == 0x22
+  expect rig.outputs() == [0xbb]
+  expect rig.mapper.status(1) == :missing and rig.mapper.status(2) == :present
+
+  rig.bus.plug(1, left)
+  rig.bus.set_inputs(1, 0, 8, 0x77)
+  rig.cycle()
+  expect rig.image.get_field(0, 16) == 0x2277 and rig.outputs() == [0xbb, 0xaa]
+}
+
+test "a module that's pulled in mid-cycle doesn't hand its outputs to its neighbor" {
+  var rig = Rig.new([left, right])
+  rig.begin()
+  rig.bus.unplug(0)
+  rig.end()
+  expect rig.outputs() == [0xbb] and rig.image.get_field(0, 16) == 0x2211
+}
+
+test "a module with the right id but other sizes is neither read nor driven" {
+  impostor = each(Module { ..left, input_bits: 16 }, Module { ..left, output_bits: 16 })
+  var rig = Rig.new([impostor, right])
+  rig.cycle()
+  expect rig.mapper.status(1) == :mismatched and rig.image.get(0) is none
+  expect rig.image.get_field(8, 8) == 0x22 and rig.outputs() == [0, 0xbb]
+}
+
+test "two modules with one id are neither read nor driven" {
+  var rig = Rig.new([left, right])
+  rig.cycle()
+  rig.bus.plug(2, left)
+  rig.cycle()
+  expect rig.mapper.status(1) == :duplicated and rig.image.get(0) is none
+  expect rig.image.get_field(8, 8) == 0x22 and rig.outputs() == [0, 0xbb, 0]
+}
+
+test "an empty layout runs on an empty bus" {
+  nothing = Shape { input_words: 0, output_words: 0 }
+  var mapper = Mapper.new(Plan.compile(Layout { shape: nothing, modules: [] }))
+  var bus = Bus.new([]), image = Image.new(nothing)
+  mapper.begin_cycle(bus, edit image)
+  mapper.end_cycle(image, edit bus)
+  expect mapper.step_count() == 0
+}
