@@ -31,3 +31,4 @@ pub type Refusal = layout.Refusal
 pub type Plan = plan.Plan
 pub type Mapper = mapper.Mapper
 pub type Status = plan.Status
+pub type WrongShape = mapper.WrongShape

@@ -1,11 +1,31 @@
-// Runs a plan in every cycle.
+// Runs a plan in every cycle, and changes plans only between cycles.
 
 import ./bus { Bus, ModuleId }
 import ./image { Image, Shape }
 import ./layout { Layout }
 import ./plan { Plan, Status }
 
-pub type Mapper { active: Plan, pub readonly is_in_cycle: Bool = false }
+pub type Mapper {
+  active: Plan,
+  // The next plan if `has_staged` is true. Otherwise it's the previous one, which is kept until the
+  // next `stage` so that no cycle has to free it.
+  spare: Plan? = none,
+  pub readonly has_staged: Bool = false,
+  pub readonly is_in_cycle: Bool = false,
+}
+
+// A replacement can't resize the image, since programs rely on its addresses.
+pub data WrongShape { running: Shape, offered: Shape }
+
+pub WrongShape is Shown {
+  fn text(self) -> Text {
+    "the new layout's image has {describe(@offered)}, but the running one has {describe(@running)}"
+  }
+}
+
+fn describe(shape: Shape) -> Text {
+  "{shape.input_words} input and {shape.output_words} output words"
+}
 
 pub fn Mapper.new(take plan: Plan) -> Mapper { Mapper { active: plan } }
 
@@ -15,12 +35,29 @@ pub fn Mapper.layout(self) -> read Layout { @active.layout }
 // The shape of the images that this mapper works with.
 pub fn Mapper.shape(self) -> Shape { @active.layout.shape }
 
-// Starts a cycle by reading the modules' inputs into the image. If the last cycle wasn't ended,
-// it's abandoned, and sends nothing.
+// Has a plan take over when the next cycle begins, in place of any other that's waiting. It's safe
+// to call in the middle of a cycle.
+pub fn Mapper.stage(edit self, take plan: Plan) fails WrongShape {
+  if plan.layout.shape != @shape() {
+    fail WrongShape { running: @shape(), offered: plan.layout.shape }
+  }
+
+  @spare = plan
+  @has_staged = true
+}
+
+// Starts a cycle by changing to the staged plan, if there is one, and reading the modules' inputs
+// into the image. If the last cycle wasn't ended, it's abandoned, and sends nothing.
 pub fn Mapper.begin_cycle(edit self, bus: Bus, edit image: Image) {
   require image.shape == @shape()
   claim never allocates
   claim never frees
+
+  if @has_staged {
+    edit staged = @spare else panic("a staged plan is in the spare")
+    swap(edit @active, edit staged)
+    @has_staged = false
+  }
 
   @active.read_inputs(bus, edit image)
   @is_in_cycle = true

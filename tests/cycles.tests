@@ -1,4 +1,8 @@
-import imagemap { Assignment, Bus, Image, Layout, Mapper, Module, ModuleId, Plan, Shape }
+import imagemap {
+  Assignment, Bus, Image, Layout, Mapper, Module, ModuleId, Plan, Shape, WrongShape,
+}
+import sim
+import tasks
 
 const shape = Shape { input_words: 1, output_words: 1 }
 const left = Module { id: 1, input_bits: 8, output_bits: 8 }
@@ -109,4 +113,110 @@ test "an empty layout runs on an empty bus" {
   mapper.begin_cycle(bus, edit image)
   mapper.end_cycle(image, edit bus)
   expect mapper.step_count() == 0
+}
+
+// The same addresses, with the two modules' jobs exchanged.
+const crossed = Layout {
+  ..layout,
+  inputs: exchanged(layout.inputs),
+  outputs: exchanged(layout.outputs),
+}
+
+fn exchanged(assignments: [Assignment]) -> List<Assignment> {
+  assignments.map(assignment => Assignment { ..assignment, module: 3 - assignment.module })
+}
+
+test "a layout that's staged in mid-cycle waits for the next cycle, even if the bus changes" {
+  var rig = Rig.new([left, right])
+  rig.begin()
+  rig.mapper.stage(Plan.compile(crossed))
+  if each(false, true) { rig.bus.plug(2, Module { id: 3, output_bits: 8 }) }
+  rig.end()
+  expect rig.image.get_field(0, 16) == 0x2211 and rig.outputs()[..2] == [0xaa, 0xbb]
+  expect rig.mapper.has_staged
+
+  // The second of these would notice if the old plan came back.
+  for _ in 0..2 {
+    rig.cycle()
+    expect rig.image.get_field(0, 16) == 0x1122 and rig.outputs()[..2] == [0xbb, 0xaa]
+    expect not rig.mapper.has_staged
+  }
+}
+
+test "what a replacement leaves out becomes invalid, or is turned off" {
+  var rig = Rig.new([left, right])
+  rig.cycle()
+  rig.mapper.stage(Plan.compile(crossed))
+  rig.mapper.stage(Plan.compile(Layout {
+    ..layout,
+    inputs: [layout.inputs[1]],
+    outputs: [layout.outputs[1]],
+  }))
+
+  rig.cycle()
+  expect rig.image.get(0) is none and rig.image.words == [0x2200, 0xbbaa]
+  expect rig.outputs() == [0, 0xbb]
+}
+
+test "a replacement can't resize the image, and doesn't displace one that's waiting" {
+  var rig = Rig.new([left, right])
+  rig.mapper.stage(Plan.compile(crossed))
+  offered = Shape { input_words: 1, output_words: 2 }
+  expect rig.mapper.stage(Plan.compile(Layout { ..layout, shape: offered })) fails WrongShape { .. }
+  rig.cycle()
+  expect rig.outputs() == [0xbb, 0xaa]
+  expect WrongShape { running: shape, offered }.text()
+    == "the new layout's image has 1 input and 2 output words, but the running one has 1 input and 1 output words"
+}
+
+test "a cycle that's abandoned sends nothing" {
+  var rig = Rig.new([left, right])
+  rig.begin()
+  rig.mapper.stage(Plan.compile(crossed))
+  rig.begin()
+  expect rig.outputs() == [0, 0] and rig.image.get_field(0, 16) == 0x1122
+}
+
+shared type Cabinet { rig: Rig }
+
+shared port Controller = Cabinet { begin, end, stage }
+
+fn Cabinet.begin(edit self) -> u64? {
+  @rig.begin()
+  @rig.image.get_field(0, 16)
+}
+
+fn Cabinet.end(edit self) -> List<u64> {
+  @rig.end()
+  @rig.outputs()
+}
+
+fn Cabinet.stage(edit self, take plan: Plan) fails WrongShape { @rig.mapper.stage(plan) }
+
+fn pause() { _ = tasks.sleep(Duration.from_ms(sim.one_of([0, 1, 2]))) }
+
+fn run_cycles() {
+  for _ in 0..8 {
+    inputs = Controller.begin()
+    pause()
+    outputs = Controller.end()
+    expect (inputs == 0x2211 and outputs == [0xaa, 0xbb])
+      or (inputs == 0x1122 and outputs == [0xbb, 0xaa])
+    pause()
+  }
+}
+
+fn keep_staging(replacement: Layout) {
+  for _ in 0..8 {
+    pause()
+    Controller.stage(Plan.compile(replacement))
+  }
+}
+
+test "no cycle mixes two layouts while other tasks stage them" {
+  simulate(only: [], () => {
+    with Controller = Cabinet { rig: Rig.new([left, right]) } {
+      _ = tasks.all(() => run_cycles(), () => keep_staging(layout), () => keep_staging(crossed))
+    }
+  })
 }
