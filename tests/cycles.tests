@@ -133,7 +133,7 @@ test "a layout that's staged in mid-cycle waits for the next cycle, even if the 
   if each(false, true) { rig.bus.plug(2, Module { id: 3, output_bits: 8 }) }
   rig.end()
   expect rig.image.get_field(0, 16) == 0x2211 and rig.outputs()[..2] == [0xaa, 0xbb]
-  expect rig.mapper.has_staged
+  expect rig.mapper.has_staged and rig.mapper.layout() == layout
 
   // The second of these would notice if the old plan came back.
   for _ in 0..2 {
