@@ -60,48 +60,42 @@ fn source(assignment: Assignment, address: Size) -> Text {
   "input {assignment.bit + address - assignment.address} of module {assignment.module}"
 }
 
-// Fails if the layout can't be used. Otherwise returns it with its modules sorted by id, and its
-// assignments by the bits that they write.
+// Fails if the layout can't be used. Otherwise returns it with its assignments sorted by the bits
+// that they write.
 pub fn check(layout: Layout) -> Layout fails Refusal {
-  modules = sorted_modules(layout.modules)
+  modules = modules_by_id(layout.modules)
   for assignment in layout.inputs { check_assignment(layout.shape, modules, :input, assignment) }
   for assignment in layout.outputs { check_assignment(layout.shape, modules, :output, assignment) }
 
-  Layout {
-    shape: layout.shape,
-    modules,
-    inputs: sorted_inputs(layout.inputs),
-    outputs: sorted_outputs(layout.outputs),
+  Layout { ..layout, inputs: sorted_inputs(layout.inputs), outputs: sorted_outputs(layout.outputs) }
+}
+
+fn modules_by_id(modules: [Module]) -> Map<ModuleId, Module> fails Refusal {
+  var by_id = Map<ModuleId, Module>()
+  for module in modules {
+    if by_id.has(module.id) { fail :duplicate_module(module.id) }
+    by_id[module.id] = module
   }
+
+  by_id
 }
 
-// Returns a module's index in a list that's sorted by id.
-pub fn find_module(modules: [Module], id: ModuleId) -> Size? {
-  index = modules.partition_point(module => module.id < id)
-  if index < modules.size and modules[index].id == id { index } else { none }
-}
-
-fn check_assignment(shape: Shape, modules: [Module], direction: Direction, assignment: Assignment)
-    fails Refusal {
-  index = find_module(modules, assignment.module) else fail :unknown_module(direction, assignment)
+fn check_assignment(
+  shape: Shape,
+  modules: Map<ModuleId, Module>,
+  direction: Direction,
+  assignment: Assignment,
+) fails Refusal {
+  module = modules.get(assignment.module) else fail :unknown_module(direction, assignment)
   (module_bits, area_start, area_end) = match direction {
-    :input => (modules[index].input_bits, 0, shape.first_output())
-    :output => (modules[index].output_bits, shape.first_output(), shape.bit_count())
+    :input => (module.input_bits, 0, shape.first_output())
+    :output => (module.output_bits, shape.first_output(), shape.bit_count())
   }
 
   if assignment.bit + assignment.width > module_bits { fail :outside_module(direction, assignment) }
   if assignment.address < area_start or assignment.address + assignment.width > area_end {
     fail :outside_image(direction, assignment)
   }
-}
-
-fn sorted_modules(modules: [Module]) -> List<Module> fails Refusal {
-  sorted = modules.sorted_by(module => module.id)
-  for i in 1..sorted.size {
-    if sorted[i - 1].id == sorted[i].id { fail :duplicate_module(sorted[i].id) }
-  }
-
-  sorted
 }
 
 // Once ranges are sorted by their starts, any overlap shows up between two neighbors.

@@ -7,7 +7,7 @@
 import ./bits
 import ./bus { Bus, Fingerprint, ModuleId }
 import ./image { Image }
-import ./layout { Layout, Refusal, check, find_module }
+import ./layout { Layout, Refusal, check }
 import ./transfer { Transfer }
 
 // Only a module that's present is read or driven. One that's mismatched has the right id but other
@@ -17,12 +17,14 @@ pub type Status = present | missing | mismatched | duplicated
 type Placement = at(Size) | absent(Status)
 
 pub type Plan {
-  // Its modules are sorted by id, its inputs by address, and its outputs by module and bit.
+  // Its inputs are sorted by address, and its outputs by module and bit.
   pub readonly layout: Layout,
+  // Each module's index in the layout.
+  indexes: Map<ModuleId, Size>,
   // For each input assignment, the index of its module.
   input_modules: List<Size>,
-  // Module i has the output assignments from output_starts[i] up to output_starts[i + 1].
-  output_starts: List<Size>,
+  // For each module, where its output assignments start and end.
+  output_ranges: List<(Size, Size)>,
   // The bus that the remaining fields were built for.
   linked_to: Fingerprint?,
   placements: List<Placement>,
@@ -35,14 +37,22 @@ pub type Plan {
 // so it can run on another core while the cycles go on.
 pub fn Plan.compile(layout: Layout) -> Plan fails Refusal {
   checked = check(layout)
+  var indexes = Map<ModuleId, Size>(), output_ranges = List<(Size, Size)>()
+  for index, module in checked.modules {
+    indexes[module.id] = index
+    start = checked.outputs.partition_point(assignment => assignment.module < module.id)
+    end = checked.outputs.partition_point(assignment => assignment.module <= module.id)
+    output_ranges.push((start, end))
+  }
+
   input_modules = checked.inputs.map(assignment => {
-    find_module(checked.modules, assignment.module) else panic("a checked layout lists its modules")
+    Size(indexes.get(assignment.module) else panic("a checked layout lists its modules"))
   })
 
-  starts = checked.modules.map(m => Size(checked.outputs.partition_point(a => a.module < m.id)))
   Plan {
+    indexes,
     input_modules,
-    output_starts: starts + [checked.outputs.size],
+    output_ranges,
     linked_to: none,
     placements: List.filled(checked.modules.size, :absent(:missing)),
     valid_inputs: List.filled(checked.shape.input_words, u64(0)),
@@ -74,7 +84,7 @@ fn Plan.link(edit self, bus: Bus) {
 fn Plan.place_modules(edit self, bus: Bus) {
   @placements.fill(:absent(:missing))
   for position, module in bus.modules {
-    index = find_module(@layout.modules, module.id) else continue
+    index = @indexes.get(module.id) else continue
     @placements[index] = match @placements[index] {
       :absent(:missing) if module == @layout.modules[index] => :at(position)
       :absent(:missing) => :absent(:mismatched)
@@ -99,10 +109,11 @@ fn Plan.link_inputs(edit self, bus: Bus) {
 fn Plan.link_outputs(edit self, bus: Bus) {
   @outputs.clear()
   for position, module in bus.modules {
-    index = find_module(@layout.modules, module.id) else continue
+    index = @indexes.get(module.id) else continue
     if @placements[index] is not :at(_) { continue }
     offset = bus.offsets[position].output
-    for assignment in @layout.outputs[@output_starts[index]..@output_starts[index + 1]] {
+    (start, end) = @output_ranges[index]
+    for assignment in @layout.outputs[start..end] {
       @outputs.add(assignment.address, offset + assignment.bit, assignment.width)
     }
   }
@@ -111,7 +122,7 @@ fn Plan.link_outputs(edit self, bus: Bus) {
 }
 
 internal fn Plan.status(self, id: ModuleId) -> Status? {
-  match @placements[try find_module(@layout.modules, id)] {
+  match @placements[try @indexes.get(id)] {
     :at(_) => :present
     :absent(why) => why
   }

@@ -5,6 +5,8 @@
 
 import ./bits
 
+const hash_count = 256
+
 type Shift = u8 where it < 64
 
 // Fills `count` whole words with the bits that start at bit `shift` of word `from`.
@@ -23,6 +25,9 @@ pub type Transfer {
   // In order of their destinations.
   moves: List<MaskedMove>,
   move_count: Size = 0,
+  // The destination of the latest move with each hash. It only rules out searches, so an entry
+  // that's left over from an earlier build does no harm.
+  latest_by_hash: List<Size> = List.filled(hash_count, 0),
   // What has been added but isn't in the lists yet, because the next span may continue it.
   open: Span = Span {},
 }
@@ -82,17 +87,22 @@ fn Transfer.compile(edit self, span: Span) {
 }
 
 // Bits that go the same distance between the same two words share a move, even if they aren't
-// neighbors. The search is short, since a word has at most 64 moves.
+// neighbors.
 fn Transfer.add_move(edit self, move: MaskedMove) {
-  for i in reverse 0..@move_count {
-    edit earlier = @moves[i]
-    if earlier.to != move.to { break }
-    if earlier.from == move.from and earlier.rotation == move.rotation {
-      earlier.mask |= move.mask
-      return
+  hash = (move.from * 67 + move.rotation) % hash_count
+  if @latest_by_hash[hash] == move.to {
+    // This is short, since a word has at most 64 moves.
+    for i in reverse 0..@move_count {
+      edit earlier = @moves[i]
+      if earlier.to != move.to { break }
+      if earlier.from == move.from and earlier.rotation == move.rotation {
+        earlier.mask |= move.mask
+        return
+      }
     }
   }
 
+  @latest_by_hash[hash] = move.to
   @moves[@move_count] = move
   @move_count += 1
 }

@@ -75,3 +75,13 @@ test "a rebuilt transfer keeps none of its old steps" {
   transfer.run([0xffaf, 0xffff], edit to)
   expect to == [0xa, 0] and transfer.step_count() == 1
 }
+
+// The source words are chosen so that some of them share a hash.
+test "no two moves could have been one" (seed: Int) {
+  var rng = random.new(seed)
+  spans = List.filled_by(200, i => span(rng.below(8) * 128 * 64 + i, i, 1))
+  expect_plain_result(spans, seed)
+  transfer = compiled(spans)
+  keys = transfer.moves[..transfer.move_count].map(move => (move.from, move.rotation, move.to))
+  expect Set.of(keys).size == keys.size
+}
