@@ -72,7 +72,9 @@ internal fn Plan.write_outputs(edit self, image: Image, edit bus: Bus) {
   @outputs.run(image.words, edit bus.output_frame)
 }
 
-fn Plan.link(edit self, bus: Bus) {
+// Builds the transfers for a bus, unless that's been done. A cycle does this itself when it has to,
+// so call it only to spare a new plan's first cycle the time.
+pub fn Plan.link(edit self, bus: Bus) {
   if @linked_to == bus.fingerprint { return }
 
   @place_modules(bus)

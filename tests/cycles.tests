@@ -220,3 +220,11 @@ test "no cycle mixes two layouts while other tasks stage them" {
     }
   })
 }
+
+test "a plan that was linked ahead of time still follows the bus that it's run on" {
+  var rig = Rig.new([left, right]), plan = Plan.compile(crossed)
+  plan.link(Bus.new(if each(true, false) { [left, right] } else { [right, left] }))
+  rig.mapper.stage(plan)
+  rig.cycle()
+  expect rig.image.get_field(0, 16) == 0x1122 and rig.outputs() == [0xbb, 0xaa]
+}
