@@ -13,6 +13,11 @@ pub type Mapper {
   pub readonly has_staged: Bool = false,
   pub readonly is_in_cycle: Bool = false,
 }
+  claim if @has_staged {
+    @spare is some(staged) and staged.layout.shape == @active.layout.shape
+  }
+  // Only the start of a cycle changes the layout.
+  claim every pub method except [begin_cycle] { @layout() == (old self).layout() }
 
 // A replacement can't resize the image, since programs rely on its addresses.
 pub data WrongShape { running: Shape, offered: Shape }
@@ -32,12 +37,20 @@ pub fn Mapper.new(take plan: Plan) -> Mapper { Mapper { active: plan } }
 // The layout of the current cycle, or between cycles, of the last one.
 pub fn Mapper.layout(self) -> read Layout { @active.layout }
 
+// The layout that the next cycle will use.
+pub fn Mapper.next_layout(self) -> read Layout {
+  if @has_staged and @spare is some(staged) { staged.layout } else { @active.layout }
+}
+
 // The shape of the images that this mapper works with.
 pub fn Mapper.shape(self) -> Shape { @active.layout.shape }
 
 // Has a plan take over when the next cycle begins, in place of any other that's waiting. It's safe
 // to call in the middle of a cycle.
 pub fn Mapper.stage(edit self, take plan: Plan) fails WrongShape {
+  claim fails == ((old plan).layout.shape != (old self).shape())
+  claim if succeeds { @next_layout() == (old plan).layout } else { identical(self, old self) }
+
   if plan.layout.shape != @shape() {
     fail WrongShape { running: @shape(), offered: plan.layout.shape }
   }
@@ -50,6 +63,7 @@ pub fn Mapper.stage(edit self, take plan: Plan) fails WrongShape {
 // into the image. If the last cycle wasn't ended, it's abandoned, and sends nothing.
 pub fn Mapper.begin_cycle(edit self, bus: Bus, edit image: Image) {
   require image.shape == @shape()
+  claim @layout() == (old self).next_layout() and @next_layout() == @layout()
   claim never allocates
   claim never frees
 
@@ -67,6 +81,7 @@ pub fn Mapper.begin_cycle(edit self, bus: Bus, edit image: Image) {
 // other output on the bus is turned off.
 pub fn Mapper.end_cycle(edit self, image: Image, edit bus: Bus) {
   require @is_in_cycle, image.shape == @shape()
+  claim @next_layout() == (old self).next_layout()
   claim never allocates
   claim never frees
 

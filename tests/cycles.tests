@@ -134,6 +134,7 @@ test "a layout that's staged in mid-cycle waits for the next cycle, even if the 
   rig.end()
   expect rig.image.get_field(0, 16) == 0x2211 and rig.outputs()[..2] == [0xaa, 0xbb]
   expect rig.mapper.has_staged and rig.mapper.layout() == layout
+  expect rig.mapper.next_layout() == Plan.compile(crossed).layout
 
   // The second of these would notice if the old plan came back.
   for _ in 0..2 {
