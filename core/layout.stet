@@ -63,6 +63,9 @@ fn source(assignment: Assignment, address: Size) -> Text {
 // Fails if the layout can't be used. Otherwise returns it with its assignments sorted by the bits
 // that they write.
 pub fn check(layout: Layout) -> Layout fails Refusal {
+  claim succeeds == is_sound(layout)
+  claim if succeeds { is_reordering(result, layout) }
+
   modules = modules_by_id(layout.modules)
   for assignment in layout.inputs { check_assignment(layout.shape, modules, :input, assignment) }
   for assignment in layout.outputs { check_assignment(layout.shape, modules, :output, assignment) }
@@ -71,8 +74,21 @@ pub fn check(layout: Layout) -> Layout fails Refusal {
 }
 
 fn modules_by_id(modules: [Module]) -> Map<ModuleId, Module> fails Refusal {
+  claim succeeds == has_distinct_ids(modules)
+  claim if succeeds {
+    every module in modules { result.get(module.id) == module }
+  }
+
+  claim if succeeds {
+    every id, module in result { module.id == id and modules.has(module) }
+  }
+
   var by_id = Map<ModuleId, Module>()
-  for module in modules {
+  for at, module in modules {
+    invariant every id, _ in by_id {
+      any i in 0..at { modules[i].id == id }
+    }
+
     if by_id.has(module.id) { fail :duplicate_module(module.id) }
     by_id[module.id] = module
   }
@@ -100,6 +116,9 @@ fn check_assignment(
 
 // Once ranges are sorted by their starts, any overlap shows up between two neighbors.
 fn sorted_inputs(inputs: [Assignment]) -> List<Assignment> fails Refusal {
+  claim succeeds == feeds_each_address_once(inputs)
+  claim if succeeds { is_permutation(result, inputs) }
+
   sorted = inputs.sorted_by(assignment => assignment.address)
   for i in 1..sorted.size {
     (a, b) = (sorted[i - 1], sorted[i])
@@ -110,6 +129,9 @@ fn sorted_inputs(inputs: [Assignment]) -> List<Assignment> fails Refusal {
 }
 
 fn sorted_outputs(outputs: [Assignment]) -> List<Assignment> fails Refusal {
+  claim succeeds == drives_each_bit_once(outputs)
+  claim if succeeds { is_permutation(result, outputs) }
+
   sorted = outputs.sorted_by(assignment => (assignment.module, assignment.bit))
   for i in 1..sorted.size {
     (a, b) = (sorted[i - 1], sorted[i])
@@ -117,4 +139,61 @@ fn sorted_outputs(outputs: [Assignment]) -> List<Assignment> fails Refusal {
   }
 
   sorted
+}
+
+// The claims are written in terms of these definitions, which are never compiled.
+
+pub spec fn is_sound(layout: Layout) -> Bool {
+  has_distinct_ids(layout.modules)
+    and (every a in layout.inputs { is_input_of(layout, a) })
+    and (every a in layout.outputs { is_output_of(layout, a) })
+    and feeds_each_address_once(layout.inputs)
+    and drives_each_bit_once(layout.outputs)
+}
+
+pub spec fn has_distinct_ids(modules: [Module]) -> Bool {
+  every j in 0..modules.size {
+    every i in 0..j { modules[i].id != modules[j].id }
+  }
+}
+
+pub spec fn is_input_of(layout: Layout, a: Assignment) -> Bool {
+  a.address + a.width <= layout.shape.input_words * 64 and any module in layout.modules {
+    module.id == a.module and a.bit + a.width <= module.input_bits
+  }
+}
+
+pub spec fn is_output_of(layout: Layout, a: Assignment) -> Bool {
+  a.address >= layout.shape.input_words * 64
+    and a.address + a.width <= (layout.shape.input_words + layout.shape.output_words) * 64
+    and any module in layout.modules {
+      module.id == a.module and a.bit + a.width <= module.output_bits
+    }
+}
+
+pub spec fn feeds_each_address_once(inputs: [Assignment]) -> Bool {
+  every j in 0..inputs.size {
+    every i in 0..j { not share_an_address(inputs[i], inputs[j]) }
+  }
+}
+
+pub spec fn drives_each_bit_once(outputs: [Assignment]) -> Bool {
+  every j in 0..outputs.size {
+    every i in 0..j { not share_a_module_bit(outputs[i], outputs[j]) }
+  }
+}
+
+pub spec fn share_an_address(a: Assignment, b: Assignment) -> Bool {
+  a.address < b.address + b.width and b.address < a.address + a.width
+}
+
+pub spec fn share_a_module_bit(a: Assignment, b: Assignment) -> Bool {
+  a.module == b.module and a.bit < b.bit + b.width and b.bit < a.bit + a.width
+}
+
+pub spec fn is_reordering(a: Layout, b: Layout) -> Bool {
+  a.shape == b.shape
+    and a.modules == b.modules
+    and is_permutation(a.inputs, b.inputs)
+    and is_permutation(a.outputs, b.outputs)
 }

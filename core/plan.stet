@@ -7,7 +7,7 @@
 import ./bits
 import ./bus { Bus, Fingerprint, ModuleId }
 import ./image { Image }
-import ./layout { Layout, Refusal, check }
+import ./layout { Layout, Refusal, check, is_reordering, is_sound }
 import ./transfer { Transfer }
 
 // Only a module that's present is read or driven. One that's mismatched has the right id but other
@@ -36,6 +36,9 @@ pub type Plan {
 // Checks a layout, and sets aside all the memory that it can need on any bus. This needs no mapper,
 // so it can run on another core while the cycles go on.
 pub fn Plan.compile(layout: Layout) -> Plan fails Refusal {
+  claim succeeds == is_sound(layout)
+  claim if succeeds { is_reordering(result.layout, layout) }
+
   checked = check(layout)
   var indexes = Map<ModuleId, Size>(), output_ranges = List<(Size, Size)>()
   for index, module in checked.modules {
