@@ -66,6 +66,7 @@ pub fn Mapper.begin_cycle(edit self, bus: Bus, edit image: Image) {
   claim @layout() == (old self).next_layout() and @next_layout() == @layout()
   claim never allocates
   claim never frees
+  claim terminates
 
   if @has_staged {
     edit staged = @spare else panic("a staged plan is in the spare")
@@ -84,6 +85,7 @@ pub fn Mapper.end_cycle(edit self, image: Image, edit bus: Bus) {
   claim @next_layout() == (old self).next_layout()
   claim never allocates
   claim never frees
+  claim terminates
 
   @active.write_outputs(image, edit bus)
   @is_in_cycle = false

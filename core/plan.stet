@@ -32,6 +32,14 @@ pub type Plan {
   inputs: Transfer,
   outputs: Transfer,
 }
+  // However a plan was made, no output bit of its layout has two drivers.
+  claim every i, a in @layout.outputs {
+    every j, b in @layout.outputs {
+      every bit in a.bit..a.bit + a.width {
+        i == j or a.module != b.module or not (b.bit <= bit < b.bit + b.width)
+      }
+    }
+  }
 
 // Checks a layout, and sets aside all the memory that it can need on any bus. This needs no mapper,
 // so it can run on another core while the cycles go on.
