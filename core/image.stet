@@ -6,6 +6,8 @@ import ./transfer { Transfer }
 // The size of an image, in 64-bit words. The inputs start at address 0, and the outputs follow
 // them.
 pub data Shape { input_words: Size, output_words: Size }
+  // Every address has to fit in a Size.
+  where input_words + output_words <= 1 << 50
 
 pub fn Shape.first_output(self) -> Size { @input_words * 64 }
 

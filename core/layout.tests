@@ -78,3 +78,14 @@ test "a layout is refused exactly when a bit has two sources" (wires: List<(Id, 
     expect (verdict(outputs: outputs) == "accepted") == driven.all((_, count) => count == 1)
   }
 }
+
+test "the largest shape can be checked without an overflow" {
+  largest = Shape { input_words: (1 << 50) - 1, output_words: 1 }
+  last = (1 << 56) - 1
+  expect check(Layout { shape: largest, modules, outputs: [wire(last, 1, 0, 1)] }) succeeds
+  expect check(Layout {
+    shape: largest,
+    modules,
+    outputs: [wire(last, 1, 0, 2)],
+  }) fails :outside_image(_, _)
+}
