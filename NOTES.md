@@ -11,3 +11,14 @@
 4. An output that the layout doesn't drive is off, and so is every output of a module that it doesn't recognize.
 5. Each cycle uses one layout from start to finish, and a refused replacement changes nothing.
 6. A transfer never allocates or frees memory, even when the layout or the bus has just changed.
+
+## Other rules
+- Two identical output assignments count as two places, and are refused.
+- A layout may leave out a module or an address that the last one had.
+- A new layout leaves the image's outputs as they are, so they reach their new modules in its first cycle.
+- If several plans are staged before a cycle begins, the last one is used.
+- Beginning a cycle before the last one has ended abandons that one. It sends nothing, so the modules keep their outputs.
+- A module that's pulled in mid-cycle keeps its inputs valid until that cycle ends, since they were read at its start.
+- An invalid input is 0 in `image.words`, and never its last reading.
+- A field's lowest bit is at its lowest address, in the image and in a module.
+- Until a plan has seen a bus, all of its modules have the status `missing`.
