@@ -45,7 +45,7 @@ demo/main.stet rewires an oven's cabinet as it runs. To see it: `stet build demo
 | `bus.plug`, `unplug`, `set_inputs`, `outputs` | Play the part of the cabinet. They go by position, which `bus.find(id)` looks up. |
 
 - **Modules are found by their ids.** Moving one, or fitting a spare with the same id and sizes, needs no new layout. Fitting another model, or moving a wire, does.
-- **A module is used only if it's certainly the right one.** If it's missing, has other sizes than the layout says, or shares its id with another on the bus, its inputs are invalid and its outputs are off. So are inputs and outputs that the layout doesn't assign.
+- **A module is used only if it's certainly the right one.** If it's missing, has other sizes than the layout says, or shares its id with another on the bus, its inputs are invalid and its outputs are off. Likewise, an input address that the layout doesn't assign is invalid, and a module output that it doesn't assign is off.
 - **A layout is refused** if it drives an output bit twice, feeds an address twice, lists a module twice, or has an assignment that isn't inside a listed module and the right part of the image. One source may go to several places.
 - **A mistake in the calling program panics:** an address outside the image, a write to an input, a value that's too wide for its field, an image of another shape, or ending a cycle that wasn't begun.
 
