@@ -106,6 +106,35 @@ test "two modules with one id are neither read nor driven" {
   expect rig.image.get_field(8, 8) == 0x22 and rig.outputs() == [0, 0xbb, 0]
 }
 
+test "an id that's shared is duplicated, whichever of its modules have the right sizes" {
+  impostor = Module { ..left, input_bits: 16 }
+  var rig = Rig.new([each(left, impostor), right, each(left, impostor)])
+  if each(false, true) { rig.bus.plug(3, left) }
+  rig.cycle()
+  expect rig.mapper.status(1) == :duplicated and rig.image.get(0) is none
+  expect rig.image.get_field(8, 8) == 0x22 and rig.outputs()[..3] == [0, 0xbb, 0]
+}
+
+test "a module that's swapped for one with a similar id is missed at once" {
+  var rig = Rig.new([left, right])
+  rig.cycle()
+  rig.bus.unplug(0)
+  rig.bus.plug(0, Module { ..left, id: each(0x101, 0x1_0001, 0x100_0001) })
+  rig.cycle()
+  expect rig.mapper.status(1) == :missing and rig.image.get(0) is none
+  expect rig.outputs() == [0, 0xbb]
+}
+
+test "a mapper is in a cycle from its beginning to its end" {
+  var rig = Rig.new([left, right])
+  expect not rig.mapper.is_in_cycle and rig.mapper.status(1) == :missing
+  rig.begin()
+  rig.mapper.stage(Plan.compile(layout))
+  expect rig.mapper.is_in_cycle
+  rig.end()
+  expect not rig.mapper.is_in_cycle
+}
+
 test "an empty layout runs on an empty bus" {
   nothing = Shape { input_words: 0, output_words: 0 }
   var mapper = Mapper.new(Plan.compile(Layout { shape: nothing, modules: [] }))

@@ -1,7 +1,7 @@
 // Compares the package with a model that looks up one bit at a time, as a cabinet is rewired at
 // random. The model keeps its own copy of every bit, and knows nothing of words or frames.
 
-import imagemap { Assignment, Bus, Image, Layout, Mapper, Module, Plan, Shape }
+import imagemap { Assignment, Bus, Image, Layout, Mapper, Module, Plan, Shape, Status }
 import random { Rng }
 
 const shape = Shape { input_words: 5, output_words: 4 }
@@ -11,6 +11,15 @@ const bit_count = 576
 data Device { module: Module, inputs: List<Bool>, outputs: List<Bool> }
 
 type Model { running: Layout, next: Layout, devices: List<Device>, image: List<Bool?> }
+
+fn Model.status(self, id: u32) -> Status? {
+  listed = try @running.modules.first_where(module => module.id == id)
+  match @devices.filter(device => device.module.id == id) {
+    [] => :missing
+    [only] => if only.module == listed { :present } else { :mismatched }
+    else => :duplicated
+  }
+}
 
 fn Model.recognizes(self, module: Module) -> Bool {
   @running.modules.has(module) and @devices.count(other => other.module.id == module.id) == 1
@@ -75,6 +84,7 @@ const catalog: List<Module> = [
 const misfits: List<Module> = [
   Module { id: 0, input_bits: 8, output_bits: 9 },
   Module { id: 4, input_bits: 13, output_bits: 13 },
+  Module { id: 0x105, input_bits: 64, output_bits: 64 },
 ]
 
 fn pick<T: Copy>(edit rng: Rng, items: [T]) -> T { rng.choice(items) else panic("no items") }
@@ -191,6 +201,8 @@ fn World.compare(self) {
   for position, device in @model.devices {
     for bit, is_on in device.outputs { expect (@bus.outputs(position, bit, 1) == 1) == is_on }
   }
+
+  for module in catalog + misfits { expect @mapper.status(module.id) == @model.status(module.id) }
 }
 
 test "every bit agrees with a plain model, as modules and layouts come and go" (seed: Int) {
