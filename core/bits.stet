@@ -153,3 +153,7 @@ proof fn bits_of_merge(word: u64, mask: u64, value: u64) {
       == (has_bit(value, k) or (has_bit(word, k) and not has_bit(mask, k)))
   }
 }
+
+pub proof fn same_bits_are_equal(a: u64, b: u64) {
+  claim (a == b) == every k in 0..64 { has_bit(a, k) == has_bit(b, k) } by bits
+}

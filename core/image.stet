@@ -1,6 +1,6 @@
 // The process image, which is all that a controller's program sees of the hardware.
 
-import ./bits { Width }
+import ./bits { Width, bit_at }
 import ./transfer { Transfer }
 
 // The size of an image, in 64-bit words. The inputs start at address 0, and the outputs follow
@@ -21,9 +21,29 @@ pub type Image {
   // A bit for each address, which is 1 if the address has a value. An output always has one.
   pub readonly valid: List<u64>,
 }
+  claim @words.size == @shape.input_words + @shape.output_words and @valid.size == @words.size
+  claim every address in @shape.first_output()..@shape.bit_count() { bit_at(@valid, address) }
+  // A program can't change an input, or make one valid.
+  claim every pub method except [load_inputs] {
+    @shape == (old self).shape
+      and @valid == (old self).valid
+      and every address in 0..@shape.first_output() {
+        bit_at(@words, address) == bit_at((old self).words, address)
+      }
+  }
+
+// What a program reads at an address, for claims.
+pub spec fn Image.value_at(self, address: Int) -> Bool? {
+  if bit_at(@valid, address) { bit_at(@words, address) } else { none }
+}
 
 // Returns an image whose inputs are all invalid, and whose outputs are all off.
 pub fn Image.new(shape: Shape) -> Image {
+  claim result.shape == shape
+  claim every address in 0..shape.bit_count() {
+    result.value_at(address) == if address < shape.first_output() { none } else { false }
+  }
+
   size = shape.input_words + shape.output_words
   var valid = List.filled(size, u64(0))
   bits.set_range(edit valid, shape.first_output(), shape.output_words * 64)
@@ -31,19 +51,36 @@ pub fn Image.new(shape: Shape) -> Image {
 }
 
 // Returns the bit at an address, or none if it's an invalid input.
-pub fn Image.get(self, address: Size) -> Bool? { (try @get_field(address, 1)) == 1 }
+pub fn Image.get(self, address: Size) -> Bool? {
+  claim result == @value_at(address)
+
+  (try @get_field(address, 1)) == 1
+}
 
 // Returns `width` bits as a number whose lowest bit is the one at `address`, or none if any of them
 // is an invalid input.
 pub fn Image.get_field(self, address: Size, width: Width) -> u64? {
   require address + width <= @shape.bit_count()
+  claim (result is not none) == every at in address..address + width { @value_at(at) is not none }
+  claim if result is some(value) {
+    every k in 0..64 {
+      has_bit(value, k) == (k < width and @value_at(address + k) == true)
+    }
+  }
 
+  claim never panics
+
+  proof bits.same_bits_are_equal(bits.read_field(@valid, address, width), bits.low_mask(width))
   if bits.read_field(@valid, address, width) != bits.low_mask(width) { return none }
   bits.read_field(@words, address, width)
 }
 
 // Sets an output, which keeps its value until it's set again.
 pub fn Image.set(edit self, address: Size, is_on: Bool) {
+  claim every at in 0..@shape.bit_count() {
+    @value_at(at) == if at == address { is_on } else { (old self).value_at(at) }
+  }
+
   @set_field(address, 1, if is_on { 1 } else { 0 })
 }
 
@@ -51,6 +88,16 @@ pub fn Image.set(edit self, address: Size, is_on: Bool) {
 pub fn Image.set_field(edit self, address: Size, width: Width, value: u64) {
   require @shape.first_output() <= address, address + width <= @shape.bit_count()
   require value <= bits.low_mask(width)
+  claim every at in 0..@shape.bit_count() {
+    @value_at(at)
+      == if address <= at < address + width {
+        has_bit(value, at - address)
+      } else {
+        (old self).value_at(at)
+      }
+  }
+
+  claim never panics
 
   bits.write_field(edit @words, address, width, value)
 }
