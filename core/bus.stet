@@ -5,7 +5,8 @@
 // Hiding that from programs is the mapper's job.
 
 import sha256
-import ./bits { Width }
+import ./bits { Width, bit_at }
+import ./transfer { Transfer }
 
 // The number that's set on a module, like a station address. It doesn't depend on its position.
 pub type ModuleId = u32
@@ -20,19 +21,60 @@ pub type Fingerprint = [u8; 32]
 pub type Bus {
   // In their order along the bus. An index into this list is a module's position.
   pub readonly modules: List<Module>,
-  internal offsets: List<Offsets>,
+  internal readonly offsets: List<Offsets>,
   // A hash of `modules`. It lets a mapper notice a change in constant time, and unlike a counter,
   // it also works if the mapper is given another Bus.
-  internal fingerprint: Fingerprint,
-  internal input_frame: List<u64>,
-  internal output_frame: List<u64>,
+  internal readonly fingerprint: Fingerprint,
+  internal readonly input_frame: List<u64>,
+  internal readonly output_frame: List<u64>,
 }
+  claim @offsets.size == @modules.size
+  claim every at, offsets in @offsets {
+    offsets.input == input_start(@modules, at) and offsets.output == output_start(@modules, at)
+  }
+  // Each module's bits are inside the frames, and come before the next one's.
+  claim every at, module in @modules {
+    @offsets[at].input + module.input_bits <= @input_frame.size * 64
+      and @offsets[at].output + module.output_bits <= @output_frame.size * 64
+  }
+  claim every later in 0..@modules.size {
+    every at in 0..later {
+      @offsets[at].input + @modules[at].input_bits <= @offsets[later].input
+        and @offsets[at].output + @modules[at].output_bits <= @offsets[later].output
+    }
+  }
 
 // Returns a bus with these modules in this order, and all of their bits off. As in a real cabinet,
 // nothing stops two modules from having the same id.
 pub fn Bus.new(take modules: List<Module>) -> Bus {
+  claim result.modules == modules
+  claim every at, module in modules {
+    (every bit in 0..module.input_bits { not result.input_at(at, bit) })
+      and (every bit in 0..module.output_bits { not result.output_at(at, bit) })
+  }
+
   var offsets = List<Offsets>(), end = Offsets { input: 0, output: 0 }, hash = sha256.Sha256.new()
-  for module in modules {
+  for position, module in modules {
+    invariant offsets.size == position
+    invariant end.input == input_start(modules, position)
+      and end.output == output_start(modules, position)
+    invariant every at in 0..position {
+      offsets[at].input == input_start(modules, at)
+        and offsets[at].output == output_start(modules, at)
+    }
+
+    invariant every at in 0..position {
+      offsets[at].input + modules[at].input_bits <= end.input
+        and offsets[at].output + modules[at].output_bits <= end.output
+    }
+
+    invariant every later in 0..position {
+      every at in 0..later {
+        offsets[at].input + modules[at].input_bits <= offsets[later].input
+          and offsets[at].output + modules[at].output_bits <= offsets[later].output
+      }
+    }
+
     offsets.push(end)
     end.input += module.input_bits
     end.output += module.output_bits
@@ -56,6 +98,7 @@ pub fn Bus.find(self, id: ModuleId) -> Size? { @modules.find_where(module => mod
 // Inserts a module with all of its bits off. The other modules keep theirs.
 pub fn Bus.plug(edit self, position: Size, module: Module) {
   require position <= @modules.size
+  claim @modules == (old @modules)[..position] + [module] + (old @modules)[position..]
 
   var next = Bus.new(@modules[..position] + [module] + @modules[position..])
   for from in 0..@modules.size {
@@ -68,6 +111,7 @@ pub fn Bus.plug(edit self, position: Size, module: Module) {
 // Removes a module and returns it. The other modules keep their bits.
 pub fn Bus.unplug(edit self, position: Size) -> ignorable Module {
   require position < @modules.size
+  claim result == (old @modules)[position] and @modules == (old @modules).without(position)
 
   module = @modules[position]
   var next = Bus.new(@modules[..position] + @modules[position + 1..])
@@ -97,6 +141,17 @@ fn Bus.copy_module_bits(edit self, source: Bus, from_position: Size, to_position
 pub fn Bus.set_inputs(edit self, position: Size, bit: Size, width: Width, value: u64) {
   require position < @modules.size, bit + width <= @modules[position].input_bits
   require value <= bits.low_mask(width)
+  claim @modules == old @modules and @output_frame == old @output_frame
+  claim every at, module in @modules {
+    every n in 0..module.input_bits {
+      @input_at(at, n)
+        == if at == position and bit <= n < bit + width {
+          has_bit(value, n - bit)
+        } else {
+          (old self).input_at(at, n)
+        }
+    }
+  }
 
   bits.write_field(edit @input_frame, @offsets[position].input + bit, width, value)
 }
@@ -104,6 +159,9 @@ pub fn Bus.set_inputs(edit self, position: Size, bit: Size, width: Width, value:
 // Returns `width` inputs of the module at a position, starting with its input `bit`.
 pub fn Bus.inputs(self, position: Size, bit: Size, width: Width) -> u64 {
   require position < @modules.size, bit + width <= @modules[position].input_bits
+  claim every k in 0..64 {
+    has_bit(result, k) == (k < width and @input_at(position, bit + k))
+  }
 
   bits.read_field(@input_frame, @offsets[position].input + bit, width)
 }
@@ -111,6 +169,50 @@ pub fn Bus.inputs(self, position: Size, bit: Size, width: Width) -> u64 {
 // Returns `width` outputs of the module at a position, starting with its output `bit`.
 pub fn Bus.outputs(self, position: Size, bit: Size, width: Width) -> u64 {
   require position < @modules.size, bit + width <= @modules[position].output_bits
+  claim every k in 0..64 {
+    has_bit(result, k) == (k < width and @output_at(position, bit + k))
+  }
 
   bits.read_field(@output_frame, @offsets[position].output + bit, width)
+}
+
+// Replaces every output on the bus.
+internal fn Bus.load_outputs(edit self, transfer: Transfer, words: [u64]) {
+  transfer.run(words, edit @output_frame)
+}
+
+// The claims are written in terms of these definitions, which are never compiled.
+
+// Whether an input of the module at a position is on.
+pub spec fn Bus.input_at(self, position: Int, bit: Int) -> Bool {
+  bit_at(@input_frame, input_start(@modules, position) + bit)
+}
+
+pub spec fn Bus.output_at(self, position: Int, bit: Int) -> Bool {
+  bit_at(@output_frame, output_start(@modules, position) + bit)
+}
+
+// A module's bits come after those of all the modules before it.
+pub spec fn input_start(modules: [Module], position: Int) -> Int {
+  opaque
+
+  claim result >= 0
+
+  if 0 < position <= modules.size {
+    input_start(modules, position - 1) + modules[position - 1].input_bits
+  } else {
+    0
+  }
+}
+
+pub spec fn output_start(modules: [Module], position: Int) -> Int {
+  opaque
+
+  claim result >= 0
+
+  if 0 < position <= modules.size {
+    output_start(modules, position - 1) + modules[position - 1].output_bits
+  } else {
+    0
+  }
 }

@@ -80,7 +80,7 @@ internal fn Plan.read_inputs(edit self, bus: Bus, edit image: Image) {
 
 internal fn Plan.write_outputs(edit self, image: Image, edit bus: Bus) {
   @link(bus)
-  @outputs.run(image.words, edit bus.output_frame)
+  bus.load_outputs(@outputs, image.words)
 }
 
 // Builds the transfers for a bus, unless that's been done. A cycle does this itself when it has to,
