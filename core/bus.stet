@@ -28,6 +28,7 @@ pub type Bus {
   internal readonly input_frame: List<u64>,
   internal readonly output_frame: List<u64>,
 }
+  claim @fingerprint == hash_of(@modules)
   claim @offsets.size == @modules.size
   claim every at, offsets in @offsets {
     offsets.input == input_start(@modules, at) and offsets.output == output_start(@modules, at)
@@ -56,6 +57,7 @@ pub fn Bus.new(take modules: List<Module>) -> Bus {
   var offsets = List<Offsets>(), end = Offsets { input: 0, output: 0 }, hash = sha256.Sha256.new()
   for position, module in modules {
     invariant offsets.size == position
+    invariant hash.has_input(encoding(modules[..position]))
     invariant end.input == input_start(modules, position)
       and end.output == output_start(modules, position)
     invariant every at in 0..position {
@@ -78,11 +80,11 @@ pub fn Bus.new(take modules: List<Module>) -> Bus {
     offsets.push(end)
     end.input += module.input_bits
     end.output += module.output_bits
-    hash.add(module.id.le_bytes())
-    hash.add(u64(module.input_bits).le_bytes())
-    hash.add(u64(module.output_bits).le_bytes())
+    add_to_hash(edit hash, module, proof_only(encoding(modules[..position])))
+    prove modules[..position + 1][..position] == modules[..position]
   }
 
+  proof hash.digest_matches_spec(encoding(modules))
   Bus {
     modules,
     offsets,
@@ -90,6 +92,23 @@ pub fn Bus.new(take modules: List<Module>) -> Bus {
     input_frame: bits.zeros(end.input),
     output_frame: bits.zeros(end.output),
   }
+}
+
+fn add_to_hash(edit hash: sha256.Sha256, module: Module, so_far: ProofOnly<List<u8>>) {
+  proved require hash.has_input(so_far), so_far.size < 1 << 59
+  claim hash.has_input(so_far + module_bytes(module))
+
+  (id, inputs, outputs) =
+    (module.id.le_bytes(), u64(module.input_bits).le_bytes(), u64(module.output_bits).le_bytes())
+  spec first = hash
+  hash.add(id)
+  proof hash.add_appends_input(first, so_far, id)
+  spec second = hash
+  hash.add(inputs)
+  proof hash.add_appends_input(second, so_far + id, inputs)
+  spec third = hash
+  hash.add(outputs)
+  proof hash.add_appends_input(third, so_far + id + inputs, outputs)
 }
 
 // Returns the position of the first module that has this id.
@@ -215,4 +234,49 @@ pub spec fn output_start(modules: [Module], position: Int) -> Int {
   } else {
     0
   }
+}
+
+pub spec fn hash_of(modules: [Module]) -> [u8] {
+  opaque
+  sha256.sha256_of(encoding(modules))
+}
+
+spec fn encoding(modules: [Module]) -> [u8] {
+  claim result.size == modules.size * 20
+
+  last = modules.last() else return []
+  encoding(modules[..modules.size - 1]) + module_bytes(last)
+}
+
+spec fn module_bytes(module: Module) -> [u8] {
+  claim result.size == 20
+
+  module.id.le_bytes() + u64(module.input_bits).le_bytes() + u64(module.output_bits).le_bytes()
+}
+
+// So two buses with different modules only share a fingerprint if SHA-256 has a collision.
+pub proof fn different_modules_hash_different_bytes(a: [Module], b: [Module]) {
+  require encoding(a) == encoding(b)
+  claim a == b
+
+  if a.size > 0 {
+    last = a.size - 1
+    prove encoding(a)[..last * 20] == encoding(a[..last])
+    prove encoding(b)[..last * 20] == encoding(b[..last])
+    prove encoding(a)[last * 20..] == module_bytes(a[last])
+    prove encoding(b)[last * 20..] == module_bytes(b[last])
+    different_modules_hash_different_bytes(a[..last], b[..last])
+    bytes_identify_a_module(a[last], b[last])
+  }
+}
+
+proof fn bytes_identify_a_module(a: Module, b: Module) {
+  require module_bytes(a) == module_bytes(b)
+  claim a == b
+
+  prove a.id.le_bytes() == module_bytes(a)[..4] and b.id.le_bytes() == module_bytes(b)[..4]
+  prove u64(a.input_bits).le_bytes() == module_bytes(a)[4..12]
+    and u64(b.input_bits).le_bytes() == module_bytes(b)[4..12]
+  prove u64(a.output_bits).le_bytes() == module_bytes(a)[12..]
+    and u64(b.output_bits).le_bytes() == module_bytes(b)[12..]
 }
