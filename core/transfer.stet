@@ -3,7 +3,9 @@
 // A Transfer gets all of its memory when it's made. It can then be rebuilt and run any number of
 // times without the heap.
 
-import ./bits
+part proofs/transfer
+
+import ./bits { bit_at }
 
 const hash_count = 256
 
@@ -19,7 +21,7 @@ type MaskedMove { from: Size, rotation: Shift, to: Size, mask: u64 }
 type Span { from: Size = 0, to: Size = 0, width: Size = 0 }
 
 // Only the first `copy_count` copies and `move_count` moves are in use.
-pub type Transfer {
+type Steps {
   copies: List<WordCopy>,
   copy_count: Size = 0,
   // In order of their destinations.
@@ -28,75 +30,156 @@ pub type Transfer {
   // The destination of the latest move with each hash. It only rules out searches, so an entry
   // that's left over from an earlier build does no harm.
   latest_by_hash: List<Size> = List.filled(hash_count, 0),
-  // What has been added but isn't in the lists yet, because the next span may continue it.
-  open: Span = Span {},
 }
+
+pub type Transfer {
+  steps: Steps,
+  // What has been added but has no steps yet, because the next span may continue it.
+  open: Span = Span {},
+  // For each destination bit up to the end of the last span, its source bit, or -1 in a gap.
+  sources: ProofOnly<List<Int>> = proof_only([]),
+}
+  claim @sources.size == @open.to + @open.width and @open.is_in(@sources)
+  claim @steps.carry(@sources, @open.to)
+
+// The source bit that the spans give to a destination bit, or -1 if they give it none.
+pub spec fn Transfer.source(self, to: Int) -> Int { source_in(@sources, to) }
+
+// Where the last span's destination ends.
+pub spec fn Transfer.end(self) -> Int { @sources.size }
+
+pub spec fn Transfer.is_finished(self) -> Bool { @open.width == 0 }
 
 // Returns an empty transfer with room for spans of these widths, wherever they start.
 pub fn Transfer.new(widths: [Size]) -> Transfer {
+  claim result.end() == 0 and result.is_finished()
+
   // A span has at most two partial words, and each comes from at most two source words.
   most_moves = widths.sum(width => min(width, 4))
   most_copies = min(widths.size, widths.sum() / 64)
-  Transfer {
+  steps = Steps {
     copies: List.filled(most_copies, WordCopy { from: 0, shift: 0, to: 0, count: 0 }),
     moves: List.filled(most_moves, MaskedMove { from: 0, rotation: 0, to: 0, mask: 0 }),
   }
+
+  Transfer { steps }
 }
 
 // To rebuild a transfer, call `clear`, then `add` for each span, and then `finish`.
 pub fn Transfer.clear(edit self) {
-  @copy_count = 0
-  @move_count = 0
+  claim @end() == 0
+
+  @steps.copy_count = 0
+  @steps.move_count = 0
   @open = Span {}
+  @sources = proof_only([])
 }
 
 // Spans have to be added in order of their destinations, which can't overlap.
 pub fn Transfer.add(edit self, from: Size, to: Size, width: Size) {
   require to >= @open.to + @open.width
+  claim @end() == to + width
+  claim every bit in 0..@end() {
+    @source(bit) == if bit >= to { from + bit - to } else { (old self).source(bit) }
+  }
 
+  spec before = @sources
+  spec after = with_span(before, from, to, width)
   if from == @open.from + @open.width and to == @open.to + @open.width {
+    proof @steps.still_carry(before, @open.to, after, @open.to)
     @open.width += width
   } else {
-    @compile(@open)
+    @steps.compile(@open, @sources)
+    proof @steps.still_carry(before, before.size, after, to)
     @open = Span { from, to, width }
   }
+
+  @sources = proof_only(after)
 }
 
 pub fn Transfer.finish(edit self) {
-  @compile(@open)
-  @open = Span {}
+  claim @is_finished() and @end() == (old self).end()
+  claim every bit in 0..@end() { @source(bit) == (old self).source(bit) }
+
+  @steps.compile(@open, @sources)
+  @open = Span { to: @open.to + @open.width }
 }
 
-fn Transfer.compile(edit self, span: Span) {
+fn Steps.compile(edit self, span: Span, sources: ProofOnly<List<Int>>) {
+  proved require span.is_in(sources), @carry(sources, span.to)
+  claim @carry(sources, span.to + span.width)
+
   var done: Size = 0
   while done < span.width {
+    invariant done <= span.width and @carry(sources, span.to + done)
+
     (from, to, left) = (span.from + done, span.to + done, span.width - done)
     if to % 64 == 0 and left >= 64 {
       count = left / 64
-      @copies[@copy_count] = WordCopy { from: from / 64, shift: u8(from % 64), to: to / 64, count }
-      @copy_count += 1
+      @add_copy(WordCopy { from: from / 64, shift: u8(from % 64), to: to / 64, count }, sources)
       done += count * 64
     } else {
       width = min(left, 64 - max(from % 64, to % 64))
-      rotation = u8((to - from).floor_mod(64))
-      mask = bits.low_mask(width) << (to % 64)
-      @add_move(MaskedMove { from: from / 64, rotation, to: to / 64, mask })
+      move = MaskedMove.new(from, to, width, sources)
+      @add_move(move, sources, proof_only(to), proof_only(to + width))
       done += width
     }
   }
 }
 
+inline fn Steps.add_copy(edit self, step: WordCopy, sources: ProofOnly<List<Int>>) {
+  spec end = (step.to + step.count) * 64
+  proved require @carry(sources, step.to * 64), step.is_right(sources, end)
+  claim @carry(sources, end)
+
+  @copies[@copy_count] = step
+  @copy_count += 1
+  proof carry_with_copy(old self, self, step, sources)
+}
+
+// Returns the move for some bits that are in one word at each end.
+inline fn MaskedMove.new(
+  from: Int,
+  to: Int,
+  width: Int,
+  sources: ProofOnly<List<Int>>,
+) -> MaskedMove {
+  proved require from >= 0, to >= 0, width > 0, max(from % 64, to % 64) + width <= 64
+  proved require every bit in to..to + width { source_in(sources, bit) == from + bit - to }
+  claim result.is_right(sources, to + width) and result.to == to / 64
+  claim every bit in to..to + width { result.covers(bit) }
+
+  rotation = u8((to - from).floor_mod(64))
+  mask = bits.low_mask(width) << (to % 64)
+  proof bits.bits_of_left_shift(bits.low_mask(width), to % 64)
+  prove mask == bits.low_mask(width) <<% (to % 64)
+  prove has_bit(mask, to % 64)
+  MaskedMove { from: from / 64, rotation, to: to / 64, mask }
+}
+
 // Bits that go the same distance between the same two words share a move, even if they aren't
 // neighbors.
-fn Transfer.add_move(edit self, move: MaskedMove) {
+fn Steps.add_move(
+  edit self,
+  move: MaskedMove,
+  sources: ProofOnly<List<Int>>,
+  start: ProofOnly<Int>,
+  end: ProofOnly<Int>,
+) {
+  proved require @carry(sources, start), move.is_next(sources, start, end)
+  claim @carry(sources, end)
+
   hash = (move.from * 67 + move.rotation) % hash_count
   if @latest_by_hash[hash] == move.to {
     // This is short, since a word has at most 64 moves.
     for i in reverse 0..@move_count {
-      edit earlier = @moves[i]
+      invariant self == old self
+
+      earlier = @moves[i]
       if earlier.to != move.to { break }
       if earlier.from == move.from and earlier.rotation == move.rotation {
-        earlier.mask |= move.mask
+        @moves[i].mask |= move.mask
+        proof carry_with_shared_move(old self, self, i, move, sources, start, end)
         return
       }
     }
@@ -105,54 +188,148 @@ fn Transfer.add_move(edit self, move: MaskedMove) {
   @latest_by_hash[hash] = move.to
   @moves[@move_count] = move
   @move_count += 1
+  proof carry_with_move(old self, self, move, sources, start, end)
 }
 
 // Overwrites all of `to`. A bit that no span covers becomes 0.
 pub fn Transfer.run(self, from: [u64], edit to: [u64]) {
+  claim if @is_finished() {
+    every bit in 0..to.size * 64 { bit_at(to, bit) == bit_at(from, @source(bit)) }
+  }
+
   to.fill(0)
-  run_copies(@copies[..@copy_count], from, edit to)
-  run_moves(@moves[..@move_count], from, edit to)
+  prove every bit in 0..to.size * 64 { not bit_at(to, bit) }
+  run_copies(@steps.copies[..@steps.copy_count], from, edit to, @sources, proof_only(@open.to))
+  run_moves(@steps.moves[..@steps.move_count], from, edit to, @sources, proof_only(@open.to))
 }
 
-fn run_copies(copies: [WordCopy], from: [u64], edit to: [u64]) {
-  for step in copies {
-    edit words = to[step.to..step.to + step.count]
-    if step.shift == 0 {
-      words.copy_from(from[step.from..step.from + step.count])
-    } else {
-      copy_shifted(from[step.from..step.from + step.count + 1], step.shift, edit words)
+fn run_copies(
+  copies: [WordCopy],
+  from: [u64],
+  edit to: [u64],
+  sources: ProofOnly<List<Int>>,
+  end: ProofOnly<Int>,
+) {
+  proved require every step in copies { step.is_right(sources, end) }
+  claim every bit in 0..to.size * 64 {
+    bit_at(to, bit)
+      == if is_copied(copies, bit) {
+        bit_at(from, source_in(sources, bit))
+      } else {
+        bit_at(old to, bit)
+      }
+  }
+
+  claim every word in 0..to.size {
+    to[word] == (old to)[word] or any step in copies { step.to <= word < step.to + step.count }
+  }
+
+  for at, step in copies {
+    invariant every bit in 0..to.size * 64 {
+      bit_at(to, bit)
+        == if is_copied(copies[..at], bit) {
+          bit_at(from, source_in(sources, bit))
+        } else {
+          bit_at(old to, bit)
+        }
     }
+
+    invariant every word in 0..to.size {
+      to[word] == (old to)[word] or any step in copies { step.to <= word < step.to + step.count }
+    }
+
+    step.run(from, edit to)
+  }
+}
+
+inline fn WordCopy.run(self, from: [u64], edit to: [u64]) {
+  claim every bit in 0..to.size * 64 {
+    bit_at(to, bit) == if @covers(bit) { bit_at(from, @source(bit)) } else { bit_at(old to, bit) }
+  }
+
+  claim every word in 0..to.size { to[word] == (old to)[word] or @to <= word < @to + @count }
+
+  edit words = to[@to..@to + @count]
+  if @shift == 0 {
+    words.copy_from(from[@from..@from + @count])
+  } else {
+    copy_shifted(from[@from..@from + @count + 1], @shift, edit words)
   }
 }
 
 inline fn copy_shifted(from: [u64], shift: Shift, edit to: [u64]) {
   require from.size == to.size + 1, shift > 0
+  claim every bit in 0..to.size * 64 { bit_at(to, bit) == bit_at(from, bit + shift) }
 
-  for i in 0..to.size { to[i] = (from[i] >> shift) | (from[i + 1] <<% (64 - shift)) }
-}
+  for i in 0..to.size {
+    invariant every bit in 0..i * 64 { bit_at(to, bit) == bit_at(from, bit + shift) }
 
-// Each word is gathered in a register, so a move never waits to read back what the last one stored.
-fn run_moves(moves: [MaskedMove], from: [u64], edit to: [u64]) {
-  var word: u64 = 0, index = 0
-  for move in moves {
-    kept = if move.to == index { word } else { 0 }
-    word = kept | (from[move.from].rotate_left(move.rotation) & move.mask)
-    index = move.to
-    to[index] = word
+    proof bits_of_joined_words(from[i], from[i + 1], shift)
+    to[i] = (from[i] >> shift) | (from[i + 1] <<% (64 - shift))
   }
 }
 
-pub fn Transfer.step_count(self) -> Size { @copy_count + @move_count }
+// Each word is gathered in a register, so a move never waits to read back what the last one stored.
+fn run_moves(
+  moves: [MaskedMove],
+  from: [u64],
+  edit to: [u64],
+  sources: ProofOnly<List<Int>>,
+  end: ProofOnly<Int>,
+) {
+  proved require are_in_order(moves)
+  proved require every move in moves {
+    move.is_right(sources, end) and (move.to >= to.size or to[move.to] == 0)
+  }
+
+  claim every bit in 0..to.size * 64 {
+    bit_at(to, bit)
+      == if is_moved(moves, bit) {
+        bit_at(from, source_in(sources, bit))
+      } else {
+        bit_at(old to, bit)
+      }
+  }
+
+  var word: u64 = 0, index = 0
+  for at, move in moves {
+    invariant if at == 0 {
+      word == 0 and index == 0 and to == old to
+    } else {
+      index == moves[at - 1].to and index < to.size and word == to[index]
+    }
+
+    invariant every later in index + 1..to.size { to[later] == (old to)[later] }
+    invariant every bit in 0..to.size * 64 {
+      bit_at(to, bit)
+        == if is_moved(moves[..at], bit) {
+          bit_at(from, source_in(sources, bit))
+        } else {
+          bit_at(old to, bit)
+        }
+    }
+
+    kept = if move.to == index { word } else { 0 }
+    spec before = to
+    word = kept | (from[move.from].rotate_left(move.rotation) & move.mask)
+    index = move.to
+    to[index] = word
+    prove kept == before[index]
+    proof bits_after_move(move, from, before, to, sources, end)
+  }
+}
+
+pub fn Transfer.step_count(self) -> Size { @steps.copy_count + @steps.move_count }
 
 // Returns a line for each step, in which the two blocks are called `from` and `to`.
 pub fn Transfer.listing(self, from: Str, to: Str) -> Text {
   var text = ""
-  for step in @copies[..@copy_count] {
+  for step in @steps.copies[..@steps.copy_count] {
     words = "{to}[{step.to}..{step.to + step.count}]"
     text.add("{words} = {from}[{step.from}..] shifted right {step.shift}\n")
   }
 
-  for move in @moves[..@move_count] {
+  for move in @steps.moves[..@steps.move_count] {
     source = "{from}[{move.from}] rotated left {move.rotation}"
     text.add("{to}[{move.to}] |= {source}, mask 0x{move.mask.hex(16)}\n")
   }

@@ -82,6 +82,8 @@ test "no two moves could have been one" (seed: Int) {
   spans = List.filled_by(200, i => span(rng.below(8) * 128 * 64 + i, i, 1))
   expect_plain_result(spans, seed)
   transfer = compiled(spans)
-  keys = transfer.moves[..transfer.move_count].map(move => (move.from, move.rotation, move.to))
+  keys = transfer.steps.moves[..transfer.steps.move_count].map(
+    move => (move.from, move.rotation, move.to)
+  )
   expect Set.of(keys).size == keys.size
 }
