@@ -256,10 +256,9 @@ spec fn module_bytes(module: Module) -> [u8] {
 
 // So two buses with different modules only share a fingerprint if SHA-256 has a collision.
 pub proof fn different_modules_hash_different_bytes(a: [Module], b: [Module]) {
-  require encoding(a) == encoding(b)
-  claim a == b
+  claim a == b or encoding(a) != encoding(b)
 
-  if a.size > 0 {
+  if a.size > 0 and encoding(a) == encoding(b) {
     last = a.size - 1
     prove encoding(a)[..last * 20] == encoding(a[..last])
     prove encoding(b)[..last * 20] == encoding(b[..last])
@@ -279,4 +278,9 @@ proof fn bytes_identify_a_module(a: Module, b: Module) {
     and u64(b.input_bits).le_bytes() == module_bytes(b)[4..12]
   prove u64(a.output_bits).le_bytes() == module_bytes(a)[12..]
     and u64(b.output_bits).le_bytes() == module_bytes(b)[12..]
+}
+
+// Two different lists of modules have the same SHA-256. Nobody has ever found such a pair.
+pub spec fn is_hash_collision(a: [Module], b: [Module]) -> Bool {
+  encoding(a) != encoding(b) and hash_of(a) == hash_of(b)
 }

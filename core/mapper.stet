@@ -1,9 +1,10 @@
 // Runs a plan in every cycle, and changes plans only between cycles.
 
-import ./bus { Bus, ModuleId }
+import ./bus { Bus, Module, ModuleId, is_hash_collision }
 import ./image { Image, Shape }
 import ./layout { Layout }
 import ./plan { Plan, Status }
+import ./promises { is_status }
 
 pub type Mapper {
   active: Plan,
@@ -18,6 +19,19 @@ pub type Mapper {
   }
   // Only the start of a cycle changes the layout.
   claim every pub method except [begin_cycle] { @layout() == (old self).layout() }
+  // Only a transfer changes the steps and statuses, or whether a cycle is under way.
+  claim every pub method except [begin_cycle, end_cycle] {
+    identical(@active, old @active) and @is_in_cycle == old @is_in_cycle
+  }
+
+// The modules that the steps were last built for.
+pub spec fn Mapper.seen_modules(self) -> [Module] { @active.seen_modules() }
+
+// The steps were built for other modules, whose list has the same SHA-256 as this bus's. It's the
+// one exception to the claims about a cycle.
+pub spec fn Mapper.is_fooled_by(self, bus: Bus) -> Bool {
+  is_hash_collision(@seen_modules(), bus.modules)
+}
 
 // A replacement can't resize the image, since programs rely on its addresses.
 pub data WrongShape { running: Shape, offered: Shape }
@@ -32,7 +46,12 @@ fn describe(shape: Shape) -> Text {
   "{shape.input_words} input and {shape.output_words} output words"
 }
 
-pub fn Mapper.new(take plan: Plan) -> Mapper { Mapper { active: plan } }
+pub fn Mapper.new(take plan: Plan) -> Mapper {
+  claim result.layout() == plan.layout and result.next_layout() == plan.layout
+  claim not result.is_in_cycle
+
+  Mapper { active: plan }
+}
 
 // The layout of the current cycle, or between cycles, of the last one.
 pub fn Mapper.layout(self) -> read Layout { @active.layout }
@@ -64,6 +83,8 @@ pub fn Mapper.stage(edit self, take plan: Plan) fails WrongShape {
 pub fn Mapper.begin_cycle(edit self, bus: Bus, edit image: Image) {
   require image.shape == @shape()
   claim @layout() == (old self).next_layout() and @next_layout() == @layout()
+  claim @is_in_cycle
+  claim @is_fooled_by(bus) or @seen_modules() == bus.modules
   claim never allocates
   claim never frees
   claim terminates
@@ -83,6 +104,8 @@ pub fn Mapper.begin_cycle(edit self, bus: Bus, edit image: Image) {
 pub fn Mapper.end_cycle(edit self, image: Image, edit bus: Bus) {
   require @is_in_cycle, image.shape == @shape()
   claim @next_layout() == (old self).next_layout()
+  claim old @is_in_cycle and not @is_in_cycle
+  claim @is_fooled_by(bus) or @seen_modules() == bus.modules
   claim never allocates
   claim never frees
   claim terminates
@@ -92,7 +115,11 @@ pub fn Mapper.end_cycle(edit self, image: Image, edit bus: Bus) {
 }
 
 // Says what the last transfer found of a module, or returns none if the layout doesn't list it.
-pub fn Mapper.status(self, id: ModuleId) -> Status? { @active.status(id) }
+pub fn Mapper.status(self, id: ModuleId) -> Status? {
+  claim is_status(@layout(), @seen_modules(), id, result)
+
+  @active.status(id)
+}
 
 // The number of copies and masked moves that a cycle runs, on the bus as it was last seen.
 pub fn Mapper.step_count(self) -> Size { @active.step_count() }

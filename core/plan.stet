@@ -4,10 +4,16 @@
 // `compile` does all that can fail or allocate, and `link` builds the transfers in the room that it
 // set aside, whenever the bus isn't the one that they were built for.
 
+part proofs/plan
+
 import ./bits
-import ./bus { Bus, Fingerprint, ModuleId }
+import ./bus {
+  Bus, Fingerprint, Module, ModuleId, different_modules_hash_different_bytes, hash_of,
+  is_hash_collision,
+}
 import ./image { Image }
 import ./layout { Layout, Refusal, check, is_reordering, is_sound }
+import ./promises { is_alone, is_status, is_status_of }
 import ./transfer { Transfer }
 
 // Only a module that's present is read or driven. One that's mismatched has the right id but other
@@ -27,6 +33,7 @@ pub type Plan {
   output_ranges: List<(Size, Size)>,
   // The bus that the remaining fields were built for.
   linked_to: Fingerprint?,
+  seen: ProofOnly<List<Module>>,
   placements: List<Placement>,
   valid_inputs: List<u64>,
   inputs: Transfer,
@@ -40,16 +47,25 @@ pub type Plan {
       }
     }
   }
+  claim is_sound(@layout) and is_index_of(@indexes, @layout.modules)
+  claim are_placements(@placements, @layout.modules, @seen)
+  claim if @linked_to is some(fingerprint) { fingerprint == hash_of(@seen) }
+
+// The modules that were on the bus when the plan was last linked, or none if it never was.
+pub spec fn Plan.seen_modules(self) -> [Module] { @seen }
 
 // Checks a layout, and sets aside all the memory that it can need on any bus. This needs no mapper,
 // so it can run on another core while the cycles go on.
 pub fn Plan.compile(layout: Layout) -> Plan fails Refusal {
   claim succeeds == is_sound(layout)
   claim if succeeds { is_reordering(result.layout, layout) }
+  claim if succeeds { result.seen_modules() == [] }
 
   checked = check(layout)
   var indexes = Map<ModuleId, Size>(), output_ranges = List<(Size, Size)>()
   for index, module in checked.modules {
+    invariant is_index_of(indexes, checked.modules[..index])
+
     indexes[module.id] = index
     start = checked.outputs.partition_point(assignment => assignment.module < module.id)
     end = checked.outputs.partition_point(assignment => assignment.module <= module.id)
@@ -65,6 +81,7 @@ pub fn Plan.compile(layout: Layout) -> Plan fails Refusal {
     input_modules,
     output_ranges,
     linked_to: none,
+    seen: proof_only([]),
     placements: List.filled(checked.modules.size, :absent(:missing)),
     valid_inputs: List.filled(checked.shape.input_words, u64(0)),
     inputs: Transfer.new(checked.inputs.map(assignment => Size(assignment.width))),
@@ -86,8 +103,13 @@ internal fn Plan.write_outputs(edit self, image: Image, edit bus: Bus) {
 // Builds the transfers for a bus, unless that's been done. A cycle does this itself when it has to,
 // so call it only to spare a new plan's first cycle the time.
 pub fn Plan.link(edit self, bus: Bus) {
+  claim @layout == old @layout
+  claim @seen_modules() == bus.modules or is_hash_collision(@seen_modules(), bus.modules)
+
+  proof different_modules_hash_different_bytes(@seen, bus.modules)
   if @linked_to == bus.fingerprint { return }
 
+  @linked_to = none
   @place_modules(bus)
   @link_inputs(bus)
   @link_outputs(bus)
@@ -95,14 +117,31 @@ pub fn Plan.link(edit self, bus: Bus) {
 }
 
 fn Plan.place_modules(edit self, bus: Bus) {
+  proved require @linked_to is none
+  claim @seen == bus.modules
+
   @placements.fill(:absent(:missing))
   for position, module in bus.modules {
-    index = @indexes.get(module.id) else continue
-    @placements[index] = match @placements[index] {
-      :absent(:missing) if module == @layout.modules[index] => :at(position)
-      :absent(:missing) => :absent(:mismatched)
-      else => :absent(:duplicated)
+    invariant are_placements(@placements, @layout.modules, bus.modules[..position])
+
+    spec before = @placements
+    if @indexes.get(module.id) is some(index) {
+      @placements[index] =
+        @placements[index].after_finding(position, module == @layout.modules[index])
     }
+
+    proof placements_with_one_more(before, @placements, @layout.modules, bus.modules, position)
+  }
+
+  @seen = proof_only(bus.modules)
+}
+
+// Takes account of one more module with the right id.
+fn Placement.after_finding(self, position: Size, has_right_sizes: Bool) -> Placement {
+  match self {
+    :absent(:missing) if has_right_sizes => :at(position)
+    :absent(:missing) => :absent(:mismatched)
+    else => :absent(:duplicated)
   }
 }
 
@@ -135,6 +174,8 @@ fn Plan.link_outputs(edit self, bus: Bus) {
 }
 
 internal fn Plan.status(self, id: ModuleId) -> Status? {
+  claim is_status(@layout, @seen_modules(), id, result)
+
   match @placements[try @indexes.get(id)] {
     :at(_) => :present
     :absent(why) => why
