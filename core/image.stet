@@ -37,6 +37,12 @@ pub spec fn Image.value_at(self, address: Int) -> Bool? {
   if bit_at(@valid, address) { bit_at(@words, address) } else { none }
 }
 
+pub spec fn Image.has_outputs_of(self, other: Image) -> Bool {
+  @shape == other.shape and every address in @shape.first_output()..@shape.bit_count() {
+    @value_at(address) == other.value_at(address)
+  }
+}
+
 // Returns an image whose inputs are all invalid, and whose outputs are all off.
 pub fn Image.new(shape: Shape) -> Image {
   claim result.shape == shape
@@ -104,6 +110,15 @@ pub fn Image.set_field(edit self, address: Size, width: Width, value: u64) {
 
 // Replaces every input and its validity bit, and leaves the outputs alone.
 internal fn Image.load_inputs(edit self, transfer: Transfer, frame: [u64], valid: [u64]) {
+  proved require transfer.is_finished()
+  claim @shape == old @shape
+  claim every address in 0..@shape.first_output() {
+    bit_at(@words, address) == bit_at(frame, transfer.source(address))
+      and bit_at(@valid, address) == bit_at(valid, address)
+  }
+
+  claim @has_outputs_of(old self)
+
   transfer.run(frame, edit @words[..@shape.input_words])
   @valid[..@shape.input_words].copy_from(valid)
 }

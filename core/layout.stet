@@ -65,6 +65,7 @@ fn source(assignment: Assignment, address: Size) -> Text {
 pub fn check(layout: Layout) -> Layout fails Refusal {
   claim succeeds == is_sound(layout)
   claim if succeeds { is_reordering(result, layout) }
+  claim if succeeds { are_in_address_order(result.inputs) }
 
   modules = modules_by_id(layout.modules)
   for assignment in layout.inputs { check_assignment(layout.shape, modules, :input, assignment) }
@@ -117,7 +118,9 @@ fn check_assignment(
 // Once ranges are sorted by their starts, any overlap shows up between two neighbors.
 fn sorted_inputs(inputs: [Assignment]) -> List<Assignment> fails Refusal {
   claim succeeds == feeds_each_address_once(inputs)
-  claim if succeeds { is_permutation(result, inputs) }
+  claim if succeeds {
+    is_permutation(result, inputs) and are_in_address_order(result)
+  }
 
   sorted = inputs.sorted_by(assignment => assignment.address)
   for i in 1..sorted.size {
@@ -180,6 +183,12 @@ pub spec fn feeds_each_address_once(inputs: [Assignment]) -> Bool {
 pub spec fn drives_each_bit_once(outputs: [Assignment]) -> Bool {
   every j in 0..outputs.size {
     every i in 0..j { not share_a_module_bit(outputs[i], outputs[j]) }
+  }
+}
+
+pub spec fn are_in_address_order(inputs: [Assignment]) -> Bool {
+  every j in 0..inputs.size {
+    every i in 0..j { inputs[i].address + inputs[i].width <= inputs[j].address }
   }
 }
 

@@ -4,7 +4,7 @@ import ./bus { Bus, Module, ModuleId, is_hash_collision }
 import ./image { Image, Shape }
 import ./layout { Layout }
 import ./plan { Plan, Status }
-import ./promises { is_status }
+import ./promises { is_status, shows_inputs }
 
 pub type Mapper {
   active: Plan,
@@ -83,6 +83,8 @@ pub fn Mapper.stage(edit self, take plan: Plan) fails WrongShape {
 pub fn Mapper.begin_cycle(edit self, bus: Bus, edit image: Image) {
   require image.shape == @shape()
   claim @layout() == (old self).next_layout() and @next_layout() == @layout()
+  claim @is_fooled_by(bus) or shows_inputs(@layout(), bus, image)
+  claim image.has_outputs_of(old image)
   claim @is_in_cycle
   claim @is_fooled_by(bus) or @seen_modules() == bus.modules
   claim never allocates

@@ -6,14 +6,16 @@
 
 part proofs/plan
 
-import ./bits
+import ./bits { bit_at }
 import ./bus {
-  Bus, Fingerprint, Module, ModuleId, different_modules_hash_different_bytes, hash_of,
+  Bus, Fingerprint, Module, ModuleId, different_modules_hash_different_bytes, hash_of, input_start,
   is_hash_collision,
 }
 import ./image { Image }
-import ./layout { Layout, Refusal, check, is_reordering, is_sound }
-import ./promises { is_alone, is_status, is_status_of }
+import ./layout {
+  Assignment, Layout, Refusal, are_in_address_order, check, is_reordering, is_sound,
+}
+import ./promises { is_alone, is_recognized_at, is_status, is_status_of, is_supplied, shows_inputs }
 import ./transfer { Transfer }
 
 // Only a module that's present is read or driven. One that's mismatched has the right id but other
@@ -48,8 +50,11 @@ pub type Plan {
     }
   }
   claim is_sound(@layout) and is_index_of(@indexes, @layout.modules)
+  claim are_in_address_order(@layout.inputs) and are_input_modules(@input_modules, @layout)
+  claim @valid_inputs.size == @layout.shape.input_words
   claim are_placements(@placements, @layout.modules, @seen)
   claim if @linked_to is some(fingerprint) { fingerprint == hash_of(@seen) }
+  claim if @linked_to is not none { are_inputs_linked(@layout, @seen, @inputs, @valid_inputs) }
 
 // The modules that were on the bus when the plan was last linked, or none if it never was.
 pub spec fn Plan.seen_modules(self) -> [Module] { @seen }
@@ -91,6 +96,11 @@ pub fn Plan.compile(layout: Layout) -> Plan fails Refusal {
 }
 
 internal fn Plan.read_inputs(edit self, bus: Bus, edit image: Image) {
+  proved require image.shape == @layout.shape
+  claim @layout == old @layout and image.has_outputs_of(old image)
+  claim @seen_modules() == bus.modules or is_hash_collision(@seen_modules(), bus.modules)
+  claim if @seen_modules() == bus.modules { shows_inputs(@layout, bus, image) }
+
   @link(bus)
   image.load_inputs(@inputs, bus.input_frame, @valid_inputs)
 }
@@ -103,7 +113,7 @@ internal fn Plan.write_outputs(edit self, image: Image, edit bus: Bus) {
 // Builds the transfers for a bus, unless that's been done. A cycle does this itself when it has to,
 // so call it only to spare a new plan's first cycle the time.
 pub fn Plan.link(edit self, bus: Bus) {
-  claim @layout == old @layout
+  claim @layout == old @layout and @linked_to is not none
   claim @seen_modules() == bus.modules or is_hash_collision(@seen_modules(), bus.modules)
 
   proof different_modules_hash_different_bytes(@seen, bus.modules)
@@ -146,12 +156,31 @@ fn Placement.after_finding(self, position: Size, has_right_sizes: Bool) -> Place
 }
 
 fn Plan.link_inputs(edit self, bus: Bus) {
+  proved require @linked_to is none, @seen == bus.modules
+  claim are_inputs_linked(@layout, @seen, @inputs, @valid_inputs)
+
   @inputs.clear()
   @valid_inputs.fill(0)
   for i, assignment in @layout.inputs {
-    :at(position) = @placements[@input_modules[i]] else continue
+    invariant @valid_inputs.size == @layout.shape.input_words
+    invariant has_inputs_up_to(@layout, @seen, @inputs, i)
+    invariant marks_valid(@valid_inputs, @inputs)
+
+    spec before = @inputs
+    proof placement_is_recognition(
+      @layout,
+      @seen,
+      @input_modules[i],
+      @placements[@input_modules[i]],
+    )
+    :at(position) = @placements[@input_modules[i]] else {
+      proof inputs_with_one_skipped(@layout, @seen, @inputs, i)
+      continue
+    }
+
     @inputs.add(bus.offsets[position].input + assignment.bit, assignment.address, assignment.width)
     bits.set_range(edit @valid_inputs, assignment.address, assignment.width)
+    proof inputs_with_one_added(@layout, @seen, before, @inputs, i, position)
   }
 
   @inputs.finish()

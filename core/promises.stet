@@ -1,9 +1,50 @@
 // What a cycle has to do, in terms of a layout and the modules on a bus. The mapper's claims are
 // written in these terms. Nothing here is compiled, and nothing here knows of steps.
 
-import ./bus { Module, ModuleId }
+import ./bits { bit_at }
+import ./bus { Bus, Module, ModuleId }
+import ./image { Image }
 import ./layout { Layout }
 import ./plan { Status }
+
+// Each address shows the module input that the layout gives it, if that module is recognized. Every
+// other input address is invalid, and is 0 in the image's words.
+pub spec fn shows_inputs(layout: Layout, bus: Bus, image: Image) -> Bool {
+  (every a in layout.inputs {
+    every position in 0..bus.modules.size {
+      if is_recognized_at(layout, bus.modules, a.module, position) {
+        every address in a.address..a.address + a.width {
+          image.value_at(address) == bus.input_at(position, a.bit + address - a.address)
+        }
+      }
+    }
+  })
+    and every address in 0..layout.shape.input_words * 64 {
+      is_supplied(layout, bus.modules, address)
+        or (image.value_at(address) is none and not bit_at(image.words, address))
+    }
+}
+
+// The layout gives this address an input of a module that's recognized.
+pub spec fn is_supplied(layout: Layout, modules: [Module], address: Int) -> Bool {
+  any a in layout.inputs {
+    a.address <= address < a.address + a.width
+      and any position in 0..modules.size { is_recognized_at(layout, modules, a.module, position) }
+  }
+}
+
+// The module at this position is the only one with this id, and has the sizes that the layout
+// lists.
+pub spec fn is_recognized_at(
+  layout: Layout,
+  modules: [Module],
+  id: ModuleId,
+  position: Int,
+) -> Bool {
+  is_alone(modules, position)
+    and modules[position].id == id
+    and layout.modules.has(modules[position])
+}
 
 // No other module on the bus has the id of the one at this position.
 pub spec fn is_alone(modules: [Module], position: Int) -> Bool {

@@ -48,6 +48,13 @@ pub spec fn Transfer.source(self, to: Int) -> Int { source_in(@sources, to) }
 // Where the last span's destination ends.
 pub spec fn Transfer.end(self) -> Int { @sources.size }
 
+// This transfer is an earlier one with one more span.
+pub spec fn Transfer.adds_to(self, earlier: Transfer, from: Int, to: Int, width: Int) -> Bool {
+  @end() == to + width and every bit in 0..@end() {
+    @source(bit) == if bit >= to { from + bit - to } else { earlier.source(bit) }
+  }
+}
+
 pub spec fn Transfer.is_finished(self) -> Bool { @open.width == 0 }
 
 // Returns an empty transfer with room for spans of these widths, wherever they start.
@@ -78,10 +85,7 @@ pub fn Transfer.clear(edit self) {
 // Spans have to be added in order of their destinations, which can't overlap.
 pub fn Transfer.add(edit self, from: Size, to: Size, width: Size) {
   require to >= @open.to + @open.width
-  claim @end() == to + width
-  claim every bit in 0..@end() {
-    @source(bit) == if bit >= to { from + bit - to } else { (old self).source(bit) }
-  }
+  claim @adds_to(old self, from, to, width)
 
   spec before = @sources
   spec after = with_span(before, from, to, width)
