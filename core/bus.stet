@@ -197,6 +197,15 @@ pub fn Bus.outputs(self, position: Size, bit: Size, width: Width) -> u64 {
 
 // Replaces every output on the bus.
 internal fn Bus.load_outputs(edit self, transfer: Transfer, words: [u64]) {
+  proved require transfer.is_finished()
+  claim @differs_only_in_outputs(old self)
+  claim every position, module in @modules {
+    every bit in 0..module.output_bits {
+      @output_at(position, bit)
+        == bit_at(words, transfer.source(output_start(@modules, position) + bit))
+    }
+  }
+
   transfer.run(words, edit @output_frame)
 }
 
@@ -209,6 +218,10 @@ pub spec fn Bus.input_at(self, position: Int, bit: Int) -> Bool {
 
 pub spec fn Bus.output_at(self, position: Int, bit: Int) -> Bool {
   bit_at(@output_frame, output_start(@modules, position) + bit)
+}
+
+pub spec fn Bus.differs_only_in_outputs(self, other: Bus) -> Bool {
+  @modules == other.modules and @input_frame == other.input_frame
 }
 
 // A module's bits come after those of all the modules before it.

@@ -65,7 +65,9 @@ fn source(assignment: Assignment, address: Size) -> Text {
 pub fn check(layout: Layout) -> Layout fails Refusal {
   claim succeeds == is_sound(layout)
   claim if succeeds { is_reordering(result, layout) }
-  claim if succeeds { are_in_address_order(result.inputs) }
+  claim if succeeds {
+    are_in_address_order(result.inputs) and are_in_bit_order(result.outputs)
+  }
 
   modules = modules_by_id(layout.modules)
   for assignment in layout.inputs { check_assignment(layout.shape, modules, :input, assignment) }
@@ -133,7 +135,7 @@ fn sorted_inputs(inputs: [Assignment]) -> List<Assignment> fails Refusal {
 
 fn sorted_outputs(outputs: [Assignment]) -> List<Assignment> fails Refusal {
   claim succeeds == drives_each_bit_once(outputs)
-  claim if succeeds { is_permutation(result, outputs) }
+  claim if succeeds { is_permutation(result, outputs) and are_in_bit_order(result) }
 
   sorted = outputs.sorted_by(assignment => (assignment.module, assignment.bit))
   for i in 1..sorted.size {
@@ -189,6 +191,16 @@ pub spec fn drives_each_bit_once(outputs: [Assignment]) -> Bool {
 pub spec fn are_in_address_order(inputs: [Assignment]) -> Bool {
   every j in 0..inputs.size {
     every i in 0..j { inputs[i].address + inputs[i].width <= inputs[j].address }
+  }
+}
+
+pub spec fn are_in_bit_order(outputs: [Assignment]) -> Bool {
+  every j in 0..outputs.size {
+    every i in 0..j {
+      outputs[i].module < outputs[j].module
+        or (outputs[i].module == outputs[j].module
+          and outputs[i].bit + outputs[i].width <= outputs[j].bit)
+    }
   }
 }
 

@@ -4,7 +4,7 @@ import ./bus { Bus, Module, ModuleId, is_hash_collision }
 import ./image { Image, Shape }
 import ./layout { Layout }
 import ./plan { Plan, Status }
-import ./promises { is_status, shows_inputs }
+import ./promises { drives_outputs, is_status, shows_inputs }
 
 pub type Mapper {
   active: Plan,
@@ -106,6 +106,8 @@ pub fn Mapper.begin_cycle(edit self, bus: Bus, edit image: Image) {
 pub fn Mapper.end_cycle(edit self, image: Image, edit bus: Bus) {
   require @is_in_cycle, image.shape == @shape()
   claim @next_layout() == (old self).next_layout()
+  claim @is_fooled_by(bus) or drives_outputs((old self).layout(), image, bus)
+  claim bus.differs_only_in_outputs(old bus)
   claim old @is_in_cycle and not @is_in_cycle
   claim @is_fooled_by(bus) or @seen_modules() == bus.modules
   claim never allocates

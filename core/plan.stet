@@ -9,13 +9,17 @@ part proofs/plan
 import ./bits { bit_at }
 import ./bus {
   Bus, Fingerprint, Module, ModuleId, different_modules_hash_different_bytes, hash_of, input_start,
-  is_hash_collision,
+  output_start, is_hash_collision,
 }
 import ./image { Image }
 import ./layout {
-  Assignment, Layout, Refusal, are_in_address_order, check, is_reordering, is_sound,
+  Assignment, Layout, Refusal, are_in_address_order, are_in_bit_order, check, is_reordering,
+  is_sound,
 }
-import ./promises { is_alone, is_recognized_at, is_status, is_status_of, is_supplied, shows_inputs }
+import ./promises {
+  drives_outputs, is_alone, is_driven, is_recognized_at, is_status, is_status_of, is_supplied,
+  shows_inputs,
+}
 import ./transfer { Transfer }
 
 // Only a module that's present is read or driven. One that's mismatched has the right id but other
@@ -51,10 +55,13 @@ pub type Plan {
   }
   claim is_sound(@layout) and is_index_of(@indexes, @layout.modules)
   claim are_in_address_order(@layout.inputs) and are_input_modules(@input_modules, @layout)
+  claim are_in_bit_order(@layout.outputs)
+    and are_output_ranges(@output_ranges, @layout, @layout.modules.size)
   claim @valid_inputs.size == @layout.shape.input_words
   claim are_placements(@placements, @layout.modules, @seen)
   claim if @linked_to is some(fingerprint) { fingerprint == hash_of(@seen) }
   claim if @linked_to is not none { are_inputs_linked(@layout, @seen, @inputs, @valid_inputs) }
+  claim if @linked_to is not none { are_outputs_linked(@layout, @seen, @outputs) }
 
 // The modules that were on the bus when the plan was last linked, or none if it never was.
 pub spec fn Plan.seen_modules(self) -> [Module] { @seen }
@@ -70,6 +77,7 @@ pub fn Plan.compile(layout: Layout) -> Plan fails Refusal {
   var indexes = Map<ModuleId, Size>(), output_ranges = List<(Size, Size)>()
   for index, module in checked.modules {
     invariant is_index_of(indexes, checked.modules[..index])
+    invariant are_output_ranges(output_ranges, checked, index)
 
     indexes[module.id] = index
     start = checked.outputs.partition_point(assignment => assignment.module < module.id)
@@ -106,6 +114,11 @@ internal fn Plan.read_inputs(edit self, bus: Bus, edit image: Image) {
 }
 
 internal fn Plan.write_outputs(edit self, image: Image, edit bus: Bus) {
+  proved require image.shape == @layout.shape
+  claim @layout == old @layout and bus.differs_only_in_outputs(old bus)
+  claim @seen_modules() == bus.modules or is_hash_collision(@seen_modules(), bus.modules)
+  claim if @seen_modules() == bus.modules { drives_outputs(@layout, image, bus) }
+
   @link(bus)
   bus.load_outputs(@outputs, image.words)
 }
@@ -188,18 +201,46 @@ fn Plan.link_inputs(edit self, bus: Bus) {
 
 // This follows the order of the bus, since a transfer takes its spans in order of destination.
 fn Plan.link_outputs(edit self, bus: Bus) {
+  proved require @linked_to is none, @seen == bus.modules
+  claim are_outputs_linked(@layout, @seen, @outputs)
+
   @outputs.clear()
   for position, module in bus.modules {
+    invariant has_outputs_up_to(@layout, @seen, @outputs, position)
+    invariant @outputs.end() <= output_start(@seen, position)
+
+    prove output_start(@seen, position + 1) == output_start(@seen, position) + module.output_bits
     index = @indexes.get(module.id) else continue
+    proof placement_is_recognition(@layout, @seen, index, @placements[index])
     if @placements[index] is not :at(_) { continue }
-    offset = bus.offsets[position].output
     (start, end) = @output_ranges[index]
-    for assignment in @layout.outputs[start..end] {
-      @outputs.add(assignment.address, offset + assignment.bit, assignment.width)
-    }
+    spec before = @outputs
+    add_outputs(edit @outputs, @layout.outputs, start, end, bus.offsets[position].output)
+    proof outputs_with_one_more_module(@layout, bus, before, @outputs, position, start, end)
   }
 
   @outputs.finish()
+}
+
+// Adds the assignments from `start` to `end`, which are those of a module whose bits are at
+// `offset`.
+inline fn add_outputs(
+  edit transfer: Transfer,
+  outputs: [Assignment],
+  start: Size,
+  end: Size,
+  offset: Size,
+) {
+  proved require start <= end <= outputs.size, transfer.end() <= offset, are_in_bit_order(outputs)
+  proved require every i in start..end { outputs[i].module == outputs[start].module }
+  claim adds_outputs(old transfer, transfer, outputs, start, end, offset)
+
+  for i in start..end {
+    invariant adds_outputs(old transfer, transfer, outputs, start, i, offset)
+
+    assignment = outputs[i]
+    transfer.add(assignment.address, offset + assignment.bit, assignment.width)
+  }
 }
 
 internal fn Plan.status(self, id: ModuleId) -> Status? {

@@ -33,6 +33,32 @@ pub spec fn is_supplied(layout: Layout, modules: [Module], address: Int) -> Bool
   }
 }
 
+// Each output of a recognized module follows the address that the layout gives it. Every other
+// output on the bus is off.
+pub spec fn drives_outputs(layout: Layout, image: Image, bus: Bus) -> Bool {
+  (every a in layout.outputs {
+    every position in 0..bus.modules.size {
+      if is_recognized_at(layout, bus.modules, a.module, position) {
+        every bit in a.bit..a.bit + a.width {
+          image.value_at(a.address + bit - a.bit) == bus.output_at(position, bit)
+        }
+      }
+    }
+  })
+    and every position, module in bus.modules {
+      every bit in 0..module.output_bits {
+        is_driven(layout, bus.modules, position, bit) or not bus.output_at(position, bit)
+      }
+    }
+}
+
+// The module at this position is recognized, and the layout gives this output of it an address.
+pub spec fn is_driven(layout: Layout, modules: [Module], position: Int, bit: Int) -> Bool {
+  any a in layout.outputs {
+    a.bit <= bit < a.bit + a.width and is_recognized_at(layout, modules, a.module, position)
+  }
+}
+
 // The module at this position is the only one with this id, and has the sizes that the layout
 // lists.
 pub spec fn is_recognized_at(

@@ -168,3 +168,107 @@ proof fn inputs_with_one_added(
 
   claim has_inputs_up_to(layout, modules, after, done + 1)
 }
+
+// Outputs.
+
+// These are the ranges of the first `done` modules.
+spec fn are_output_ranges(ranges: [(Size, Size)], layout: Layout, done: Int) -> Bool {
+  ranges.size == done and done <= layout.modules.size and every index, range in ranges {
+    is_range_of(layout.outputs, layout.modules[index].id, range.0, range.1)
+  }
+}
+
+spec fn is_range_of(outputs: [Assignment], id: ModuleId, start: Int, end: Int) -> Bool {
+  0 <= start <= end <= outputs.size
+    and every i, a in outputs { (start <= i < end) == (a.module == id) }
+}
+
+spec fn are_outputs_linked(layout: Layout, modules: [Module], transfer: Transfer) -> Bool {
+  transfer.is_finished() and has_outputs_up_to(layout, modules, transfer, modules.size)
+}
+
+// The transfer has the assignments of those of the first `done` modules that are recognized, and
+// drives nothing else.
+spec fn has_outputs_up_to(
+  layout: Layout,
+  modules: [Module],
+  transfer: Transfer,
+  done: Int,
+) -> Bool {
+  (every a in layout.outputs {
+    every position in 0..done {
+      if is_recognized_at(layout, modules, a.module, position) {
+        has_output(transfer, a, output_start(modules, position))
+      }
+    }
+  })
+    and every position, module in modules {
+      every bit in 0..module.output_bits {
+        transfer.source(output_start(modules, position) + bit) < 0
+          or is_driven(layout, modules, position, bit)
+      }
+    }
+}
+
+spec fn has_output(transfer: Transfer, a: Assignment, offset: Int) -> Bool {
+  every to in offset + a.bit..offset + a.bit + a.width {
+    transfer.source(to) == a.address + to - offset - a.bit
+  }
+}
+
+spec fn adds_outputs(
+  before: Transfer,
+  after: Transfer,
+  outputs: [Assignment],
+  start: Int,
+  end: Int,
+  offset: Int,
+) -> Bool {
+  require 0 <= start <= end <= outputs.size
+
+  after.end()
+      == (if start == end {
+        before.end()
+      } else {
+        offset + outputs[end - 1].bit + outputs[end - 1].width
+      })
+    and (every i in start..end { has_output(after, outputs[i], offset) })
+    and (every to in 0..before.end() { after.source(to) == before.source(to) })
+    and every to in before.end()..after.end() {
+      after.source(to) < 0 or any i in start..end {
+        outputs[i].bit <= to - offset < outputs[i].bit + outputs[i].width
+      }
+    }
+}
+
+proof fn outputs_with_one_more_module(
+  layout: Layout,
+  bus: Bus,
+  before: Transfer,
+  after: Transfer,
+  position: Size,
+  start: Size,
+  end: Size,
+) {
+  modules = bus.modules
+  offset = output_start(modules, position)
+
+  require is_sound(layout), position < modules.size
+  require is_recognized_at(layout, modules, modules[position].id, position)
+  require is_range_of(layout.outputs, modules[position].id, start, end)
+  require has_outputs_up_to(layout, modules, before, position), before.end() <= offset
+  require adds_outputs(before, after, layout.outputs, start, end, offset)
+
+  claim has_outputs_up_to(layout, modules, after, position + 1)
+  claim after.end() <= offset + modules[position].output_bits
+
+  prove every i in start..end {
+    layout.outputs[i].bit + layout.outputs[i].width <= modules[position].output_bits
+  }
+
+  prove every at, module in modules {
+    at == position
+      or output_start(modules, at) + module.output_bits <= offset
+      or output_start(modules, at) >= offset + modules[position].output_bits
+  }
+}
