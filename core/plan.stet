@@ -58,6 +58,8 @@ pub type Plan {
   claim are_in_bit_order(@layout.outputs)
     and are_output_ranges(@output_ranges, @layout, @layout.modules.size)
   claim @valid_inputs.size == @layout.shape.input_words
+  claim are_widths_of(@inputs.widths, @layout.inputs)
+    and are_widths_of(@outputs.widths, @layout.outputs)
   claim are_placements(@placements, @layout.modules, @seen)
   claim if @linked_to is some(fingerprint) { fingerprint == hash_of(@seen) }
   claim if @linked_to is not none { are_inputs_linked(@layout, @seen, @inputs, @valid_inputs) }
@@ -128,6 +130,7 @@ internal fn Plan.write_outputs(edit self, image: Image, edit bus: Bus) {
 pub fn Plan.link(edit self, bus: Bus) {
   claim @layout == old @layout and @linked_to is not none
   claim @seen_modules() == bus.modules or is_hash_collision(@seen_modules(), bus.modules)
+  claim never panics
 
   proof different_modules_hash_different_bytes(@seen, bus.modules)
   if @linked_to == bus.fingerprint { return }
@@ -178,6 +181,10 @@ fn Plan.link_inputs(edit self, bus: Bus) {
     invariant @valid_inputs.size == @layout.shape.input_words
     invariant has_inputs_up_to(@layout, @seen, @inputs, i)
     invariant marks_valid(@valid_inputs, @inputs)
+    invariant @inputs.widths == old @inputs.widths and @inputs.unused.size == @layout.inputs.size
+    invariant every later in i..@layout.inputs.size {
+      @inputs.unused[later] == @layout.inputs[later].width
+    }
 
     spec before = @inputs
     proof placement_is_recognition(
@@ -191,7 +198,12 @@ fn Plan.link_inputs(edit self, bus: Bus) {
       continue
     }
 
-    @inputs.add(bus.offsets[position].input + assignment.bit, assignment.address, assignment.width)
+    @inputs.add(
+      bus.offsets[position].input + assignment.bit,
+      assignment.address,
+      assignment.width,
+      proof_only(i),
+    )
     bits.set_range(edit @valid_inputs, assignment.address, assignment.width)
     proof inputs_with_one_added(@layout, @seen, before, @inputs, i, position)
   }
@@ -208,6 +220,11 @@ fn Plan.link_outputs(edit self, bus: Bus) {
   for position, module in bus.modules {
     invariant has_outputs_up_to(@layout, @seen, @outputs, position)
     invariant @outputs.end() <= output_start(@seen, position)
+    invariant @outputs.widths == old @outputs.widths
+      and @outputs.unused.size == @layout.outputs.size
+    invariant every i, a in @layout.outputs {
+      @outputs.unused[i] == a.width or any earlier in 0..position { @seen[earlier].id == a.module }
+    }
 
     prove output_start(@seen, position + 1) == output_start(@seen, position) + module.output_bits
     index = @indexes.get(module.id) else continue
@@ -233,13 +250,23 @@ inline fn add_outputs(
 ) {
   proved require start <= end <= outputs.size, transfer.end() <= offset, are_in_bit_order(outputs)
   proved require every i in start..end { outputs[i].module == outputs[start].module }
+  proved require transfer.unused.size == outputs.size
+  proved require every i in start..end {
+    transfer.unused[i] == outputs[i].width
+      and outputs[i].address + outputs[i].width <= 1 << 56
+      and offset + outputs[i].bit + outputs[i].width <= 1 << 56
+  }
+
   claim adds_outputs(old transfer, transfer, outputs, start, end, offset)
+  claim uses_only(old transfer, transfer, start, end)
+  claim never panics
 
   for i in start..end {
     invariant adds_outputs(old transfer, transfer, outputs, start, i, offset)
+    invariant uses_only(old transfer, transfer, start, i)
 
     assignment = outputs[i]
-    transfer.add(assignment.address, offset + assignment.bit, assignment.width)
+    transfer.add(assignment.address, offset + assignment.bit, assignment.width, proof_only(i))
   }
 }
 

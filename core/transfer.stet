@@ -38,9 +38,14 @@ pub type Transfer {
   open: Span = Span {},
   // For each destination bit up to the end of the last span, its source bit, or -1 in a gap.
   sources: ProofOnly<List<Int>> = proof_only([]),
+  // The widths that it was made for, and the same list with 0 for each that's been used.
+  pub readonly widths: ProofOnly<List<Size>>,
+  pub readonly unused: ProofOnly<List<Size>>,
 }
   claim @sources.size == @open.to + @open.width and @open.is_in(@sources)
   claim @steps.carry(@sources, @open.to)
+  claim @open.from + @open.width <= 1 << 56 and @open.to + @open.width <= 1 << 56
+  claim @steps.have_room(@widths, @open.width, @unused)
 
 // The source bit that the spans give to a destination bit, or -1 if they give it none.
 pub spec fn Transfer.source(self, to: Int) -> Int { source_in(@sources, to) }
@@ -60,6 +65,7 @@ pub spec fn Transfer.is_finished(self) -> Bool { @open.width == 0 }
 // Returns an empty transfer with room for spans of these widths, wherever they start.
 pub fn Transfer.new(widths: [Size]) -> Transfer {
   claim result.end() == 0 and result.is_finished()
+  claim result.widths == widths
 
   // A span has at most two partial words, and each comes from at most two source words.
   most_moves = widths.sum(width => min(width, 4))
@@ -69,23 +75,29 @@ pub fn Transfer.new(widths: [Size]) -> Transfer {
     moves: List.filled(most_moves, MaskedMove { from: 0, rotation: 0, to: 0, mask: 0 }),
   }
 
-  Transfer { steps }
+  Transfer { steps, widths: proof_only(widths), unused: proof_only(widths) }
 }
 
 // To rebuild a transfer, call `clear`, then `add` for each span, and then `finish`.
 pub fn Transfer.clear(edit self) {
-  claim @end() == 0
+  claim @end() == 0 and @unused == @widths
 
   @steps.copy_count = 0
   @steps.move_count = 0
   @open = Span {}
   @sources = proof_only([])
+  @unused = @widths
 }
 
-// Spans have to be added in order of their destinations, which can't overlap.
-pub fn Transfer.add(edit self, from: Size, to: Size, width: Size) {
+// Spans have to be added in order of their destinations, which can't overlap. Each uses up one of
+// the widths that the transfer was made for, and `slot` is its index.
+pub fn Transfer.add(edit self, from: Size, to: Size, width: Size, slot: ProofOnly<Size>) {
   require to >= @open.to + @open.width
+  proved require from + width <= 1 << 56, to + width <= 1 << 56
+  proved require slot < @unused.size, width <= @unused[slot]
   claim @adds_to(old self, from, to, width)
+  claim @unused == (old @unused).with_item_at(slot, 0)
+  claim never panics
 
   spec before = @sources
   spec after = with_span(before, from, to, width)
@@ -99,11 +111,13 @@ pub fn Transfer.add(edit self, from: Size, to: Size, width: Size) {
   }
 
   @sources = proof_only(after)
+  @unused = proof_only(@unused.with_item_at(slot, 0))
 }
 
 pub fn Transfer.finish(edit self) {
   claim @is_finished() and @end() == (old self).end()
   claim every bit in 0..@end() { @source(bit) == (old self).source(bit) }
+  claim never panics
 
   @steps.compile(@open, @sources)
   @open = Span { to: @open.to + @open.width }
@@ -111,11 +125,23 @@ pub fn Transfer.finish(edit self) {
 
 fn Steps.compile(edit self, span: Span, sources: ProofOnly<List<Int>>) {
   proved require span.is_in(sources), @carry(sources, span.to)
+  proved require span.from + span.width <= 1 << 56, span.to + span.width <= 1 << 56
+  proved require @move_count + min(span.width, 4) <= @moves.size
+  proved require span.width < 64 or @copy_count < @copies.size
   claim @carry(sources, span.to + span.width)
+  claim @move_count <= old @move_count + min(span.width, 4)
+  claim @copy_count <= old @copy_count + min(span.width / 64, 1)
+  claim @moves.size == old @moves.size and @copies.size == old @copies.size
+  claim never panics
 
   var done: Size = 0
   while done < span.width {
     invariant done <= span.width and @carry(sources, span.to + done)
+    invariant @moves.size == old @moves.size and @copies.size == old @copies.size
+    invariant @move_count + moves_needed(span.from + done, span.to + done, span.width - done)
+      <= old @move_count + min(span.width, 4)
+    invariant @copy_count + min((span.width - done) / 64, 1)
+      <= old @copy_count + min(span.width / 64, 1)
 
     (from, to, left) = (span.from + done, span.to + done, span.width - done)
     if to % 64 == 0 and left >= 64 {
@@ -171,7 +197,10 @@ fn Steps.add_move(
   end: ProofOnly<Int>,
 ) {
   proved require @carry(sources, start), move.is_next(sources, start, end)
+  proved require @move_count < @moves.size
   claim @carry(sources, end)
+  claim @move_count <= old @move_count + 1 and @moves.size == old @moves.size
+  claim never panics
 
   hash = (move.from * 67 + move.rotation) % hash_count
   if @latest_by_hash[hash] == move.to {

@@ -2,7 +2,10 @@ import random
 
 fn compiled(spans: [Span]) -> Transfer {
   var transfer = Transfer.new(spans.map(span => span.width))
-  for span in spans { transfer.add(span.from, span.to, span.width) }
+  for slot, span in spans {
+    transfer.add(span.from, span.to, span.width, proof_only(slot))
+  }
+
   transfer.finish()
   transfer
 }
@@ -70,7 +73,7 @@ test "bits that go the same distance share a move, even when they're interleaved
 test "a rebuilt transfer keeps none of its old steps" {
   var transfer = compiled([span(0, 0, 100)]), to = [u64(0); 2]
   transfer.clear()
-  transfer.add(4, 0, 4)
+  transfer.add(4, 0, 4, proof_only(0))
   transfer.finish()
   transfer.run([0xffaf, 0xffff], edit to)
   expect to == [0xa, 0] and transfer.step_count() == 1

@@ -272,3 +272,15 @@ proof fn outputs_with_one_more_module(
       or output_start(modules, at) >= offset + modules[position].output_bits
   }
 }
+
+// Room. Each assignment has its own share of a transfer's room, and is added at most once.
+
+spec fn are_widths_of(widths: [Size], assignments: [Assignment]) -> Bool {
+  widths.size == assignments.size and every i, a in assignments { widths[i] == a.width }
+}
+
+spec fn uses_only(before: Transfer, after: Transfer, start: Int, end: Int) -> Bool {
+  after.widths == before.widths
+    and after.unused.size == before.unused.size
+    and every i in 0..after.unused.size { start <= i < end or after.unused[i] == before.unused[i] }
+}

@@ -75,7 +75,8 @@ spec fn are_in_order(moves: [MaskedMove]) -> Bool {
 }
 
 spec fn Steps.carry(self, sources: [Int], end: Int) -> Bool {
-  @copy_count <= @copies.size
+  @latest_by_hash.size == hash_count
+    and @copy_count <= @copies.size
     and @move_count <= @moves.size
     and lists_carry(@copies[..@copy_count], @moves[..@move_count], sources, end)
 }
@@ -94,6 +95,33 @@ spec fn lists_carry(copies: [WordCopy], moves: [MaskedMove], sources: [Int], end
     }
 }
 
+// The lists have room for the steps that they hold, for those of an open span, and for spans of all
+// the widths that are unused. A span needs at most four moves and one copy, and each move takes at
+// least one of its bits, and each copy at least 64.
+spec fn Steps.have_room(self, widths: [Size], open_width: Int, unused: [Size]) -> Bool {
+  @moves.size == widths.sum(width => min(width, 4))
+    and @copies.size == min(widths.size, widths.sum() / 64)
+    and @move_count + min(open_width, 4) + unused.sum(width => min(width, 4)) <= @moves.size
+    and @copy_count + min(open_width, 1) + unused.sum(width => min(width, 1)) <= widths.size
+    and @copy_count * 64 + open_width + unused.sum() <= widths.sum()
+}
+
+// A limit on the moves for the rest of a span.
+spec fn moves_needed(from: Int, to: Int, left: Int) -> Int {
+  in_this_word = min(left, 64 - to % 64)
+  for_this_word = if from % 64 + in_this_word > 64 { 2 } else { 1 }
+  min(
+    left,
+    if in_this_word == left and left < 64 {
+      for_this_word
+    } else if to % 64 == 0 {
+      2
+    } else {
+      for_this_word + 2
+    },
+  )
+}
+
 // Building the steps.
 
 proof fn Steps.still_carry(self, before: [Int], end: Int, after: [Int], new_end: Int) {
@@ -105,6 +133,7 @@ proof fn Steps.still_carry(self, before: [Int], end: Int, after: [Int], new_end:
 
 proof fn carry_with_copy(before: Steps, after: Steps, step: WordCopy, sources: [Int]) {
   require before.carry(sources, step.to * 64), step.is_right(sources, (step.to + step.count) * 64)
+  require after.latest_by_hash.size == hash_count
   require after.moves == before.moves, after.move_count == before.move_count
   require after.copy_count <= after.copies.size
   require after.copies[..after.copy_count] == before.copies[..before.copy_count] + [step]
@@ -120,6 +149,7 @@ proof fn carry_with_move(
   end: Int,
 ) {
   require before.carry(sources, start), move.is_next(sources, start, end)
+  require after.latest_by_hash.size == hash_count
   require after.copies == before.copies, after.copy_count == before.copy_count
   require after.move_count <= after.moves.size
   require after.moves[..after.move_count] == before.moves[..before.move_count] + [move]
@@ -143,6 +173,7 @@ proof fn carry_with_shared_move(
   merged = MaskedMove { ..move, mask: earlier.mask | move.mask }
 
   require earlier == MaskedMove { ..move, mask: earlier.mask }
+  require after.latest_by_hash.size == hash_count
   require after.copies == before.copies, after.copy_count == before.copy_count
   require after.move_count == before.move_count,
     after.moves == before.moves.with_item_at(at, merged)
