@@ -16,19 +16,23 @@ pub data Module { id: ModuleId, input_bits: Size = 0, output_bits: Size = 0 }
 // Where a module's bits start in each frame.
 pub data Offsets { input: Size, output: Size }
 
-pub type Fingerprint = [u8; 32]
+// A hash of a bus's modules, and the sizes of its frames in words. The sizes are here so that steps
+// stay inside the frames even if two buses' hashes were to collide.
+pub data Fingerprint { hash: [u8; 32], input_words: Size, output_words: Size }
 
 pub type Bus {
   // In their order along the bus. An index into this list is a module's position.
   pub readonly modules: List<Module>,
   internal readonly offsets: List<Offsets>,
-  // A hash of `modules`. It lets a mapper notice a change in constant time, and unlike a counter,
+  // It lets a mapper notice a change in constant time, and unlike a counter,
   // it also works if the mapper is given another Bus.
   internal readonly fingerprint: Fingerprint,
   internal readonly input_frame: List<u64>,
   internal readonly output_frame: List<u64>,
 }
-  claim @fingerprint == hash_of(@modules)
+  claim @fingerprint.hash == hash_of(@modules)
+  claim @fingerprint.input_words == @input_frame.size
+    and @fingerprint.output_words == @output_frame.size
   claim @offsets.size == @modules.size
   claim every at, offsets in @offsets {
     offsets.input == input_start(@modules, at) and offsets.output == output_start(@modules, at)
@@ -85,13 +89,14 @@ pub fn Bus.new(take modules: List<Module>) -> Bus {
   }
 
   proof hash.digest_matches_spec(encoding(modules))
-  Bus {
-    modules,
-    offsets,
-    fingerprint: hash.digest(),
-    input_frame: bits.zeros(end.input),
-    output_frame: bits.zeros(end.output),
+  (input_frame, output_frame) = (bits.zeros(end.input), bits.zeros(end.output))
+  fingerprint = Fingerprint {
+    hash: hash.digest(),
+    input_words: input_frame.size,
+    output_words: output_frame.size,
   }
+
+  Bus { modules, offsets, fingerprint, input_frame, output_frame }
 }
 
 fn add_to_hash(edit hash: sha256.Sha256, module: Module, so_far: ProofOnly<List<u8>>) {
@@ -197,7 +202,8 @@ pub fn Bus.outputs(self, position: Size, bit: Size, width: Width) -> u64 {
 
 // Replaces every output on the bus.
 internal fn Bus.load_outputs(edit self, transfer: Transfer, words: [u64]) {
-  proved require transfer.is_finished()
+  proved require transfer.is_finished(), transfer.stays_inside(words.size, @output_frame.size)
+  claim never panics
   claim @differs_only_in_outputs(old self)
   claim every position, module in @modules {
     every bit in 0..module.output_bits {

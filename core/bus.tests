@@ -46,12 +46,12 @@ test "only buses with the same modules in the same order have the same fingerpri
 
 test "every bit of an id counts in the fingerprint" {
   other = Module { ..narrow, id: narrow.id ^ (u32(1) << each(0..32)) }
-  expect Bus.new([other]).fingerprint != Bus.new([narrow]).fingerprint
+  expect Bus.new([other]).fingerprint.hash != Bus.new([narrow]).fingerprint.hash
 }
 
 // The frames of larger modules would be too slow to make.
 test "each of a size's low 24 bits counts in the fingerprint" {
   flipped = 4 ^ (1 << each(0..24))
   other = each(Module { ..narrow, input_bits: flipped }, Module { ..narrow, output_bits: flipped })
-  expect Bus.new([other]).fingerprint != Bus.new([narrow]).fingerprint
+  expect Bus.new([other]).fingerprint.hash != Bus.new([narrow]).fingerprint.hash
 }

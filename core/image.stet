@@ -110,7 +110,9 @@ pub fn Image.set_field(edit self, address: Size, width: Width, value: u64) {
 
 // Replaces every input and its validity bit, and leaves the outputs alone.
 internal fn Image.load_inputs(edit self, transfer: Transfer, frame: [u64], valid: [u64]) {
-  proved require transfer.is_finished()
+  proved require transfer.is_finished(), transfer.stays_inside(frame.size, @shape.input_words)
+  proved require valid.size == @shape.input_words
+  claim never panics
   claim @shape == old @shape
   claim every address in 0..@shape.first_output() {
     bit_at(@words, address) == bit_at(frame, transfer.source(address))

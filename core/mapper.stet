@@ -87,6 +87,7 @@ pub fn Mapper.begin_cycle(edit self, bus: Bus, edit image: Image) {
   claim image.has_outputs_of(old image)
   claim @is_in_cycle
   claim @is_fooled_by(bus) or @seen_modules() == bus.modules
+  claim never panics
   claim never allocates
   claim never frees
   claim terminates
@@ -110,6 +111,7 @@ pub fn Mapper.end_cycle(edit self, image: Image, edit bus: Bus) {
   claim bus.differs_only_in_outputs(old bus)
   claim old @is_in_cycle and not @is_in_cycle
   claim @is_fooled_by(bus) or @seen_modules() == bus.modules
+  claim never panics
   claim never allocates
   claim never frees
   claim terminates

@@ -61,7 +61,11 @@ pub type Plan {
   claim are_widths_of(@inputs.widths, @layout.inputs)
     and are_widths_of(@outputs.widths, @layout.outputs)
   claim are_placements(@placements, @layout.modules, @seen)
-  claim if @linked_to is some(fingerprint) { fingerprint == hash_of(@seen) }
+  claim if @linked_to is some(fingerprint) {
+    fingerprint.hash == hash_of(@seen)
+      and @inputs.stays_inside(fingerprint.input_words, @layout.shape.input_words)
+      and @outputs.stays_inside(word_count(@layout), fingerprint.output_words)
+  }
   claim if @linked_to is not none { are_inputs_linked(@layout, @seen, @inputs, @valid_inputs) }
   claim if @linked_to is not none { are_outputs_linked(@layout, @seen, @outputs) }
 
@@ -110,6 +114,7 @@ internal fn Plan.read_inputs(edit self, bus: Bus, edit image: Image) {
   claim @layout == old @layout and image.has_outputs_of(old image)
   claim @seen_modules() == bus.modules or is_hash_collision(@seen_modules(), bus.modules)
   claim if @seen_modules() == bus.modules { shows_inputs(@layout, bus, image) }
+  claim never panics
 
   @link(bus)
   image.load_inputs(@inputs, bus.input_frame, @valid_inputs)
@@ -120,6 +125,7 @@ internal fn Plan.write_outputs(edit self, image: Image, edit bus: Bus) {
   claim @layout == old @layout and bus.differs_only_in_outputs(old bus)
   claim @seen_modules() == bus.modules or is_hash_collision(@seen_modules(), bus.modules)
   claim if @seen_modules() == bus.modules { drives_outputs(@layout, image, bus) }
+  claim never panics
 
   @link(bus)
   bus.load_outputs(@outputs, image.words)
@@ -128,7 +134,7 @@ internal fn Plan.write_outputs(edit self, image: Image, edit bus: Bus) {
 // Builds the transfers for a bus, unless that's been done. A cycle does this itself when it has to,
 // so call it only to spare a new plan's first cycle the time.
 pub fn Plan.link(edit self, bus: Bus) {
-  claim @layout == old @layout and @linked_to is not none
+  claim @layout == old @layout and @linked_to == bus.fingerprint
   claim @seen_modules() == bus.modules or is_hash_collision(@seen_modules(), bus.modules)
   claim never panics
 
@@ -174,6 +180,7 @@ fn Placement.after_finding(self, position: Size, has_right_sizes: Bool) -> Place
 fn Plan.link_inputs(edit self, bus: Bus) {
   proved require @linked_to is none, @seen == bus.modules
   claim are_inputs_linked(@layout, @seen, @inputs, @valid_inputs)
+  claim @inputs.stays_inside(bus.input_frame.size, @layout.shape.input_words)
 
   @inputs.clear()
   @valid_inputs.fill(0)
@@ -181,6 +188,7 @@ fn Plan.link_inputs(edit self, bus: Bus) {
     invariant @valid_inputs.size == @layout.shape.input_words
     invariant has_inputs_up_to(@layout, @seen, @inputs, i)
     invariant marks_valid(@valid_inputs, @inputs)
+    invariant @inputs.stays_inside(bus.input_frame.size, @layout.shape.input_words)
     invariant @inputs.widths == old @inputs.widths and @inputs.unused.size == @layout.inputs.size
     invariant every later in i..@layout.inputs.size {
       @inputs.unused[later] == @layout.inputs[later].width
@@ -215,10 +223,12 @@ fn Plan.link_inputs(edit self, bus: Bus) {
 fn Plan.link_outputs(edit self, bus: Bus) {
   proved require @linked_to is none, @seen == bus.modules
   claim are_outputs_linked(@layout, @seen, @outputs)
+  claim @outputs.stays_inside(word_count(@layout), bus.output_frame.size)
 
   @outputs.clear()
   for position, module in bus.modules {
     invariant has_outputs_up_to(@layout, @seen, @outputs, position)
+    invariant @outputs.stays_inside(word_count(@layout), bus.output_frame.size)
     invariant @outputs.end() <= output_start(@seen, position)
     invariant @outputs.widths == old @outputs.widths
       and @outputs.unused.size == @layout.outputs.size

@@ -60,6 +60,11 @@ pub spec fn Transfer.adds_to(self, earlier: Transfer, from: Int, to: Int, width:
   }
 }
 
+// Its spans are inside a source and a destination of these sizes, in words.
+pub spec fn Transfer.stays_inside(self, from_size: Int, to_size: Int) -> Bool {
+  @end() <= to_size * 64 and every bit in 0..@end() { @source(bit) < from_size * 64 }
+}
+
 pub spec fn Transfer.is_finished(self) -> Bool { @open.width == 0 }
 
 // Returns an empty transfer with room for spans of these widths, wherever they start.
@@ -226,10 +231,11 @@ fn Steps.add_move(
 
 // Overwrites all of `to`. A bit that no span covers becomes 0.
 pub fn Transfer.run(self, from: [u64], edit to: [u64]) {
-  claim if @is_finished() {
-    every bit in 0..to.size * 64 { bit_at(to, bit) == bit_at(from, @source(bit)) }
-  }
+  proved require @is_finished(), @stays_inside(from.size, to.size)
+  claim every bit in 0..to.size * 64 { bit_at(to, bit) == bit_at(from, @source(bit)) }
+  claim never panics
 
+  proof steps_stay_inside(self, from.size, to.size)
   to.fill(0)
   prove every bit in 0..to.size * 64 { not bit_at(to, bit) }
   run_copies(@steps.copies[..@steps.copy_count], from, edit to, @sources, proof_only(@open.to))
@@ -243,7 +249,11 @@ fn run_copies(
   sources: ProofOnly<List<Int>>,
   end: ProofOnly<Int>,
 ) {
-  proved require every step in copies { step.is_right(sources, end) }
+  proved require every step in copies {
+    step.is_right(sources, end) and step.is_inside(from.size, to.size)
+  }
+
+  claim never panics
   claim every bit in 0..to.size * 64 {
     bit_at(to, bit)
       == if is_copied(copies, bit) {
@@ -276,6 +286,8 @@ fn run_copies(
 }
 
 inline fn WordCopy.run(self, from: [u64], edit to: [u64]) {
+  proved require @is_inside(from.size, to.size)
+  claim never panics
   claim every bit in 0..to.size * 64 {
     bit_at(to, bit) == if @covers(bit) { bit_at(from, @source(bit)) } else { bit_at(old to, bit) }
   }
@@ -312,8 +324,10 @@ fn run_moves(
 ) {
   proved require are_in_order(moves)
   proved require every move in moves {
-    move.is_right(sources, end) and (move.to >= to.size or to[move.to] == 0)
+    move.is_right(sources, end) and move.from < from.size and move.to < to.size and to[move.to] == 0
   }
+
+  claim never panics
 
   claim every bit in 0..to.size * 64 {
     bit_at(to, bit)

@@ -171,6 +171,8 @@ proof fn inputs_with_one_added(
 
 // Outputs.
 
+spec fn word_count(layout: Layout) -> Int { layout.shape.input_words + layout.shape.output_words }
+
 // These are the ranges of the first `done` modules.
 spec fn are_output_ranges(ranges: [(Size, Size)], layout: Layout, done: Int) -> Bool {
   ranges.size == done and done <= layout.modules.size and every index, range in ranges {
@@ -261,6 +263,9 @@ proof fn outputs_with_one_more_module(
 
   claim has_outputs_up_to(layout, modules, after, position + 1)
   claim after.end() <= offset + modules[position].output_bits
+  claim if before.stays_inside(word_count(layout), bus.output_frame.size) {
+    after.stays_inside(word_count(layout), bus.output_frame.size)
+  }
 
   prove every i in start..end {
     layout.outputs[i].bit + layout.outputs[i].width <= modules[position].output_bits

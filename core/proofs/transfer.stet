@@ -194,6 +194,38 @@ proof fn carry_with_shared_move(
 
 // Running them.
 
+spec fn WordCopy.is_inside(self, from_size: Int, to_size: Int) -> Bool {
+  @to + @count <= to_size and (@from + @count) * 64 + @shift <= from_size * 64
+}
+
+// Every step has a bit of some span, so it only names words that the spans do.
+proof fn steps_stay_inside(transfer: Transfer, from_size: Size, to_size: Size) {
+  copies = transfer.steps.copies[..transfer.steps.copy_count]
+  moves = transfer.steps.moves[..transfer.steps.move_count]
+
+  require transfer.stays_inside(from_size, to_size)
+
+  claim every step in copies { step.is_inside(from_size, to_size) }
+  claim every move in moves { move.from < from_size and move.to < to_size }
+
+  prove every step in copies { step.is_inside(from_size, to_size) } by {
+    last = (step.to + step.count) * 64 - 1
+    prove step.is_right(transfer.sources, transfer.open.to)
+    prove transfer.source(last) == step.source(last)
+  }
+
+  prove every move in moves { move.from < from_size and move.to < to_size } by {
+    lowest_bit_is_set(move.mask)
+    first = move.to * 64 + move.mask.trailing_zeros()
+    prove move.is_right(transfer.sources, transfer.open.to)
+    prove move.covers(first) and transfer.source(first) == move.source(first)
+  }
+}
+
+proof fn lowest_bit_is_set(word: u64) {
+  claim word == 0 or has_bit(word, word.trailing_zeros()) by bits
+}
+
 proof fn bits_after_move(
   move: MaskedMove,
   from: [u64],
