@@ -53,10 +53,7 @@ pub type Bus {
 // nothing stops two modules from having the same id.
 pub fn Bus.new(take modules: List<Module>) -> Bus {
   claim result.modules == modules
-  claim every at, module in modules {
-    (every bit in 0..module.input_bits { not result.input_at(at, bit) })
-      and (every bit in 0..module.output_bits { not result.output_at(at, bit) })
-  }
+  claim every at in 0..modules.size { result.is_off(at) }
 
   var offsets = List<Offsets>(), end = Offsets { input: 0, output: 0 }, hash = sha256.Sha256.new()
   for position, module in modules {
@@ -123,9 +120,19 @@ pub fn Bus.find(self, id: ModuleId) -> Size? { @modules.find_where(module => mod
 pub fn Bus.plug(edit self, position: Size, module: Module) {
   require position <= @modules.size
   claim @modules == (old @modules)[..position] + [module] + (old @modules)[position..]
+  claim @is_off(position)
+  claim every from in 0..old @modules.size {
+    @has_bits_of(if from < position { from } else { from + 1 }, old self, from)
+  }
 
   var next = Bus.new(@modules[..position] + [module] + @modules[position..])
+  spec modules = next.modules
   for from in 0..@modules.size {
+    invariant next.modules == modules and next.is_off(position)
+    invariant every done in 0..from {
+      next.has_bits_of(if done < position { done } else { done + 1 }, self, done)
+    }
+
     next.copy_module_bits(self, from, if from < position { from } else { from + 1 })
   }
 
@@ -136,10 +143,19 @@ pub fn Bus.plug(edit self, position: Size, module: Module) {
 pub fn Bus.unplug(edit self, position: Size) -> ignorable Module {
   require position < @modules.size
   claim result == (old @modules)[position] and @modules == (old @modules).without(position)
+  claim every to in 0..@modules.size {
+    @has_bits_of(to, old self, if to < position { to } else { to + 1 })
+  }
 
   module = @modules[position]
   var next = Bus.new(@modules[..position] + @modules[position + 1..])
+  spec modules = next.modules
   for to in 0..next.modules.size {
+    invariant next.modules == modules
+    invariant every done in 0..to {
+      next.has_bits_of(done, self, if done < position { done } else { done + 1 })
+    }
+
     next.copy_module_bits(self, if to < position { to } else { to + 1 }, to)
   }
 
@@ -148,6 +164,11 @@ pub fn Bus.unplug(edit self, position: Size) -> ignorable Module {
 }
 
 fn Bus.copy_module_bits(edit self, source: Bus, from_position: Size, to_position: Size) {
+  proved require from_position < source.modules.size,
+    @modules.get(to_position) == source.modules[from_position]
+  claim @modules == old @modules and @has_bits_of(to_position, source, from_position)
+  claim every at in 0..@modules.size { at == to_position or @has_bits_of(at, old self, at) }
+
   module = source.modules[from_position]
   from = source.offsets[from_position]
   to = @offsets[to_position]
@@ -224,6 +245,23 @@ pub spec fn Bus.input_at(self, position: Int, bit: Int) -> Bool {
 
 pub spec fn Bus.output_at(self, position: Int, bit: Int) -> Bool {
   bit_at(@output_frame, output_start(@modules, position) + bit)
+}
+
+pub spec fn Bus.is_off(self, position: Int) -> Bool {
+  @modules.get(position) is some(module)
+    and (every bit in 0..module.input_bits { not @input_at(position, bit) })
+    and (every bit in 0..module.output_bits { not @output_at(position, bit) })
+}
+
+// The module at a position has the inputs and outputs of one on another bus.
+pub spec fn Bus.has_bits_of(self, position: Int, other: Bus, other_position: Int) -> Bool {
+  @modules.get(position) is some(module)
+    and (every bit in 0..module.input_bits {
+      @input_at(position, bit) == other.input_at(other_position, bit)
+    })
+    and (every bit in 0..module.output_bits {
+      @output_at(position, bit) == other.output_at(other_position, bit)
+    })
 }
 
 pub spec fn Bus.differs_only_in_outputs(self, other: Bus) -> Bool {
