@@ -53,13 +53,7 @@ inline fn with_low_part(word: u64, shift: Int, width: Width, value: u64) -> u64 
       == if shift <= k < shift + width { has_bit(value, k - shift) } else { has_bit(word, k) }
   }
 
-  proof {
-    bits_of_left_shift(low_mask(width), shift)
-    bits_of_left_shift(value, shift)
-    bits_of_small_value(value, width)
-    bits_of_merge(word, low_mask(width) <<% shift, value <<% shift)
-  }
-
+  proof bits_of_small_value(value, width)
   (word & ~(low_mask(width) <<% shift)) | (value <<% shift)
 }
 
@@ -71,13 +65,7 @@ inline fn with_high_part(word: u64, shift: Int, width: Width, value: u64) -> u64
       == if k < shift + width - 64 { has_bit(value, k + 64 - shift) } else { has_bit(word, k) }
   }
 
-  proof {
-    bits_of_right_shift(low_mask(width), 64 - shift)
-    bits_of_right_shift(value, 64 - shift)
-    bits_of_small_value(value, width)
-    bits_of_merge(word, low_mask(width) >> (64 - shift), value >> (64 - shift))
-  }
-
+  proof bits_of_small_value(value, width)
   (word & ~(low_mask(width) >> (64 - shift))) | (value >> (64 - shift))
 }
 
@@ -91,10 +79,6 @@ pub fn set_range(edit words: [u64], at: Size, count: Size) {
   claim never panics
 
   for done in 0..count by 64 {
-    invariant every n in 0..words.size * 64 {
-      bit_at(words, n) == (at <= n < at + min(done, count) or bit_at(old words, n))
-    }
-
     width = min(64, count - done)
     write_field(edit words, at + done, width, low_mask(width))
   }
@@ -113,15 +97,6 @@ pub fn copy_range(from: [u64], from_at: Size, edit to: [u64], to_at: Size, count
   }
 
   for done in 0..count by 64 {
-    invariant every n in 0..to.size * 64 {
-      bit_at(to, n)
-        == if to_at <= n < to_at + min(done, count) {
-          bit_at(from, from_at + n - to_at)
-        } else {
-          bit_at(old to, n)
-        }
-    }
-
     width = min(64, count - done)
     write_field(edit to, to_at + done, width, read_field(from, from_at + done, width))
   }
@@ -137,23 +112,7 @@ pub proof fn bits_of_left_shift(word: u64, shift: Int) {
   claim every k in 0..64 { has_bit(word <<% shift, k) == has_bit(word, k - shift) }
 }
 
-pub proof fn bits_of_right_shift(word: u64, shift: Int) {
-  require 0 <= shift < 64
-  claim every k in 0..64 { has_bit(word >> shift, k) == has_bit(word, k + shift) }
-}
-
 proof fn bits_of_small_value(value: u64, width: Width) {
   require value <= low_mask(width)
   claim every k in 0..64 { k < width or not has_bit(value, k) }
-}
-
-proof fn bits_of_merge(word: u64, mask: u64, value: u64) {
-  claim every k in 0..64 {
-    has_bit((word & ~mask) | value, k)
-      == (has_bit(value, k) or (has_bit(word, k) and not has_bit(mask, k)))
-  }
-}
-
-pub proof fn same_bits_are_equal(a: u64, b: u64) {
-  claim (a == b) == every k in 0..64 { has_bit(a, k) == has_bit(b, k) } by bits
 }

@@ -58,34 +58,20 @@ pub fn Bus.new(take modules: List<Module>) -> Bus {
   var offsets = List<Offsets>(), end = Offsets { input: 0, output: 0 }, hash = sha256.Sha256.new()
   for position, module in modules {
     invariant offsets.size == position
-    invariant hash.has_input(encoding(modules[..position]))
     invariant end.input == input_start(modules, position)
       and end.output == output_start(modules, position)
-    invariant every at in 0..position {
-      offsets[at].input == input_start(modules, at)
-        and offsets[at].output == output_start(modules, at)
-    }
 
     invariant every at in 0..position {
       offsets[at].input + modules[at].input_bits <= end.input
         and offsets[at].output + modules[at].output_bits <= end.output
     }
 
-    invariant every later in 0..position {
-      every at in 0..later {
-        offsets[at].input + modules[at].input_bits <= offsets[later].input
-          and offsets[at].output + modules[at].output_bits <= offsets[later].output
-      }
-    }
-
     offsets.push(end)
     end.input += module.input_bits
     end.output += module.output_bits
     add_to_hash(edit hash, module, proof_only(encoding(modules[..position])))
-    prove modules[..position + 1][..position] == modules[..position]
   }
 
-  proof hash.digest_matches_spec(encoding(modules))
   (input_frame, output_frame) = (bits.zeros(end.input), bits.zeros(end.output))
   fingerprint = Fingerprint {
     hash: hash.digest(),
@@ -100,17 +86,9 @@ fn add_to_hash(edit hash: sha256.Sha256, module: Module, so_far: ProofOnly<List<
   proved require hash.has_input(so_far), so_far.size < 1 << 59
   claim hash.has_input(so_far + module_bytes(module))
 
-  (id, inputs, outputs) =
-    (module.id.le_bytes(), u64(module.input_bits).le_bytes(), u64(module.output_bits).le_bytes())
-  spec first = hash
-  hash.add(id)
-  proof hash.add_appends_input(first, so_far, id)
-  spec second = hash
-  hash.add(inputs)
-  proof hash.add_appends_input(second, so_far + id, inputs)
-  spec third = hash
-  hash.add(outputs)
-  proof hash.add_appends_input(third, so_far + id + inputs, outputs)
+  hash.add(module.id.le_bytes())
+  hash.add(u64(module.input_bits).le_bytes())
+  hash.add(u64(module.output_bits).le_bytes())
 }
 
 // Returns the position of the first module that has this id.
@@ -126,13 +104,7 @@ pub fn Bus.plug(edit self, position: Size, module: Module) {
   }
 
   var next = Bus.new(@modules[..position] + [module] + @modules[position..])
-  spec modules = next.modules
   for from in 0..@modules.size {
-    invariant next.modules == modules and next.is_off(position)
-    invariant every done in 0..from {
-      next.has_bits_of(if done < position { done } else { done + 1 }, self, done)
-    }
-
     next.copy_module_bits(self, from, if from < position { from } else { from + 1 })
   }
 
@@ -149,13 +121,7 @@ pub fn Bus.unplug(edit self, position: Size) -> ignorable Module {
 
   module = @modules[position]
   var next = Bus.new(@modules[..position] + @modules[position + 1..])
-  spec modules = next.modules
   for to in 0..next.modules.size {
-    invariant next.modules == modules
-    invariant every done in 0..to {
-      next.has_bits_of(done, self, if done < position { done } else { done + 1 })
-    }
-
     next.copy_module_bits(self, if to < position { to } else { to + 1 }, to)
   }
 
@@ -322,19 +288,7 @@ pub proof fn different_modules_hash_different_bytes(a: [Module], b: [Module]) {
     prove encoding(a)[last * 20..] == module_bytes(a[last])
     prove encoding(b)[last * 20..] == module_bytes(b[last])
     different_modules_hash_different_bytes(a[..last], b[..last])
-    bytes_identify_a_module(a[last], b[last])
   }
-}
-
-proof fn bytes_identify_a_module(a: Module, b: Module) {
-  require module_bytes(a) == module_bytes(b)
-  claim a == b
-
-  prove a.id.le_bytes() == module_bytes(a)[..4] and b.id.le_bytes() == module_bytes(b)[..4]
-  prove u64(a.input_bits).le_bytes() == module_bytes(a)[4..12]
-    and u64(b.input_bits).le_bytes() == module_bytes(b)[4..12]
-  prove u64(a.output_bits).le_bytes() == module_bytes(a)[12..]
-    and u64(b.output_bits).le_bytes() == module_bytes(b)[12..]
 }
 
 // Two different lists of modules have the same SHA-256. Nobody has ever found such a pair.

@@ -76,7 +76,6 @@ pub fn Image.get_field(self, address: Size, width: Width) -> u64? {
 
   claim never panics
 
-  proof bits.same_bits_are_equal(bits.read_field(@valid, address, width), bits.low_mask(width))
   if bits.read_field(@valid, address, width) != bits.low_mask(width) { return none }
   bits.read_field(@words, address, width)
 }

@@ -154,8 +154,6 @@ fn Plan.place_modules(edit self, bus: Bus) {
 
   @placements.fill(:absent(:missing))
   for position, module in bus.modules {
-    invariant are_placements(@placements, @layout.modules, bus.modules[..position])
-
     spec before = @placements
     if @indexes.get(module.id) is some(index) {
       @placements[index] =
@@ -185,7 +183,6 @@ fn Plan.link_inputs(edit self, bus: Bus) {
   @inputs.clear()
   @valid_inputs.fill(0)
   for i, assignment in @layout.inputs {
-    invariant @valid_inputs.size == @layout.shape.input_words
     invariant has_inputs_up_to(@layout, @seen, @inputs, i)
     invariant marks_valid(@valid_inputs, @inputs)
     invariant @inputs.stays_inside(bus.input_frame.size, @layout.shape.input_words)
@@ -228,7 +225,6 @@ fn Plan.link_outputs(edit self, bus: Bus) {
   @outputs.clear()
   for position, module in bus.modules {
     invariant has_outputs_up_to(@layout, @seen, @outputs, position)
-    invariant @outputs.stays_inside(word_count(@layout), bus.output_frame.size)
     invariant @outputs.end() <= output_start(@seen, position)
     invariant @outputs.widths == old @outputs.widths
       and @outputs.unused.size == @layout.outputs.size
@@ -236,7 +232,6 @@ fn Plan.link_outputs(edit self, bus: Bus) {
       @outputs.unused[i] == a.width or any earlier in 0..position { @seen[earlier].id == a.module }
     }
 
-    prove output_start(@seen, position + 1) == output_start(@seen, position) + module.output_bits
     index = @indexes.get(module.id) else continue
     proof placement_is_recognition(@layout, @seen, index, @placements[index])
     if @placements[index] is not :at(_) { continue }

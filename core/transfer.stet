@@ -111,6 +111,8 @@ pub fn Transfer.add(edit self, from: Size, to: Size, width: Size, slot: ProofOnl
     @open.width += width
   } else {
     @steps.compile(@open, @sources)
+
+    // The bits in the gap before the new span have no source, so they need no steps.
     proof @steps.still_carry(before, before.size, after, to)
     @open = Span { from, to, width }
   }
@@ -211,8 +213,6 @@ fn Steps.add_move(
   if @latest_by_hash[hash] == move.to {
     // This is short, since a word has at most 64 moves.
     for i in reverse 0..@move_count {
-      invariant self == old self
-
       earlier = @moves[i]
       if earlier.to != move.to { break }
       if earlier.from == move.from and earlier.rotation == move.rotation {
@@ -235,9 +235,7 @@ pub fn Transfer.run(self, from: [u64], edit to: [u64]) {
   claim every bit in 0..to.size * 64 { bit_at(to, bit) == bit_at(from, @source(bit)) }
   claim never panics
 
-  proof steps_stay_inside(self, from.size, to.size)
   to.fill(0)
-  prove every bit in 0..to.size * 64 { not bit_at(to, bit) }
   run_copies(@steps.copies[..@steps.copy_count], from, edit to, @sources, proof_only(@open.to))
   run_moves(@steps.moves[..@steps.move_count], from, edit to, @sources, proof_only(@open.to))
 }
@@ -267,22 +265,7 @@ fn run_copies(
     to[word] == (old to)[word] or any step in copies { step.to <= word < step.to + step.count }
   }
 
-  for at, step in copies {
-    invariant every bit in 0..to.size * 64 {
-      bit_at(to, bit)
-        == if is_copied(copies[..at], bit) {
-          bit_at(from, source_in(sources, bit))
-        } else {
-          bit_at(old to, bit)
-        }
-    }
-
-    invariant every word in 0..to.size {
-      to[word] == (old to)[word] or any step in copies { step.to <= word < step.to + step.count }
-    }
-
-    step.run(from, edit to)
-  }
+  for step in copies { step.run(from, edit to) }
 }
 
 inline fn WordCopy.run(self, from: [u64], edit to: [u64]) {
@@ -306,12 +289,7 @@ inline fn copy_shifted(from: [u64], shift: Shift, edit to: [u64]) {
   require from.size == to.size + 1, shift > 0
   claim every bit in 0..to.size * 64 { bit_at(to, bit) == bit_at(from, bit + shift) }
 
-  for i in 0..to.size {
-    invariant every bit in 0..i * 64 { bit_at(to, bit) == bit_at(from, bit + shift) }
-
-    proof bits_of_joined_words(from[i], from[i + 1], shift)
-    to[i] = (from[i] >> shift) | (from[i + 1] <<% (64 - shift))
-  }
+  for i in 0..to.size { to[i] = (from[i] >> shift) | (from[i + 1] <<% (64 - shift)) }
 }
 
 // Each word is gathered in a register, so a move never waits to read back what the last one stored.
@@ -361,6 +339,8 @@ fn run_moves(
     word = kept | (from[move.from].rotate_left(move.rotation) & move.mask)
     index = move.to
     to[index] = word
+
+    // The store loses nothing, since the word was either 0 or still in the register.
     prove kept == before[index]
     proof bits_after_move(move, from, before, to, sources, end)
   }

@@ -43,33 +43,6 @@ proof fn placements_with_one_more(
   }
 
   claim are_placements(after, listed, modules[..position + 1])
-
-  prove every index in 0..listed.size {
-    is_placement(after[index], listed[index], modules[..position + 1])
-  } by {
-    placement_with_one_more(before[index], listed[index], modules, position)
-  }
-}
-
-proof fn placement_with_one_more(
-  before: Placement,
-  listed: Module,
-  modules: [Module],
-  position: Size,
-) {
-  require position < modules.size, is_placement(before, listed, modules[..position])
-
-  module = modules[position]
-  after = if listed.id != module.id {
-    before
-  } else {
-    before.after_finding(position, module == listed)
-  }
-
-  claim is_placement(after, listed, modules[..position + 1])
-
-  prove modules[..position + 1][position] == module
-  prove every at in 0..position { modules[..position + 1][at] == modules[..position][at] }
 }
 
 // A module has a place exactly where the promises say that it's recognized.
@@ -265,16 +238,6 @@ proof fn outputs_with_one_more_module(
   claim after.end() <= offset + modules[position].output_bits
   claim if before.stays_inside(word_count(layout), bus.output_frame.size) {
     after.stays_inside(word_count(layout), bus.output_frame.size)
-  }
-
-  prove every i in start..end {
-    layout.outputs[i].bit + layout.outputs[i].width <= modules[position].output_bits
-  }
-
-  prove every at, module in modules {
-    at == position
-      or output_start(modules, at) + module.output_bits <= offset
-      or output_start(modules, at) >= offset + modules[position].output_bits
   }
 }
 

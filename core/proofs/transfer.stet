@@ -182,48 +182,12 @@ proof fn carry_with_shared_move(
 
   bits_of_or(earlier.mask, move.mask)
   prove earlier.is_right(sources, start)
-  prove merged.is_right(sources, end)
-  prove after.moves[..after.move_count][at] == merged
-  prove every bit in start..end { is_moved(after.moves[..after.move_count], bit) }
-  prove every bit in 0..start {
-    if is_moved(before.moves[..before.move_count], bit) {
-      is_moved(after.moves[..after.move_count], bit)
-    }
-  }
 }
 
 // Running them.
 
 spec fn WordCopy.is_inside(self, from_size: Int, to_size: Int) -> Bool {
   @to + @count <= to_size and (@from + @count) * 64 + @shift <= from_size * 64
-}
-
-// Every step has a bit of some span, so it only names words that the spans do.
-proof fn steps_stay_inside(transfer: Transfer, from_size: Size, to_size: Size) {
-  copies = transfer.steps.copies[..transfer.steps.copy_count]
-  moves = transfer.steps.moves[..transfer.steps.move_count]
-
-  require transfer.stays_inside(from_size, to_size)
-
-  claim every step in copies { step.is_inside(from_size, to_size) }
-  claim every move in moves { move.from < from_size and move.to < to_size }
-
-  prove every step in copies { step.is_inside(from_size, to_size) } by {
-    last = (step.to + step.count) * 64 - 1
-    prove step.is_right(transfer.sources, transfer.open.to)
-    prove transfer.source(last) == step.source(last)
-  }
-
-  prove every move in moves { move.from < from_size and move.to < to_size } by {
-    lowest_bit_is_set(move.mask)
-    first = move.to * 64 + move.mask.trailing_zeros()
-    prove move.is_right(transfer.sources, transfer.open.to)
-    prove move.covers(first) and transfer.source(first) == move.source(first)
-  }
-}
-
-proof fn lowest_bit_is_set(word: u64) {
-  claim word == 0 or has_bit(word, word.trailing_zeros()) by bits
 }
 
 proof fn bits_after_move(
@@ -246,20 +210,6 @@ proof fn bits_after_move(
   }
 
   bits_of_rotation(from[move.from], move.rotation)
-  bits_of_and(from[move.from].rotate_left(move.rotation), move.mask)
-  bits_of_or(before[move.to], moved)
-}
-
-proof fn bits_of_joined_words(low: u64, high: u64, shift: Int) {
-  require 0 < shift < 64
-  claim every k in 0..64 {
-    has_bit((low >> shift) | (high <<% (64 - shift)), k)
-      == if k + shift < 64 { has_bit(low, k + shift) } else { has_bit(high, k + shift - 64) }
-  }
-
-  bits.bits_of_right_shift(low, shift)
-  bits.bits_of_left_shift(high, 64 - shift)
-  bits_of_or(low >> shift, high <<% (64 - shift))
 }
 
 proof fn bits_of_rotation(word: u64, rotation: Shift) {
@@ -270,8 +220,4 @@ proof fn bits_of_rotation(word: u64, rotation: Shift) {
 
 proof fn bits_of_or(a: u64, b: u64) {
   claim every k in 0..64 { has_bit(a | b, k) == (has_bit(a, k) or has_bit(b, k)) }
-}
-
-proof fn bits_of_and(a: u64, b: u64) {
-  claim every k in 0..64 { has_bit(a & b, k) == (has_bit(a, k) and has_bit(b, k)) }
 }
