@@ -1,6 +1,9 @@
 import random
 
 fn compiled(spans: [Span]) -> Transfer {
+  // No block has more bits than this, and a plan is proved to add no span that goes further.
+  require spans.all(span => max(span.from, span.to) + span.width <= 1 << 56)
+
   var transfer = Transfer.new(spans.map(span => span.width))
   for slot, span in spans {
     transfer.add(span.from, span.to, span.width, proof_only(slot))
