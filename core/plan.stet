@@ -37,8 +37,9 @@ pub type Plan {
   input_modules: List<Size>,
   // For each module, where its output assignments start and end.
   output_ranges: List<(Size, Size)>,
-  // The bus that the remaining fields were built for.
+  // The bus that the remaining fields were built for, or none before and while they're built.
   linked_to: Fingerprint?,
+  // That bus's modules, which only the proofs keep.
   seen: ProofOnly<List<Module>>,
   placements: List<Placement>,
   valid_inputs: List<u64>,
@@ -53,6 +54,7 @@ pub type Plan {
       }
     }
   }
+  // The tables that `compile` made fit the layout.
   claim is_sound(@layout) and is_index_of(@indexes, @layout.modules)
   claim are_in_address_order(@layout.inputs) and are_input_modules(@input_modules, @layout)
   claim are_in_bit_order(@layout.outputs)
@@ -60,6 +62,7 @@ pub type Plan {
   claim @valid_inputs.size == @layout.shape.input_words
   claim are_widths_of(@inputs.widths, @layout.inputs)
     and are_widths_of(@outputs.widths, @layout.outputs)
+  // What `link` made is right for the bus that it saw.
   claim are_placements(@placements, @layout.modules, @seen)
   claim if @linked_to is some(fingerprint) {
     fingerprint.hash == hash_of(@seen)
@@ -69,7 +72,7 @@ pub type Plan {
   claim if @linked_to is not none { are_inputs_linked(@layout, @seen, @inputs, @valid_inputs) }
   claim if @linked_to is not none { are_outputs_linked(@layout, @seen, @outputs) }
 
-// The modules that were on the bus when the plan was last linked, or none if it never was.
+// The modules that were on the bus when the plan was last linked. At first it's empty.
 pub spec fn Plan.seen_modules(self) -> [Module] { @seen }
 
 // Checks a layout, and sets aside all the memory that it can need on any bus. This needs no mapper,
@@ -137,6 +140,9 @@ pub fn Plan.link(edit self, bus: Bus) {
   claim @layout == old @layout and @linked_to == bus.fingerprint
   claim @seen_modules() == bus.modules or is_hash_collision(@seen_modules(), bus.modules)
   claim never panics
+
+  // A steady cycle's speed depends on this, and its bits wouldn't show the difference.
+  claim if old @linked_to == bus.fingerprint { Transfer.clear never called }
 
   proof different_modules_hash_different_bytes(@seen, bus.modules)
   if @linked_to == bus.fingerprint { return }

@@ -169,7 +169,7 @@ test "a layout that's staged in mid-cycle waits for the next cycle, even if the 
   for _ in 0..2 {
     rig.cycle()
     expect rig.image.get_field(0, 16) == 0x1122 and rig.outputs()[..2] == [0xbb, 0xaa]
-    expect not rig.mapper.has_staged
+    expect not rig.mapper.has_staged and rig.mapper.next_layout() == rig.mapper.layout()
   }
 }
 
