@@ -64,11 +64,30 @@ These are from bench/main.stet, on one core of a Xeon server. Each module has 16
 When the bus changes, the next transfer first rebuilds the steps in place, so leave room in your cycle for the time "after a change". A new plan's first cycle does the same, unless you call `plan.link(bus)` before staging it.
 
 ## What's proved
-- `Plan.compile` refuses a layout exactly when one of the reasons above applies, and otherwise keeps all of its assignments. No plan's layout drives an output bit from two places.
-- A mapper's layout changes only in `begin_cycle`, and then to the one that was last staged. A refused `stage` changes nothing.
-- `begin_cycle` and `end_cycle` never allocate or free memory, and never loop forever, even when the layout or the bus has just changed.
+These hold for every layout and every bus, with the one exception that's under "Where the proofs stop". A module is *recognized* if it's the only one on the bus with its id, and has the sizes that the layout lists.
+
+- **Inputs.** After `begin_cycle`, each assigned address shows the module bit that the layout gives it, if that module is recognized, wherever it is and whichever others are missing. Every other input address is invalid, and 0 in `image.words`. The image's outputs are left as they were.
+- **Outputs.** After `end_cycle`, each assigned output of a recognized module follows the one address that the layout gives it. Every other output on the bus is off. The bus's modules and inputs are left as they were.
+- **One layout for each cycle.** Both transfers move their bits by the same layout, even if another is staged or the bus changes between them. The layout changes only in `begin_cycle`, and then to the one that was last staged. A refused `stage` changes nothing, and a cycle can't be ended twice.
+- **Refusals.** `Plan.compile` refuses a layout exactly when one of the reasons above applies, and otherwise keeps all of its assignments. No plan drives an output bit from two places.
+- **Statuses.** `mapper.status` is right for the bus that the last transfer saw.
+- **Transfers always finish.** `begin_cycle` and `end_cycle` never panic, unless they're given an image of another shape or end a cycle that wasn't begun. So the room that a plan sets aside is enough on every bus. They never allocate or free memory, and never loop forever, even when the layout or the bus has just changed. `plan.link`, which each of them calls, doesn't rebuild the steps while the bus stays the same.
+- **The image.** `get` and `get_field` return the bits at their addresses, or none exactly when one is invalid. `set` and `set_field` change just their own bits, and can't change an input or make it valid.
+- **The simulated bus.** `set_inputs`, `inputs` and `outputs` reach just the bits that they name. A module is plugged in with its bits off, and `plug` and `unplug` leave the other modules' bits alone.
+
+core/promises.stet defines what a cycle has to do, and core/mapper.stet claims it. proved.stet derives the spec's promises from that, such as that other modules never shift an address.
+
+### Where the proofs stop
+- **A change of bus is noticed by a SHA-256 of its list of modules.** It's proved that different lists give the hash different bytes. If two lists had the same SHA-256 anyway, which nobody has ever seen, a transfer could use the old steps and statuses. That's `is_fooled_by` in the claims about inputs, outputs and statuses. Even then it wouldn't panic or allocate.
+- It isn't proved that `Plan.compile`, `Image.new`, `Bus.new`, `plug` and `unplug` never panic. They allocate in proportion to the sizes that they're given, and sizes far beyond any memory can also overflow a sum.
+- Nothing is proved about time.
 
 ## What's only tested
-That the compiled steps do what the layout says is only tested. That includes addresses not shifting, invalid inputs, and unassigned outputs being off. tests/model.tests compares every bit with a plain model, while modules and layouts change at random, both between cycles and in the middle of them. The image's fields, the simulated bus and the reason that a refusal gives are also only tested.
+- Which reason a refusal gives, and its wording.
+- That the list of steps is short, and what `listing` and `step_count` show.
+- `bus.find`.
 
-It isn't proved that a call never panics. Indexes are checked as the code runs, including those into the room that a plan sets aside for its steps.
+tests/model.tests also compares every bit and status with a plain model, while modules and layouts change at random, both between cycles and in the middle of them.
+
+## What's checked as it runs
+The calling program's mistakes, which are listed under "Using it", are checked on every call. tests/mistakes.tests tries each of them.
