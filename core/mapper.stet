@@ -69,6 +69,7 @@ pub fn Mapper.shape(self) -> Shape { @active.layout.shape }
 pub fn Mapper.stage(edit self, take plan: Plan) fails WrongShape {
   claim fails == ((old plan).layout.shape != (old self).shape())
   claim if succeeds { @next_layout() == (old plan).layout } else { identical(self, old self) }
+  claim never panics
 
   if plan.layout.shape != @shape() {
     fail WrongShape { running: @shape(), offered: plan.layout.shape }

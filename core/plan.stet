@@ -81,6 +81,7 @@ pub fn Plan.compile(layout: Layout) -> Plan fails Refusal {
   claim succeeds == is_sound(layout)
   claim if succeeds { is_reordering(result.layout, layout) }
   claim if succeeds { result.seen_modules() == [] }
+  claim never panics
 
   checked = check(layout)
   var indexes = Map<ModuleId, Size>(), output_ranges = List<(Size, Size)>()
