@@ -9,7 +9,7 @@
 2. No output bit is driven from two places. A layout that would do that is refused.
 3. An input that no module supplied in this cycle is marked invalid. It's never passed off as a reading.
 4. An output that the layout doesn't drive is off, and so is every output of a module that it doesn't recognize.
-5. Each cycle uses one layout from start to finish, and a refused replacement changes nothing.
+5. Each cycle uses one layout from start to finish, and a refused replacement changes nothing. Checking one never stops the controller, whatever sizes it has.
 6. A transfer never allocates or frees memory, even when the layout or the bus has just changed.
 
 ## Other rules

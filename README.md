@@ -69,7 +69,7 @@ These hold for every layout and every bus, with the one exception that's under "
 - **Inputs.** After `begin_cycle`, each assigned address shows the module bit that the layout gives it, if that module is recognized, wherever it is and whichever others are missing. Every other input address is invalid, and 0 in `image.words`. The image's outputs are left as they were.
 - **Outputs.** After `end_cycle`, each assigned output of a recognized module follows the one address that the layout gives it. Every other output on the bus is off. The bus's modules and inputs are left as they were.
 - **One layout for each cycle.** Both transfers move their bits by the same layout, even if another is staged or the bus changes between them. The layout changes only in `begin_cycle`, and then to the one that was last staged. A refused `stage` changes nothing, and a cycle can't be ended twice.
-- **Refusals.** `Plan.compile` refuses a layout exactly when one of the reasons above applies, and otherwise keeps all of its assignments. No plan drives an output bit from two places.
+- **Refusals.** `Plan.compile` refuses a layout exactly when one of the reasons above applies, and otherwise keeps all of its assignments. No plan drives an output bit from two places. `Plan.compile` and `stage` never panic, whatever sizes a layout has.
 - **Statuses.** `mapper.status` is right for the bus that the last transfer saw.
 - **Transfers always finish.** `begin_cycle` and `end_cycle` never panic, unless they're given an image of another shape or end a cycle that wasn't begun. So the room that a plan sets aside is enough on every bus. They never allocate or free memory, and never loop forever, even when the layout or the bus has just changed. `plan.link` rebuilds nothing if the plan is already linked to that bus.
 - **The image.** `get` and `get_field` return the bits at their addresses, or none exactly when one is invalid. `set` and `set_field` change just their own bits, and can't change an input or make it valid.
@@ -79,12 +79,13 @@ core/promises.stet defines what a cycle has to do, and core/mapper.stet claims i
 
 ### Where the proofs stop
 - **A change of bus is noticed by a SHA-256 of its list of modules.** It's proved that different lists give the hash different bytes. If two lists had the same SHA-256 anyway, which nobody has ever seen, a transfer could use the old steps and statuses. That's `is_fooled_by` in the claims about inputs, outputs and statuses. Even then it wouldn't panic or allocate.
-- It isn't proved that `Plan.compile`, `Image.new`, `Bus.new`, `plug` and `unplug` never panic. They allocate in proportion to the sizes that they're given, and sizes far beyond any memory can also overflow a sum.
+- It isn't proved that `Mapper.new`, `Image.new`, `Bus.new`, `plug` and `unplug` never panic. They allocate in proportion to the sizes that they're given, and sizes far beyond any memory can also overflow a sum.
 - Nothing is proved about time.
 
 ## What's only tested
 - Which reason a refusal gives, and its wording.
 - That the list of steps is short, and what `listing` and `step_count` show.
+- That `Plan.compile` needs memory only for a layout's modules and assignments, so that a replacement with a wild size can't use it all up.
 - `bus.find`.
 
 tests/model.tests also compares every bit and status with a plain model, while modules and layouts change at random, both between cycles and in the middle of them.

@@ -1,5 +1,6 @@
 // Runs a plan in every cycle, and changes plans only between cycles.
 
+import ./bits
 import ./bus { Bus, Module, ModuleId, is_hash_collision }
 import ./image { Image, Shape }
 import ./layout { Layout }
@@ -13,7 +14,13 @@ pub type Mapper {
   spare: Plan? = none,
   pub readonly has_staged: Bool = false,
   pub readonly is_in_cycle: Bool = false,
+  // A 1 for each input address that the active plan supplies, if `is_marked` is true. It's kept
+  // here so that nothing is allocated for a replacement's shape, which may be any size.
+  valid_inputs: List<u64>,
+  is_marked: Bool = false,
 }
+  claim @valid_inputs.size == @active.layout.shape.input_words
+  claim if @is_marked { @active.has_valid_inputs(@valid_inputs) }
   claim if @has_staged {
     @spare is some(staged) and staged.layout.shape == @active.layout.shape
   }
@@ -50,7 +57,7 @@ pub fn Mapper.new(take plan: Plan) -> Mapper {
   claim result.layout() == plan.layout and result.next_layout() == plan.layout
   claim not result.is_in_cycle
 
-  Mapper { active: plan }
+  Mapper { valid_inputs: bits.zeros(plan.layout.shape.first_output()), active: plan }
 }
 
 // The layout of the current cycle, or between cycles, of the last one.
@@ -97,9 +104,11 @@ pub fn Mapper.begin_cycle(edit self, bus: Bus, edit image: Image) {
     edit staged = @spare else panic("a staged plan is in the spare")
     swap(edit @active, edit staged)
     @has_staged = false
+    @is_marked = false
   }
 
-  @active.read_inputs(bus, edit image)
+  @follow(bus)
+  @active.read_inputs(bus, @valid_inputs, edit image)
   @is_in_cycle = true
 }
 
@@ -117,8 +126,24 @@ pub fn Mapper.end_cycle(edit self, image: Image, edit bus: Bus) {
   claim never frees
   claim terminates
 
+  @follow(bus)
   @active.write_outputs(image, edit bus)
   @is_in_cycle = false
+}
+
+// Brings the steps and the valid inputs up to date, if the plan or the bus has changed.
+inline fn Mapper.follow(edit self, bus: Bus) {
+  // A steady cycle's speed depends on this, and its bits wouldn't show the difference.
+  claim if old @is_marked and (old @active).is_linked_to(bus) {
+    Plan.mark_valid_inputs never called
+  }
+
+  if not @active.is_linked_to(bus) { @is_marked = false }
+  @active.link(bus)
+  if not @is_marked {
+    @active.mark_valid_inputs(edit @valid_inputs)
+    @is_marked = true
+  }
 }
 
 // Says what the last transfer found of a module, or returns none if the layout doesn't list it.

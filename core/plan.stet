@@ -42,7 +42,6 @@ pub type Plan {
   // That bus's modules, which only the proofs keep.
   seen: ProofOnly<List<Module>>,
   placements: List<Placement>,
-  valid_inputs: List<u64>,
   inputs: Transfer,
   outputs: Transfer,
 }
@@ -59,7 +58,6 @@ pub type Plan {
   claim are_in_address_order(@layout.inputs) and are_input_modules(@input_modules, @layout)
   claim are_in_bit_order(@layout.outputs)
     and are_output_ranges(@output_ranges, @layout, @layout.modules.size)
-  claim @valid_inputs.size == @layout.shape.input_words
   claim are_widths_of(@inputs.widths, @layout.inputs)
     and are_widths_of(@outputs.widths, @layout.outputs)
   // What `link` made is right for the bus that it saw.
@@ -69,14 +67,24 @@ pub type Plan {
       and @inputs.stays_inside(fingerprint.input_words, @layout.shape.input_words)
       and @outputs.stays_inside(word_count(@layout), fingerprint.output_words)
   }
-  claim if @linked_to is not none { are_inputs_linked(@layout, @seen, @inputs, @valid_inputs) }
+  claim if @linked_to is not none { are_inputs_linked(@layout, @seen, @inputs) }
   claim if @linked_to is not none { are_outputs_linked(@layout, @seen, @outputs) }
 
 // The modules that were on the bus when the plan was last linked. At first it's empty.
 pub spec fn Plan.seen_modules(self) -> [Module] { @seen }
 
+internal spec fn Plan.is_linked(self) -> Bool { @linked_to is not none }
+
+// These words have a 1 for just the input addresses that the steps give a bit to.
+internal spec fn Plan.has_valid_inputs(self, valid: [u64]) -> Bool {
+  valid.size == @layout.shape.input_words and every address in 0..valid.size * 64 {
+    bit_at(valid, address) == (@inputs.source(address) >= 0)
+  }
+}
+
 // Checks a layout, and sets aside all the memory that it can need on any bus. This needs no mapper,
-// so it can run on another core while the cycles go on.
+// so it can run on another core while the cycles go on. The memory depends on how many modules and
+// assignments there are, and not on any size in the layout, which may yet be refused.
 pub fn Plan.compile(layout: Layout) -> Plan fails Refusal {
   claim succeeds == is_sound(layout)
   claim if succeeds { is_reordering(result.layout, layout) }
@@ -106,32 +114,38 @@ pub fn Plan.compile(layout: Layout) -> Plan fails Refusal {
     linked_to: none,
     seen: proof_only([]),
     placements: List.filled(checked.modules.size, :absent(:missing)),
-    valid_inputs: List.filled(checked.shape.input_words, u64(0)),
     inputs: Transfer.new(checked.inputs.map(assignment => Size(assignment.width))),
     outputs: Transfer.new(checked.outputs.map(assignment => Size(assignment.width))),
     layout: checked,
   }
 }
 
-internal fn Plan.read_inputs(edit self, bus: Bus, edit image: Image) {
-  proved require image.shape == @layout.shape
-  claim @layout == old @layout and image.has_outputs_of(old image)
-  claim @seen_modules() == bus.modules or is_hash_collision(@seen_modules(), bus.modules)
+internal fn Plan.is_linked_to(self, bus: Bus) -> Bool { @linked_to == bus.fingerprint }
+
+// Gives `valid` a 1 for each input address that a module supplies, and a 0 for the others.
+internal fn Plan.mark_valid_inputs(self, edit valid: [u64]) {
+  proved require @is_linked(), valid.size == @layout.shape.input_words
+  claim @has_valid_inputs(valid)
+  claim never panics
+
+  @inputs.mark_destinations(edit valid)
+}
+
+internal fn Plan.read_inputs(self, bus: Bus, valid: [u64], edit image: Image) {
+  proved require @is_linked_to(bus), @has_valid_inputs(valid), image.shape == @layout.shape
+  claim image.has_outputs_of(old image)
   claim if @seen_modules() == bus.modules { shows_inputs(@layout, bus, image) }
   claim never panics
 
-  @link(bus)
-  image.load_inputs(@inputs, bus.input_frame, @valid_inputs)
+  image.load_inputs(@inputs, bus.input_frame, valid)
 }
 
-internal fn Plan.write_outputs(edit self, image: Image, edit bus: Bus) {
-  proved require image.shape == @layout.shape
-  claim @layout == old @layout and bus.differs_only_in_outputs(old bus)
-  claim @seen_modules() == bus.modules or is_hash_collision(@seen_modules(), bus.modules)
+internal fn Plan.write_outputs(self, image: Image, edit bus: Bus) {
+  proved require @is_linked_to(bus), image.shape == @layout.shape
+  claim bus.differs_only_in_outputs(old bus)
   claim if @seen_modules() == bus.modules { drives_outputs(@layout, image, bus) }
   claim never panics
 
-  @link(bus)
   bus.load_outputs(@outputs, image.words)
 }
 
@@ -146,7 +160,7 @@ pub fn Plan.link(edit self, bus: Bus) {
   claim if old @linked_to == bus.fingerprint { Transfer.clear never called }
 
   proof different_modules_hash_different_bytes(@seen, bus.modules)
-  if @linked_to == bus.fingerprint { return }
+  if @is_linked_to(bus) { return }
 
   @linked_to = none
   @place_modules(bus)
@@ -184,14 +198,12 @@ fn Placement.after_finding(self, position: Size, has_right_sizes: Bool) -> Place
 
 fn Plan.link_inputs(edit self, bus: Bus) {
   proved require @linked_to is none, @seen == bus.modules
-  claim are_inputs_linked(@layout, @seen, @inputs, @valid_inputs)
+  claim are_inputs_linked(@layout, @seen, @inputs)
   claim @inputs.stays_inside(bus.input_frame.size, @layout.shape.input_words)
 
   @inputs.clear()
-  @valid_inputs.fill(0)
   for i, assignment in @layout.inputs {
     invariant has_inputs_up_to(@layout, @seen, @inputs, i)
-    invariant marks_valid(@valid_inputs, @inputs)
     invariant @inputs.stays_inside(bus.input_frame.size, @layout.shape.input_words)
     invariant @inputs.widths == old @inputs.widths and @inputs.unused.size == @layout.inputs.size
     invariant every later in i..@layout.inputs.size {
@@ -216,7 +228,6 @@ fn Plan.link_inputs(edit self, bus: Bus) {
       assignment.width,
       proof_only(i),
     )
-    bits.set_range(edit @valid_inputs, assignment.address, assignment.width)
     proof inputs_with_one_added(@layout, @seen, before, @inputs, i, position)
   }
 

@@ -74,7 +74,9 @@ pub fn Transfer.new(widths: [Size]) -> Transfer {
 
   // A span has at most two partial words, and each comes from at most two source words.
   most_moves = widths.sum(width => min(width, 4))
-  most_copies = min(widths.size, widths.sum() / 64)
+
+  // Neighboring spans that are joined have at most one copy, and only if they fill a word.
+  most_copies = widths.sum(width => min(width, 64)) / 64
   steps = Steps {
     copies: List.filled(most_copies, WordCopy { from: 0, shift: 0, to: 0, count: 0 }),
     moves: List.filled(most_moves, MaskedMove { from: 0, rotation: 0, to: 0, mask: 0 }),
@@ -344,6 +346,46 @@ fn run_moves(
     prove kept == before[index]
     proof bits_after_move(move, from, before, to, sources, end)
   }
+}
+
+// Overwrites all of `to`, with a 1 for each bit that a span covers.
+pub fn Transfer.mark_destinations(self, edit to: [u64]) {
+  proved require @is_finished(), @end() <= to.size * 64
+  claim every bit in 0..to.size * 64 { bit_at(to, bit) == (@source(bit) >= 0) }
+  claim never panics
+
+  to.fill(0)
+  mark_copies(@steps.copies[..@steps.copy_count], edit to)
+  mark_moves(@steps.moves[..@steps.move_count], edit to)
+}
+
+fn mark_copies(copies: [WordCopy], edit to: [u64]) {
+  proved require every step in copies { step.to + step.count <= to.size }
+  claim every bit in 0..to.size * 64 {
+    bit_at(to, bit) == (is_copied(copies, bit) or bit_at(old to, bit))
+  }
+
+  claim never panics
+
+  for step in copies { step.mark(edit to) }
+}
+
+inline fn WordCopy.mark(self, edit to: [u64]) {
+  proved require @to + @count <= to.size
+  claim every bit in 0..to.size * 64 { bit_at(to, bit) == (@covers(bit) or bit_at(old to, bit)) }
+
+  to[@to..@to + @count].fill(u64.max_value())
+}
+
+fn mark_moves(moves: [MaskedMove], edit to: [u64]) {
+  proved require every move in moves { move.to < to.size }
+  claim every bit in 0..to.size * 64 {
+    bit_at(to, bit) == (is_moved(moves, bit) or bit_at(old to, bit))
+  }
+
+  claim never panics
+
+  for move in moves { to[move.to] |= move.mask }
 }
 
 pub fn Transfer.step_count(self) -> Size { @steps.copy_count + @steps.move_count }

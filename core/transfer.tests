@@ -22,17 +22,23 @@ fn expect_plain_result(spans: [Span], seed: Int) {
   from = List.filled_by(source_bits.ceil_div(64), _ => rng.next())
   size = (spans.map(s => s.to + s.width).max() else 0).ceil_div(64) + 1
 
-  var expected = List.filled(size, u64(0))
+  var expected = List.filled(size, u64(0)), covered = List.filled(size, u64(0))
   for s in spans {
     for i in 0..s.width {
       bit = (from[(s.from + i) / 64] >> ((s.from + i) % 64)) & 1
       expected[(s.to + i) / 64] |= bit << ((s.to + i) % 64)
+      covered[(s.to + i) / 64] |= u64(1) << ((s.to + i) % 64)
     }
   }
 
   var to = List.filled(size, u64.max_value())
-  compiled(spans).run(from, edit to)
+  transfer = compiled(spans)
+  transfer.run(from, edit to)
   expect to == expected
+
+  to.fill(u64.max_value())
+  transfer.mark_destinations(edit to)
+  expect to == covered
 }
 
 test "a span is carried, and fits its room, at every pair of alignments" {

@@ -163,12 +163,13 @@ fn World.maybe_change(edit self, edit rng: Rng) {
       var layout = any_valid_layout(edit rng)
       if rng.chance(0.3) { disturb(edit rng, edit layout.inputs) }
       if rng.chance(0.3) { disturb(edit rng, edit layout.outputs) }
-      plan = Plan.compile(layout) catch _ {
+      var plan = Plan.compile(layout) catch _ {
         expect not is_allowed(layout)
         return
       }
 
       expect is_allowed(layout)
+      if rng.chance(0.5) { plan.link(@bus) }
       @mapper.stage(plan)
       @model.next = layout
     }

@@ -69,19 +69,8 @@ spec fn are_input_modules(input_modules: [Size], layout: Layout) -> Bool {
   }
 }
 
-spec fn are_inputs_linked(
-  layout: Layout,
-  modules: [Module],
-  transfer: Transfer,
-  valid: [u64],
-) -> Bool {
-  transfer.is_finished()
-    and marks_valid(valid, transfer)
-    and has_inputs_up_to(layout, modules, transfer, layout.inputs.size)
-}
-
-spec fn marks_valid(valid: [u64], transfer: Transfer) -> Bool {
-  every address in 0..valid.size * 64 { bit_at(valid, address) == (transfer.source(address) >= 0) }
+spec fn are_inputs_linked(layout: Layout, modules: [Module], transfer: Transfer) -> Bool {
+  transfer.is_finished() and has_inputs_up_to(layout, modules, transfer, layout.inputs.size)
 }
 
 // The transfer has the first `done` input assignments of the modules that are recognized, and

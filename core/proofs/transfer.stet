@@ -100,10 +100,10 @@ spec fn lists_carry(copies: [WordCopy], moves: [MaskedMove], sources: [Int], end
 // least one of its bits, and each copy at least 64.
 spec fn Steps.have_room(self, widths: [Size], open_width: Int, unused: [Size]) -> Bool {
   @moves.size == widths.sum(width => min(width, 4))
-    and @copies.size == min(widths.size, widths.sum() / 64)
+    and @copies.size == widths.sum(width => min(width, 64)) / 64
     and @move_count + min(open_width, 4) + unused.sum(width => min(width, 4)) <= @moves.size
-    and @copy_count + min(open_width, 1) + unused.sum(width => min(width, 1)) <= widths.size
-    and @copy_count * 64 + open_width + unused.sum() <= widths.sum()
+    and @copy_count * 64 + min(open_width, 64) + unused.sum(width => min(width, 64))
+      <= widths.sum(width => min(width, 64))
 }
 
 // A limit on the moves for the rest of a span.
