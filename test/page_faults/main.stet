@@ -1,5 +1,7 @@
-// Fails if a transfer has a page fault, which is how Linux allocates memory that was only reserved.
-// `claim never allocates` can't see that.
+// Takes a cabinet through each kind of change, and fails if any transfer has a page fault. That's
+// how Linux allocates memory that was only reserved, and `claim never allocates` can't see it.
+//
+// The arguments are the number of modules, the bits in each, and the width of each assignment.
 
 import imagemap { Assignment, Bus, Image, Layout, Mapper, Module, Plan, Shape }
 import io
@@ -11,37 +13,65 @@ fn page_faults() -> Int {
   minor_faults?.to_int() else panic("stat has a count of faults")
 }
 
-// The bits are assigned one at a time and backward, so that each needs a step.
-fn make_layout(module_count: Size) -> Layout {
-  bit_count = module_count * 16
+// The assignments run backward, so that no two of them can be joined.
+fn make_layout(module_count: Size, module_bits: Size, width: Size) -> Layout {
+  bit_count = module_count * module_bits
   shape = Shape { input_words: bit_count.ceil_div(64), output_words: bit_count.ceil_div(64) }
-  inputs = List.filled_by(bit_count, i => {
-    Assignment { address: bit_count - 1 - i, module: u32(i / 16), bit: i % 16 }
+  inputs = List.filled_by(bit_count / width, i => Assignment {
+    address: bit_count - (i + 1) * width,
+    module: u32(i * width / module_bits),
+    bit: i * width % module_bits,
+    width,
   })
 
   Layout {
     shape,
     modules: List.filled_by(module_count, id => {
-      Module { id: u32(id), input_bits: 16, output_bits: 16 }
+      Module { id: u32(id), input_bits: module_bits, output_bits: module_bits }
     }),
     inputs,
     outputs: inputs.map(a => Assignment { ..a, address: shape.first_output() + a.address }),
   }
 }
 
-fn faults_in_first_cycle(layout: Layout) -> Int {
-  var mapper = Mapper.new(Plan.compile(layout)), image = Image.new(layout.shape)
-  var bus = Bus.new(layout.modules)
+type Rig { mapper: Mapper, image: Image, complaints: List<Text> = [] }
+
+fn Rig.cycle(edit self, edit bus: Bus, occasion: Str) {
   _ = page_faults()  // Reading the count needs memory too.
   before = page_faults()
-  mapper.begin_cycle(bus, edit image)
-  mapper.end_cycle(image, edit bus)
-  page_faults() - before
+  @mapper.begin_cycle(bus, edit @image)
+  @mapper.end_cycle(@image, edit bus)
+  faults = page_faults() - before
+  if faults > 0 { @complaints.push("{faults} page faults {occasion}") }
 }
 
+fn complaints(layout: Layout) -> List<Text> {
+  var rig = Rig { mapper: Mapper.new(Plan.compile(layout)), image: Image.new(layout.shape) }
+  var empty = Bus.new([]), bus = Bus.new(layout.modules)
+  rig.cycle(edit empty, "in the first cycle")
+  rig.cycle(edit bus, "when the modules arrive")
+
+  bus.plug(0, Module { id: 0xffff_ffff, input_bits: 61, output_bits: 61 })
+  rig.cycle(edit bus, "when they're shifted")
+
+  rig.mapper.stage(Plan.compile(layout))
+  rig.cycle(edit bus, "after a replacement")
+
+  var plan = Plan.compile(layout)
+  plan.link(empty)
+  rig.mapper.stage(plan)
+  rig.cycle(edit bus, "after a replacement that was linked to another bus")
+  rig.complaints
+}
+
+data BadArguments {}
+
 fn main() -> u8 {
-  _ = faults_in_first_cycle(make_layout(4))  // This loads the code.
-  faults = faults_in_first_cycle(make_layout(4096))
-  Console.print("{faults} page faults")
-  if faults == 0 { 0 } else { 1 }
+  sizes = Env.args().map(arg => Size.of(arg.to_int() else -1) else fail BadArguments {})
+  [module_count, module_bits, width] = sizes else fail BadArguments {}
+
+  _ = complaints(make_layout(4, 256, 128))  // This loads the code.
+  found = complaints(make_layout(module_count, module_bits, width))
+  for complaint in found { Console.print("{sizes}: {complaint}") }
+  if found.is_empty() { 0 } else { 1 }
 }
