@@ -10,7 +10,7 @@
 3. An input that no module supplied in this cycle is marked invalid. It's never passed off as a reading.
 4. An output that the layout doesn't drive is off, and so is every output of a module that it doesn't recognize.
 5. Each cycle uses one layout from start to finish, and a refused replacement changes nothing. Checking one never stops the controller, whatever sizes it has.
-6. A transfer never allocates or frees memory, even when the layout or the bus has just changed.
+6. A transfer never allocates or frees memory, even when the layout or the bus has just changed. Nor does it leave the system to supply a page: whatever it uses has been written beforehand.
 
 ## Other rules
 - Two identical output assignments count as two places, and are refused.

@@ -86,6 +86,7 @@ core/promises.stet defines what a cycle has to do, and core/mapper.stet claims i
 - Which reason a refusal gives, and its wording.
 - That the list of steps is short, and what `listing` and `step_count` show.
 - That `Plan.compile` needs memory only for a layout's modules and assignments, so that a replacement with a wild size can't use it all up.
+- That a transfer has no page faults. The proof that it never allocates is about the heap, and can't see whether the system has supplied the memory that was set aside.
 - `bus.find`.
 
 tests/model.tests also compares every bit and status with a plain model, while modules and layouts change at random, both between cycles and in the middle of them.

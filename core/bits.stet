@@ -1,6 +1,8 @@
 // Bit fields in a block of 64-bit words. Bit n of a block is bit n % 64 of word n / 64, counting
 // from the least significant. A field may cross from one word into the next.
 
+import ./memory { set_aside }
+
 // The number of bits in a field that's read or written as one number.
 pub type Width = Int where 1 <= it <= 64
 
@@ -103,7 +105,7 @@ pub fn copy_range(from: [u64], from_at: Size, edit to: [u64], to_at: Size, count
 }
 
 // Returns a block of zeros with room for `bit_count` bits.
-pub fn zeros(bit_count: Size) -> List<u64> { List.filled(bit_count.ceil_div(64), u64(0)) }
+pub fn zeros(bit_count: Size) -> List<u64> { set_aside(bit_count.ceil_div(64), u64(0)) }
 
 // What the operations on words do to each bit.
 

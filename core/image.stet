@@ -50,10 +50,9 @@ pub fn Image.new(shape: Shape) -> Image {
     result.value_at(address) == if address < shape.first_output() { none } else { false }
   }
 
-  size = shape.input_words + shape.output_words
-  var valid = List.filled(size, u64(0))
+  var valid = bits.zeros(shape.bit_count())
   bits.set_range(edit valid, shape.first_output(), shape.output_words * 64)
-  Image { shape, words: List.filled(size, u64(0)), valid }
+  Image { shape, words: bits.zeros(shape.bit_count()), valid }
 }
 
 // Returns the bit at an address, or none if it's an invalid input.

@@ -16,6 +16,7 @@ import ./layout {
   Assignment, Layout, Refusal, are_in_address_order, are_in_bit_order, check, is_reordering,
   is_sound,
 }
+import ./memory { set_aside }
 import ./promises {
   drives_outputs, is_alone, is_driven, is_recognized_at, is_status, is_status_of, is_supplied,
   shows_inputs,
@@ -113,7 +114,7 @@ pub fn Plan.compile(layout: Layout) -> Plan fails Refusal {
     output_ranges,
     linked_to: none,
     seen: proof_only([]),
-    placements: List.filled(checked.modules.size, :absent(:missing)),
+    placements: set_aside(checked.modules.size, :absent(:missing)),
     inputs: Transfer.new(checked.inputs.map(assignment => Size(assignment.width))),
     outputs: Transfer.new(checked.outputs.map(assignment => Size(assignment.width))),
     layout: checked,

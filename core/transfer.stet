@@ -6,6 +6,7 @@
 part proofs/transfer
 
 import ./bits { bit_at }
+import ./memory { set_aside }
 
 const hash_count = 256
 
@@ -29,7 +30,7 @@ type Steps {
   move_count: Size = 0,
   // The destination of the latest move with each hash. It only rules out searches, so an entry
   // that's left over from an earlier build does no harm.
-  latest_by_hash: List<Size> = List.filled(hash_count, 0),
+  latest_by_hash: List<Size> = set_aside(hash_count, 0),
 }
 
 pub type Transfer {
@@ -78,8 +79,8 @@ pub fn Transfer.new(widths: [Size]) -> Transfer {
   // Neighboring spans that are joined have at most one copy, and only if they fill a word.
   most_copies = widths.sum(width => min(width, 64)) / 64
   steps = Steps {
-    copies: List.filled(most_copies, WordCopy { from: 0, shift: 0, to: 0, count: 0 }),
-    moves: List.filled(most_moves, MaskedMove { from: 0, rotation: 0, to: 0, mask: 0 }),
+    copies: set_aside(most_copies, WordCopy { from: 0, shift: 0, to: 0, count: 0 }),
+    moves: set_aside(most_moves, MaskedMove { from: 0, rotation: 0, to: 0, mask: 0 }),
   }
 
   Transfer { steps, widths: proof_only(widths), unused: proof_only(widths) }
