@@ -7,7 +7,7 @@ if [ ! -r /proc/self/stat ]; then
 fi
 
 mkdir -p tmp
-stet build test/page_faults/main.stet -o tmp/page_faults
+stet build bench/page_faults.stet -o tmp/page_faults
 
 # Between them, these make each of the lists that a transfer uses large. Each has a process of its
 # own, since memory that's been used before has no faults.
