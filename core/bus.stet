@@ -164,6 +164,8 @@ pub fn Bus.set_inputs(edit self, position: Size, bit: Size, width: Width, value:
     }
   }
 
+  claim never panics
+
   bits.write_field(edit @input_frame, @offsets[position].input + bit, width, value)
 }
 
@@ -174,6 +176,8 @@ pub fn Bus.inputs(self, position: Size, bit: Size, width: Width) -> u64 {
     has_bit(result, k) == (k < width and @input_at(position, bit + k))
   }
 
+  claim never panics
+
   bits.read_field(@input_frame, @offsets[position].input + bit, width)
 }
 
@@ -183,6 +187,8 @@ pub fn Bus.outputs(self, position: Size, bit: Size, width: Width) -> u64 {
   claim every k in 0..64 {
     has_bit(result, k) == (k < width and @output_at(position, bit + k))
   }
+
+  claim never panics
 
   bits.read_field(@output_frame, @offsets[position].output + bit, width)
 }

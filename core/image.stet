@@ -57,7 +57,9 @@ pub fn Image.new(shape: Shape) -> Image {
 
 // Returns the bit at an address, or none if it's an invalid input.
 pub fn Image.get(self, address: Size) -> Bool? {
+  require address < @shape.bit_count()
   claim result == @value_at(address)
+  claim never panics
 
   (try @get_field(address, 1)) == 1
 }
@@ -81,9 +83,12 @@ pub fn Image.get_field(self, address: Size, width: Width) -> u64? {
 
 // Sets an output, which keeps its value until it's set again.
 pub fn Image.set(edit self, address: Size, is_on: Bool) {
+  require @shape.first_output() <= address < @shape.bit_count()
   claim every at in 0..@shape.bit_count() {
     @value_at(at) == if at == address { is_on } else { (old self).value_at(at) }
   }
+
+  claim never panics
 
   @set_field(address, 1, if is_on { 1 } else { 0 })
 }

@@ -149,6 +149,7 @@ inline fn Mapper.follow(edit self, bus: Bus) {
 // Says what the last transfer found of a module, or returns none if the layout doesn't list it.
 pub fn Mapper.status(self, id: ModuleId) -> Status? {
   claim is_status(@layout(), @seen_modules(), id, result)
+  claim never panics
 
   @active.status(id)
 }

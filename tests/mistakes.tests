@@ -42,6 +42,17 @@ test "a read has to stay inside the image" {
   expect panics(() => { _ = Image.new(shape).get_field(address, 8) }) == (address > 120)
 }
 
+test "a single bit has to be inside the image too" {
+  address = each(127, 128)
+  expect panics(() => { _ = Image.new(shape).get(address) }) == (address == 128)
+  has_panicked = panics(() => {
+    var image = Image.new(shape)
+    image.set(address, true)
+  })
+
+  expect has_panicked == (address == 128)
+}
+
 type Call = begin(Shape) | end(Shape)
 
 fn make_calls(calls: [Call]) {
