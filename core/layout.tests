@@ -1,3 +1,5 @@
+import random { Rng }
+
 const shape = Shape { input_words: 1, output_words: 1 }
 
 const modules: List<Module> = [
@@ -88,4 +90,60 @@ test "the largest shape can be checked without an overflow" {
     modules,
     outputs: [wire(last, 1, 0, 2)],
   }) fails :outside_image(_, _)
+}
+
+// Whether a refusal names things that are in the layout, and says what's true of them.
+fn is_true_of(refusal: Refusal, layout: Layout) -> Bool {
+  match refusal {
+    :duplicate_module(id) => layout.modules.count(module => module.id == id) > 1
+    :unknown_module(direction, a) =>
+      lists(layout, direction, a) and layout.modules.all(module => module.id != a.module)
+    :outside_module(direction, a) => lists(layout, direction, a) and layout.modules.any(module => {
+      size = if direction == :input { module.input_bits } else { module.output_bits }
+      module.id == a.module and a.bit + a.width > size
+    })
+    :outside_image(direction, a) => {
+      start = if direction == :input { 0 } else { 64 }
+      lists(layout, direction, a) and (a.address < start or a.address + a.width > start + 64)
+    }
+    :input_fed_twice(a, b) =>
+      has_both(layout.inputs, a, b) and overlap(a.address, a.width, b.address, b.width)
+    :output_driven_twice(a, b) => has_both(layout.outputs, a, b)
+      and a.module == b.module
+      and overlap(a.bit, a.width, b.bit, b.width)
+  }
+}
+
+fn lists(layout: Layout, direction: Direction, a: Assignment) -> Bool {
+  if direction == :input { layout.inputs.has(a) } else { layout.outputs.has(a) }
+}
+
+fn has_both(assignments: [Assignment], a: Assignment, b: Assignment) -> Bool {
+  assignments.has(a) and assignments.count(other => other == b) > if a == b { 1 } else { 0 }
+}
+
+fn overlap(start: Size, width: Size, other_start: Size, other_width: Size) -> Bool {
+  max(start, other_start) < min(start + width, other_start + other_width)
+}
+
+// Returns up to three assignments around the border between the inputs and the outputs.
+fn any_wires(edit rng: Rng, lowest_address: Size) -> List<Assignment> {
+  List.filled_by(rng.below(4), _ => {
+    id = if rng.chance(0.05) { 3 } else { 1 + rng.below(2) }
+    wire(lowest_address + rng.below(12), u32(id), rng.below(7), 1 + rng.below(4))
+  })
+}
+
+test "a refusal's reason is true of the layout" (seed: Int) {
+  var rng = random.new(seed)
+  for _ in 0..50 {
+    layout = Layout {
+      shape,
+      modules: if rng.chance(0.05) { modules + [Module { id: 1 }] } else { modules },
+      inputs: any_wires(edit rng, 51),
+      outputs: any_wires(edit rng, 63),
+    }
+
+    _ = check(layout) catch refusal { expect is_true_of(refusal, layout) }
+  }
 }
