@@ -2,7 +2,8 @@
 
 ## Open questions about the spec
 - **How is a module recognized?** The spec doesn't say. Here it's by an id that's set on the module, like a station address, together with its numbers of input and output bits. So moving a module, or swapping in a spare with the same id and sizes, needs no new layout. Two models with the same id and sizes can't be told apart.
-- **Should the outputs of a module that comes back wait for an acknowledgment?** Here they don't: they follow the image again from the next end of a cycle. A program that must not restart a machine by itself has to latch that.
+- **Should the outputs of a module that comes back wait for an acknowledgment?** Here they don't: they follow the image again from the next end of a cycle. A program that must not restart a machine by itself has to latch that, and check `mapper.status` after both transfers, since a module may be missing for just one. Even then, it can't see a module that's pulled and put back between two transfers. The alternative is for the mapper to keep a module off until it's acknowledged, with the bus counting each time one is plugged in.
+- **Should outputs turn off if cycles stop ending?** Here they don't: modules keep their outputs for as long as the program hangs, or abandons its cycles. The alternative is a watchdog, which needs a clock and a time limit.
 
 ## Rules that must always hold
 1. An address shows or drives the module bit that the layout gives it, wherever that module is on the bus and whichever others are missing.
@@ -21,4 +22,5 @@
 - A module that's pulled in mid-cycle keeps its inputs valid until that cycle ends, since they were read at its start.
 - An invalid input is 0 in `image.words`, and never its last reading.
 - A field's lowest bit is at its lowest address, in the image and in a module.
+- An image and a bus take all of their memory when they're made, even for bits that no layout uses.
 - Until a plan has seen a bus, all of its modules have the status `missing`.

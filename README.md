@@ -61,7 +61,7 @@ These are from bench/main.stet, on one core of a Xeon server. Each module has 16
 | 4,096 | modules shuffled | 8,190 | 12 µs | 190 µs | 0.6 ms |
 | 4,096 | every bit shuffled | 131,012 | 210 µs | 3,100 µs | 9 ms |
 
-When the bus changes, the next transfer first rebuilds the steps in place, so leave room in your cycle for the time "after a change". A new plan's first cycle does the same, unless you call `plan.link(bus)` before staging it.
+When the bus changes, the next transfer first rebuilds the steps in place, which is the time "after a change". A new plan's first cycle does the same, unless you call `plan.link(bus)` before staging it. If the bus changes again in mid-cycle, both transfers rebuild, so leave room in your cycle for twice that time. Measure it with your own layout, since some patterns of bits take two or three times as long to rebuild.
 
 ## What's proved
 These hold for every layout and every bus, with the one exception that's under "Where the proofs stop". A module is *recognized* if it's the only one on the bus with its id, and has the sizes that the layout lists.
@@ -74,6 +74,7 @@ These hold for every layout and every bus, with the one exception that's under "
 - **Transfers always finish.** `begin_cycle` and `end_cycle` never panic, unless they're given an image of another shape or end a cycle that wasn't begun. So the room that a plan sets aside is enough on every bus. They never allocate or free memory, and never loop forever, even when the layout or the bus has just changed. `plan.link` rebuilds nothing if the plan is already linked to that bus.
 - **The image.** `get` and `get_field` return the bits at their addresses, or none exactly when one is invalid. `set` and `set_field` change just their own bits, and can't change an input or make it valid.
 - **The simulated bus.** `set_inputs`, `inputs` and `outputs` reach just the bits that they name. A module is plugged in with its bits off, and `plug` and `unplug` leave the other modules' bits alone.
+- **Reading and writing.** `get`, `get_field`, `set`, `set_field`, `set_inputs`, `inputs`, `outputs` and `status` never panic, unless they're given bits that aren't there, an input to set in the image, or a value that's too wide.
 
 core/promises.stet defines what a cycle has to do, and core/mapper.stet claims it. proved.stet derives the spec's promises from that, such as that other modules never shift an address.
 
