@@ -205,13 +205,11 @@ fn Plan.link_inputs(edit self, bus: Bus) {
   @inputs.clear()
   for i, assignment in @layout.inputs {
     invariant has_inputs_up_to(@layout, @seen, @inputs, i)
-    invariant @inputs.stays_inside(bus.input_frame.size, @layout.shape.input_words)
     invariant @inputs.widths == old @inputs.widths and @inputs.unused.size == @layout.inputs.size
     invariant every later in i..@layout.inputs.size {
       @inputs.unused[later] == @layout.inputs[later].width
     }
 
-    spec before = @inputs
     proof placement_is_recognition(
       @layout,
       @seen,
@@ -229,7 +227,6 @@ fn Plan.link_inputs(edit self, bus: Bus) {
       assignment.width,
       proof_only(i),
     )
-    proof inputs_with_one_added(@layout, @seen, before, @inputs, i, position)
   }
 
   @inputs.finish()

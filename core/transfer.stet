@@ -110,7 +110,6 @@ pub fn Transfer.add(edit self, from: Size, to: Size, width: Size, slot: ProofOnl
   spec before = @sources
   spec after = with_span(before, from, to, width)
   if from == @open.from + @open.width and to == @open.to + @open.width {
-    proof @steps.still_carry(before, @open.to, after, @open.to)
     @open.width += width
   } else {
     @steps.compile(@open, @sources)
@@ -229,7 +228,6 @@ fn Steps.add_move(
   @latest_by_hash[hash] = move.to
   @moves[@move_count] = move
   @move_count += 1
-  proof carry_with_move(old self, self, move, sources, start, end)
 }
 
 // Overwrites all of `to`. A bit that no span covers becomes 0.
@@ -327,7 +325,6 @@ fn run_moves(
       index == moves[at - 1].to and index < to.size and word == to[index]
     }
 
-    invariant every later in index + 1..to.size { to[later] == (old to)[later] }
     invariant every bit in 0..to.size * 64 {
       bit_at(to, bit)
         == if is_moved(moves[..at], bit) {

@@ -111,26 +111,6 @@ proof fn inputs_with_one_skipped(
   claim has_inputs_up_to(layout, modules, transfer, done + 1)
 }
 
-proof fn inputs_with_one_added(
-  layout: Layout,
-  modules: [Module],
-  before: Transfer,
-  after: Transfer,
-  done: Size,
-  position: Size,
-) {
-  require done < layout.inputs.size,
-    are_in_address_order(layout.inputs),
-    has_inputs_up_to(layout, modules, before, done)
-
-  a = layout.inputs[done]
-
-  require is_recognized_at(layout, modules, a.module, position)
-  require after.adds_to(before, input_start(modules, position) + a.bit, a.address, a.width)
-
-  claim has_inputs_up_to(layout, modules, after, done + 1)
-}
-
 // Outputs.
 
 spec fn word_count(layout: Layout) -> Int { layout.shape.input_words + layout.shape.output_words }

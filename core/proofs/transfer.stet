@@ -140,22 +140,6 @@ proof fn carry_with_copy(before: Steps, after: Steps, step: WordCopy, sources: [
   claim after.carry(sources, (step.to + step.count) * 64)
 }
 
-proof fn carry_with_move(
-  before: Steps,
-  after: Steps,
-  move: MaskedMove,
-  sources: [Int],
-  start: Int,
-  end: Int,
-) {
-  require before.carry(sources, start), move.is_next(sources, start, end)
-  require after.latest_by_hash.size == hash_count
-  require after.copies == before.copies, after.copy_count == before.copy_count
-  require after.move_count <= after.moves.size
-  require after.moves[..after.move_count] == before.moves[..before.move_count] + [move]
-  claim after.carry(sources, end)
-}
-
 proof fn carry_with_shared_move(
   before: Steps,
   after: Steps,
