@@ -138,12 +138,12 @@ inline fn Mapper.follow(edit self, bus: Bus) {
     Plan.mark_valid_inputs never called
   }
 
-  if not @active.is_linked_to(bus) { @is_marked = false }
+  if @is_marked and @active.is_linked_to(bus) { return }
+
+  @is_marked = false
   @active.link(bus)
-  if not @is_marked {
-    @active.mark_valid_inputs(edit @valid_inputs)
-    @is_marked = true
-  }
+  @active.mark_valid_inputs(edit @valid_inputs)
+  @is_marked = true
 }
 
 // Says what the last transfer found of a module, or returns none if the layout doesn't list it.

@@ -121,7 +121,14 @@ pub fn Plan.compile(layout: Layout) -> Plan fails Refusal {
   }
 }
 
-internal fn Plan.is_linked_to(self, bus: Bus) -> Bool { @linked_to == bus.fingerprint }
+internal fn Plan.is_linked_to(self, bus: Bus) -> Bool {
+  claim if result {
+    @seen_modules() == bus.modules or is_hash_collision(@seen_modules(), bus.modules)
+  }
+
+  proof different_modules_hash_different_bytes(@seen, bus.modules)
+  @linked_to == bus.fingerprint
+}
 
 // Gives `valid` a 1 for each input address that a module supplies, and a 0 for the others.
 internal fn Plan.mark_valid_inputs(self, edit valid: [u64]) {
@@ -160,7 +167,6 @@ pub fn Plan.link(edit self, bus: Bus) {
   // A steady cycle's speed depends on this, and its bits wouldn't show the difference.
   claim if old @linked_to == bus.fingerprint { Transfer.clear never called }
 
-  proof different_modules_hash_different_bytes(@seen, bus.modules)
   if @is_linked_to(bus) { return }
 
   @linked_to = none
