@@ -1,19 +1,23 @@
 # Notes
 
 ## Open questions about the spec
-- **How is a module recognized?** The spec doesn't say. Here it's by an id that's set on the module, like a station address, together with its numbers of input and output bits. So moving a module, or swapping in a spare with the same id and sizes, needs no new layout. Two models with the same id and sizes can't be told apart.
-- **Should the outputs of a module that comes back wait for an acknowledgment?** Here they don't: they follow the image again from the next end of a cycle. A program that must not restart a machine by itself has to latch that, and check `mapper.status` after both transfers, since a module may be missing for just one. Even then, it can't see a module that's pulled and put back between two transfers. The alternative is for the mapper to keep a module off until it's acknowledged, with the bus counting each time one is plugged in.
-- **Should outputs turn off if cycles stop ending?** Here they don't: modules keep their outputs for as long as the program hangs, or abandons its cycles. The alternative is a watchdog, which needs a clock and a time limit.
+- **Should a bus have an identity of its own?** A `Bus` is a plain value, so a mapper knows it only by its history: the modules that it was made with, how many were plugged in since, and a stamp that each end of a cycle leaves on it. A random id from `Bus.new` would settle the first two cases below, but every caller would then need the port `Random`, and existing calls have to keep their forms. An id that the caller passes would do too.
+  - Until a cycle has ended on it, a bus can't be told from a new one that was built in the same way. So an acknowledgment that's given before that first end survives a swap between the two. Voiding all such acknowledgments would break a program that acknowledges in its first cycle.
+  - Two mappers that have ended as many cycles and accepted as many acknowledgments leave the same stamp. If their buses were built in the same way, they don't notice if they exchange them.
+  - A bus on which another mapper has ended a cycle can't be told from another bus, so that interrupts all of its modules. The ticket doesn't list this interruption, but rule 7 needs it.
 
 ## Rules that must always hold
-1. An address shows or drives the module bit that the layout gives it, wherever that module is on the bus and whichever others are missing.
+1. An address shows or drives the module bit that the layout gives it, wherever that module is on the bus and whichever others are missing. Only rules 7 and 8 put a safe state in its place.
 2. No output bit is driven from two places. A layout that would do that is refused.
 3. An input that no module supplied in this cycle is marked invalid. It's never passed off as a reading.
 4. An output that the layout doesn't drive is off, and so is every output of a module that it doesn't recognize.
 5. Each cycle uses one layout from start to finish, and a refused replacement changes nothing. Checking one never stops the controller, whatever sizes it has.
-6. A transfer never allocates or frees memory, even when the layout or the bus has just changed. Nor does it leave the system to supply a page: whatever it uses has been written beforehand.
+6. A transfer never allocates or frees memory, even when the layout or the bus has just changed. Nor does it leave the system to supply a page: whatever it uses has been written beforehand. The same goes for acknowledging, and for letting time pass.
+7. After an interruption, a guarded module never follows the program again until it's acknowledged.
+8. If no cycle ends within the time limit, outputs go to the safe states of the last cycle that did end.
 
 ## Other rules
+- Two models with the same id and sizes count as the same module.
 - Two identical output assignments count as two places, and are refused.
 - A layout may leave out a module or an address that the last one had.
 - A new layout leaves the image's outputs as they are, so they reach their new modules in its first cycle.
@@ -24,3 +28,21 @@
 - A field's lowest bit is at its lowest address, in the image and in a module.
 - An image and a bus take all of their memory when they're made, even for bits that no layout uses.
 - Until a plan has seen a bus, all of its modules have the status `missing`.
+
+### Safe states and the watchdog
+- An output assignment's safe state is off (the default), on, or keep, which leaves each bit as it is on the module.
+- A layout is refused if its time limit is 0, if it guards a module that it doesn't list, or if it gives an input the safe state on or keep. Off is the same as giving none.
+- Each end of a cycle gives every recognized module that cycle's safe states and limit, and restarts its timer. Beginning a cycle and staging a layout do neither.
+- A module has no timer if the last end didn't recognize it or had no limit, or if it was plugged in since.
+- When its timer reaches the limit, a module trips: its outputs take their safe states at once, with no call to the mapper. It stays tripped until a cycle ends.
+- Each transfer that finds a recognized module tripped gives it the status `timed_out`. Unless it's guarded, that end sends it the image's outputs as usual.
+
+### Guards
+- A guarded module that's recognized waits, unless this mapper has acknowledged it since its last interruption.
+- A module is interrupted by being plugged in, even between two transfers, by tripping, and by any transfer that doesn't recognize it, such as one on another bus. Every module of a new bus counts as just plugged in.
+- Plugging or pulling other modules doesn't interrupt it, and nor does a replacement layout that still recognizes it.
+- The cycle's layout decides what's guarded. A module that loses its guard runs. One that gains a guard waits, unless it has been acknowledged since its last interruption. Naming a guard twice is the same as once.
+- Each end of a cycle sends a waiting module its safe states. Its status is `waiting`, unless it's `timed_out`. Its inputs stay valid with either status, and the image's outputs are left as the program wrote them.
+- An acknowledgment is accepted only for a module whose status is `waiting`, and nothing is remembered for any other. It's accepted again for as long as that status lasts.
+- None is accepted before a mapper's first transfer, even if `plan.link` has already found a module that waits.
+- An acknowledgment takes effect when the next cycle begins. It's void if the module has been interrupted since the transfer that gave it that status.
