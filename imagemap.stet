@@ -24,6 +24,7 @@ pub type ModuleId = bus.ModuleId
 pub type Layout = layout.Layout
 pub type Assignment = layout.Assignment
 pub type BitCount = layout.BitCount
+pub type SafeState = bus.SafeState
 pub type Direction = layout.Direction
 pub type Refusal = layout.Refusal
 

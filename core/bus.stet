@@ -3,15 +3,24 @@
 // As on a real backplane, the modules' bits travel in two frames, packed in the order of the
 // modules with no gaps. So plugging or unplugging one moves the bits of every module after it.
 // Hiding that from programs is the mapper's job.
+//
+// The modules also have a watchdog, which needs no help from the mapper once a cycle has ended.
 
 import sha256
 import ./bits { Width, bit_at }
+import ./memory { set_aside }
 import ./transfer { Transfer }
 
 // The number that's set on a module, like a station address. It doesn't depend on its position.
 pub type ModuleId = u32
 
 pub data Module { id: ModuleId, input_bits: Size = 0, output_bits: Size = 0 }
+
+// What an output does when it can't follow the program. `keep` leaves it as it is on the module.
+pub type SafeState = off | on | keep
+
+// A timer that's running has this many milliseconds left.
+pub type Timer = stopped | running(u64) | tripped
 
 // Where a module's bits start in each frame.
 pub data Offsets { input: Size, output: Size }
@@ -29,11 +38,18 @@ pub type Bus {
   internal readonly fingerprint: Fingerprint,
   internal readonly input_frame: List<u64>,
   internal readonly output_frame: List<u64>,
+  // What the output frame becomes when the modules take their safe states.
+  internal readonly safe_frame: List<u64>,
+  // Timers all start together, with one limit. So this one stands for the timer of each module that
+  // `is_watched`, and the others have none.
+  internal readonly watchdog: Timer = :stopped,
+  internal readonly is_watched: List<Bool>,
 }
   claim @fingerprint.hash == hash_of(@modules)
   claim @fingerprint.input_words == @input_frame.size
     and @fingerprint.output_words == @output_frame.size
-  claim @offsets.size == @modules.size
+  claim @safe_frame.size == @output_frame.size
+  claim @offsets.size == @modules.size and @is_watched.size == @modules.size
   claim every at, offsets in @offsets {
     offsets.input == input_start(@modules, at) and offsets.output == output_start(@modules, at)
   }
@@ -79,7 +95,15 @@ pub fn Bus.new(take modules: List<Module>) -> Bus {
     output_words: output_frame.size,
   }
 
-  Bus { modules, offsets, fingerprint, input_frame, output_frame }
+  Bus {
+    offsets,
+    fingerprint,
+    input_frame,
+    output_frame,
+    safe_frame: bits.zeros(end.output),
+    is_watched: set_aside(modules.size, false),
+    modules,
+  }
 }
 
 fn add_to_hash(edit hash: sha256.Sha256, module: Module, so_far: ProofOnly<List<u8>>) {
@@ -94,7 +118,7 @@ fn add_to_hash(edit hash: sha256.Sha256, module: Module, so_far: ProofOnly<List<
 // Returns the position of the first module that has this id.
 pub fn Bus.find(self, id: ModuleId) -> Size? { @modules.find_where(module => module.id == id) }
 
-// Inserts a module with all of its bits off. The other modules keep theirs.
+// Inserts a module with all of its bits off, and no timer. The other modules keep theirs.
 pub fn Bus.plug(edit self, position: Size, module: Module) {
   require position <= @modules.size
   claim @modules == (old @modules)[..position] + [module] + (old @modules)[position..]
@@ -103,15 +127,15 @@ pub fn Bus.plug(edit self, position: Size, module: Module) {
     @has_bits_of(if from < position { from } else { from + 1 }, old self, from)
   }
 
-  var next = Bus.new(@modules[..position] + [module] + @modules[position..])
+  var next = @rebuilt_with(@modules[..position] + [module] + @modules[position..])
   for from in 0..@modules.size {
-    next.copy_module_bits(self, from, if from < position { from } else { from + 1 })
+    next.copy_module(self, from, if from < position { from } else { from + 1 })
   }
 
   self = next
 }
 
-// Removes a module and returns it. The other modules keep their bits.
+// Removes a module and returns it. The other modules keep their bits and timers.
 pub fn Bus.unplug(edit self, position: Size) -> ignorable Module {
   require position < @modules.size
   claim result == (old @modules)[position] and @modules == (old @modules).without(position)
@@ -120,16 +144,21 @@ pub fn Bus.unplug(edit self, position: Size) -> ignorable Module {
   }
 
   module = @modules[position]
-  var next = Bus.new(@modules[..position] + @modules[position + 1..])
+  var next = @rebuilt_with(@modules[..position] + @modules[position + 1..])
   for to in 0..next.modules.size {
-    next.copy_module_bits(self, if to < position { to } else { to + 1 }, to)
+    next.copy_module(self, if to < position { to } else { to + 1 }, to)
   }
 
   self = next
   module
 }
 
-fn Bus.copy_module_bits(edit self, source: Bus, from_position: Size, to_position: Size) {
+// Returns this bus as it would be if these modules had all just been plugged into it.
+fn Bus.rebuilt_with(self, take modules: List<Module>) -> Bus {
+  Bus { ..Bus.new(modules), watchdog: @watchdog }
+}
+
+fn Bus.copy_module(edit self, source: Bus, from_position: Size, to_position: Size) {
   proved require from_position < source.modules.size,
     @modules.get(to_position) == source.modules[from_position]
   claim @modules == old @modules and @has_bits_of(to_position, source, from_position)
@@ -146,6 +175,9 @@ fn Bus.copy_module_bits(edit self, source: Bus, from_position: Size, to_position
     to.output,
     module.output_bits,
   )
+
+  bits.copy_range(source.safe_frame, from.output, edit @safe_frame, to.output, module.output_bits)
+  @is_watched[to_position] = source.is_watched[from_position]
 }
 
 // Sets `width` inputs of the module at a position, starting with its input `bit`, as sensors would.
@@ -206,6 +238,69 @@ internal fn Bus.load_outputs(edit self, transfer: Transfer, words: [u64]) {
   }
 
   transfer.run(words, edit @output_frame)
+}
+
+// Lets time pass. If a module's timer reaches its limit, its outputs take their safe states.
+pub fn Bus.pass_time(edit self, milliseconds: u64) {
+  claim never panics
+  claim never allocates
+  claim never frees
+  claim terminates
+
+  :running(left) = @watchdog else return
+  if milliseconds < left {
+    @watchdog = :running(left - milliseconds)
+    return
+  }
+
+  @watchdog = :tripped
+  for position in 0..@modules.size {
+    if @is_watched[position] { @take_safe_states(position) }
+  }
+}
+
+// Takes away every module's timer, even one that has tripped.
+internal fn Bus.stop_timers(edit self) { @watchdog = :stopped }
+
+// Sets the limit for the modules that are then passed to `watch`. The others have no timer.
+internal fn Bus.restart_timers(edit self, limit_ms: u64) {
+  @watchdog = :running(limit_ms)
+  @is_watched.fill(false)
+}
+
+internal fn Bus.watch(edit self, position: Size) {
+  proved require position < @modules.size
+
+  @is_watched[position] = true
+}
+
+// Makes every output's safe state off.
+internal fn Bus.clear_safe_states(edit self) { @safe_frame.fill(0) }
+
+// Gives a safe state to some outputs whose safe state was off. `keep` stands for the values that
+// they have now, so it has to be given again when they change.
+internal fn Bus.set_safe_state(
+  edit self,
+  position: Size,
+  bit: Size,
+  width: Size,
+  state: SafeState,
+) {
+  proved require position < @modules.size, bit + width <= @modules[position].output_bits
+
+  start = @offsets[position].output + bit
+  match state {
+    :off => {}
+    :on => bits.set_range(edit @safe_frame, start, width)
+    :keep => bits.copy_range(@output_frame, start, edit @safe_frame, start, width)
+  }
+}
+
+internal fn Bus.take_safe_states(edit self, position: Size) {
+  proved require position < @modules.size
+
+  start = @offsets[position].output
+  bits.copy_range(@safe_frame, start, edit @output_frame, start, @modules[position].output_bits)
 }
 
 // The claims are written in terms of these definitions, which are never compiled.

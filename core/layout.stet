@@ -1,12 +1,19 @@
 // A layout says which module bits stand behind which addresses. This module decides whether one is
 // safe to run.
 
-import ./bus { Module, ModuleId }
+import ./bus { Module, ModuleId, SafeState }
 import ./image { Shape }
 
 // Ties `width` addresses, starting with `address`, to as many bits of a module, starting with
 // `bit`.
-pub data Assignment { address: Size, module: ModuleId, bit: Size = 0, width: BitCount = 1 }
+pub data Assignment {
+  address: Size,
+  module: ModuleId,
+  bit: Size = 0,
+  width: BitCount = 1,
+  // Only an output can have another.
+  safe_state: SafeState = :off,
+}
 
 pub type BitCount = Size where it >= 1
 
@@ -16,6 +23,8 @@ pub data Layout {
   modules: List<Module>,
   inputs: List<Assignment> = [],
   outputs: List<Assignment> = [],
+  // If no cycle ends for this long, the modules' outputs take their safe states.
+  time_limit_ms: u64? = none,
 }
 
 pub type Direction = input | output
@@ -28,6 +37,8 @@ pub type Refusal =
   | outside_image(Direction, Assignment)
   | input_fed_twice(Assignment, Assignment)
   | output_driven_twice(Assignment, Assignment)
+  | input_with_safe_state(Assignment)
+  | zero_time_limit
 
 pub Refusal is Shown {
   fn text(self) -> Text {
@@ -48,6 +59,8 @@ pub Refusal is Shown {
         drivers = "address {a.address + bit - a.bit} and address {b.address + bit - b.bit}"
         "output {bit} of module {a.module} is driven by both {drivers}"
       }
+      :input_with_safe_state(a) => "{describe(:input, a)} has a safe state, which only outputs can"
+      :zero_time_limit => "the time limit is 0 ms, which no cycle could meet"
     }
   }
 }
@@ -72,6 +85,7 @@ pub fn check(layout: Layout) -> Layout fails Refusal {
   modules = modules_by_id(layout.modules)
   for assignment in layout.inputs { check_assignment(layout.shape, modules, :input, assignment) }
   for assignment in layout.outputs { check_assignment(layout.shape, modules, :output, assignment) }
+  if layout.time_limit_ms == 0 { fail :zero_time_limit }
 
   Layout { ..layout, inputs: sorted_inputs(layout.inputs), outputs: sorted_outputs(layout.outputs) }
 }
@@ -115,6 +129,10 @@ fn check_assignment(
   if assignment.address < area_start or assignment.address + assignment.width > area_end {
     fail :outside_image(direction, assignment)
   }
+
+  if direction == :input and assignment.safe_state != :off {
+    fail :input_with_safe_state(assignment)
+  }
 }
 
 // Once ranges are sorted by their starts, any overlap shows up between two neighbors.
@@ -150,10 +168,11 @@ fn sorted_outputs(outputs: [Assignment]) -> List<Assignment> fails Refusal {
 
 pub spec fn is_sound(layout: Layout) -> Bool {
   has_distinct_ids(layout.modules)
-    and (every a in layout.inputs { is_input_of(layout, a) })
+    and (every a in layout.inputs { is_input_of(layout, a) and a.safe_state == :off })
     and (every a in layout.outputs { is_output_of(layout, a) })
     and feeds_each_address_once(layout.inputs)
     and drives_each_bit_once(layout.outputs)
+    and layout.time_limit_ms != 0
 }
 
 pub spec fn has_distinct_ids(modules: [Module]) -> Bool {
@@ -215,6 +234,7 @@ pub spec fn share_a_module_bit(a: Assignment, b: Assignment) -> Bool {
 pub spec fn is_reordering(a: Layout, b: Layout) -> Bool {
   a.shape == b.shape
     and a.modules == b.modules
+    and a.time_limit_ms == b.time_limit_ms
     and is_permutation(a.inputs, b.inputs)
     and is_permutation(a.outputs, b.outputs)
 }

@@ -61,6 +61,19 @@ test "a module can't be listed twice" {
   expect Refusal.duplicate_module(2).text() == "module 2 is listed twice"
 }
 
+test "an input can't have a safe state" {
+  safe_state = each(SafeState.on, SafeState.keep)
+  expect verdict(outputs: [Assignment { address: 64, module: 1, safe_state }]) == "accepted"
+  expect verdict(inputs: [Assignment { address: 3, module: 1, safe_state }])
+    == "the input assignment at address 3 has a safe state, which only outputs can"
+}
+
+test "a time limit can be anything but 0" {
+  expect check(Layout { shape, modules, time_limit_ms: each(1, u64.max_value()) }) succeeds
+  expect check(Layout { shape, modules, time_limit_ms: 0 }) fails :zero_time_limit
+  expect Refusal.zero_time_limit.text() == "the time limit is 0 ms, which no cycle could meet"
+}
+
 type Id = u32 where 1 <= it <= 2
 type Start = Int where 0 <= it <= 5
 type Few = Int where 1 <= it <= 3
@@ -111,6 +124,8 @@ fn is_true_of(refusal: Refusal, layout: Layout) -> Bool {
     :output_driven_twice(a, b) => has_both(layout.outputs, a, b)
       and a.module == b.module
       and overlap(a.bit, a.width, b.bit, b.width)
+    :input_with_safe_state(a) => layout.inputs.has(a) and a.safe_state != :off
+    :zero_time_limit => layout.time_limit_ms == 0
   }
 }
 
@@ -130,7 +145,10 @@ fn overlap(start: Size, width: Size, other_start: Size, other_width: Size) -> Bo
 fn any_wires(edit rng: Rng, lowest_address: Size) -> List<Assignment> {
   List.filled_by(rng.below(4), _ => {
     id = if rng.chance(0.05) { 3 } else { 1 + rng.below(2) }
-    wire(lowest_address + rng.below(12), u32(id), rng.below(7), 1 + rng.below(4))
+    Assignment {
+      ..wire(lowest_address + rng.below(12), u32(id), rng.below(7), 1 + rng.below(4)),
+      safe_state: if rng.chance(0.1) { SafeState.all[rng.below(3)] } else { :off },
+    }
   })
 }
 
@@ -142,6 +160,7 @@ test "a refusal's reason is true of the layout" (seed: Int) {
       modules: if rng.chance(0.05) { modules + [Module { id: 1 }] } else { modules },
       inputs: any_wires(edit rng, 51),
       outputs: any_wires(edit rng, 63),
+      time_limit_ms: if rng.chance(0.2) { u64(rng.below(3)) } else { none },
     }
 
     _ = check(layout) catch refusal { expect is_true_of(refusal, layout) }

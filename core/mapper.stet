@@ -113,7 +113,7 @@ pub fn Mapper.begin_cycle(edit self, bus: Bus, edit image: Image) {
 }
 
 // Ends the cycle by sending the image's outputs to the modules, wherever they are by now. Every
-// other output on the bus is turned off.
+// other output on the bus is turned off, and the timers start again.
 pub fn Mapper.end_cycle(edit self, image: Image, edit bus: Bus) {
   require @is_in_cycle, image.shape == @shape()
   claim @next_layout() == (old self).next_layout()
@@ -128,6 +128,7 @@ pub fn Mapper.end_cycle(edit self, image: Image, edit bus: Bus) {
 
   @follow(bus)
   @active.write_outputs(image, edit bus)
+  @active.restart_timers(edit bus)
   @is_in_cycle = false
 }
 

@@ -157,6 +157,36 @@ internal fn Plan.write_outputs(self, image: Image, edit bus: Bus) {
   bus.load_outputs(@outputs, image.words)
 }
 
+// Gives each recognized module the layout's safe states and time limit, and takes away the others'
+// timers. It has to follow `write_outputs`, since `keep` stands for what was written.
+internal fn Plan.restart_timers(self, edit bus: Bus) {
+  limit_ms = @layout.time_limit_ms else return bus.stop_timers()
+  @load_safe_states(edit bus)
+  bus.restart_timers(limit_ms)
+  for index in 0..@layout.modules.size {
+    if @position_on(bus, index) is some(position) { bus.watch(position) }
+  }
+}
+
+fn Plan.load_safe_states(self, edit bus: Bus) {
+  bus.clear_safe_states()
+  for index, (start, end) in @output_ranges {
+    position = @position_on(bus, index) else continue
+    for a in @layout.outputs[start..end] {
+      bus.set_safe_state(position, a.bit, a.width, a.safe_state)
+    }
+  }
+}
+
+// Returns the position of a listed module, if it's recognized. It looks at the bus too, so that a
+// transfer stays inside the module even if two buses' hashes were to collide.
+inline fn Plan.position_on(self, bus: Bus, index: Size) -> Size? {
+  proved require index < @layout.modules.size
+
+  :at(position) = @placements[index] else return none
+  if bus.modules.get(position) == @layout.modules[index] { position } else { none }
+}
+
 // Builds the transfers for a bus, unless that's been done. A cycle does this itself when it has to,
 // so call it only to spare a new plan's first cycle the time.
 pub fn Plan.link(edit self, bus: Bus) {

@@ -1,0 +1,77 @@
+import imagemap { Layout, Module }
+import ./cabinet { Rig, layout, relays, without_relays }
+
+fn running() -> Rig {
+  var rig = Rig.new(layout)
+  rig.cycle()
+  rig
+}
+
+test "outputs take their safe states just as the limit is reached, until a cycle ends" {
+  var rig = running()
+  rig.bus.pass_time(60)
+  rig.begin()
+  rig.bus.pass_time(39)
+  expect rig.outputs(2) == "10100" and rig.outputs(3) == "10"
+  rig.bus.pass_time(1)
+  expect rig.outputs(2) == "01100" and rig.outputs(3) == "01"
+  rig.begin()
+  rig.bus.pass_time(u64.max_value())
+  expect rig.outputs(2) == "01100" and rig.outputs(3) == "01"
+  rig.end()
+  expect rig.outputs(2) == "10100" and rig.outputs(3) == "10"
+}
+
+test "each end of a cycle restarts the timers" {
+  var rig = running()
+  for _ in 0..3 {
+    rig.bus.pass_time(99)
+    expect rig.outputs(2) == "10100"
+    rig.cycle()
+  }
+}
+
+test "keep holds what was last sent, and not what the program has written since" {
+  var rig = running()
+  rig.image.set_field(66, 2, 0b10)
+  rig.cycle()
+  rig.image.set_field(66, 2, 0b01)
+  rig.bus.pass_time(100)
+  expect rig.outputs(2) == "01010"
+}
+
+test "no timer runs before a cycle has ended" {
+  var rig = Rig.new(layout)
+  rig.begin()
+  rig.bus.pass_time(100)
+  expect rig.outputs(2) == "00000" and rig.outputs(3) == "00"
+}
+
+test "a module that's plugged in has no timer, and those that it shifts keep theirs" {
+  var rig = running()
+  rig.bus.pass_time(60)
+  rig.reseat(3)
+  rig.bus.plug(0, Module { id: 9, output_bits: 62 })
+  rig.pull(1)
+  rig.bus.pass_time(39)
+  expect rig.outputs(2) == "10100"
+  rig.bus.pass_time(1)
+  expect rig.outputs(2) == "01100" and rig.outputs(3) == "00" and rig.bus.outputs(0, 0, 62) == 0
+}
+
+test "a module that the last end didn't recognize stays off" {
+  var rig = running()
+  if each(false, true) { rig.stage(without_relays) } else { rig.bus.plug(3, relays) }
+  rig.cycle()
+  rig.bus.pass_time(100)
+  expect rig.outputs(2) == "00000" and rig.outputs(3) == "01"
+}
+
+test "the largest limit is reached exactly" {
+  var rig = Rig.new(Layout { ..layout, time_limit_ms: u64.max_value() })
+  rig.cycle()
+  rig.bus.pass_time(u64.max_value() - 1)
+  expect rig.outputs(3) == "10"
+  rig.bus.pass_time(each(1, u64.max_value()))
+  expect rig.outputs(3) == "01"
+}
