@@ -25,6 +25,8 @@ pub data Layout {
   outputs: List<Assignment> = [],
   // If no cycle ends for this long, the modules' outputs take their safe states.
   time_limit_ms: u64? = none,
+  // These modules hold their safe states until they're acknowledged.
+  guarded: List<ModuleId> = [],
 }
 
 pub type Direction = input | output
@@ -39,6 +41,7 @@ pub type Refusal =
   | output_driven_twice(Assignment, Assignment)
   | input_with_safe_state(Assignment)
   | zero_time_limit
+  | unknown_guarded_module(ModuleId)
 
 pub Refusal is Shown {
   fn text(self) -> Text {
@@ -61,6 +64,7 @@ pub Refusal is Shown {
       }
       :input_with_safe_state(a) => "{describe(:input, a)} has a safe state, which only outputs can"
       :zero_time_limit => "the time limit is 0 ms, which no cycle could meet"
+      :unknown_guarded_module(id) => "module {id} is guarded, but the layout doesn't list it"
     }
   }
 }
@@ -86,6 +90,9 @@ pub fn check(layout: Layout) -> Layout fails Refusal {
   for assignment in layout.inputs { check_assignment(layout.shape, modules, :input, assignment) }
   for assignment in layout.outputs { check_assignment(layout.shape, modules, :output, assignment) }
   if layout.time_limit_ms == 0 { fail :zero_time_limit }
+  for id in layout.guarded {
+    if not modules.has(id) { fail :unknown_guarded_module(id) }
+  }
 
   Layout { ..layout, inputs: sorted_inputs(layout.inputs), outputs: sorted_outputs(layout.outputs) }
 }
@@ -173,6 +180,9 @@ pub spec fn is_sound(layout: Layout) -> Bool {
     and feeds_each_address_once(layout.inputs)
     and drives_each_bit_once(layout.outputs)
     and layout.time_limit_ms != 0
+    and every id in layout.guarded {
+      any module in layout.modules { module.id == id }
+    }
 }
 
 pub spec fn has_distinct_ids(modules: [Module]) -> Bool {
@@ -235,6 +245,7 @@ pub spec fn is_reordering(a: Layout, b: Layout) -> Bool {
   a.shape == b.shape
     and a.modules == b.modules
     and a.time_limit_ms == b.time_limit_ms
+    and a.guarded == b.guarded
     and is_permutation(a.inputs, b.inputs)
     and is_permutation(a.outputs, b.outputs)
 }

@@ -74,6 +74,13 @@ test "a time limit can be anything but 0" {
   expect Refusal.zero_time_limit.text() == "the time limit is 0 ms, which no cycle could meet"
 }
 
+test "only a listed module can be guarded" {
+  expect check(Layout { shape, modules, guarded: [1, 2, 1] }) succeeds
+  expect check(Layout { shape, modules, guarded: [1, 3] }) fails :unknown_guarded_module(3)
+  expect Refusal.unknown_guarded_module(3).text()
+    == "module 3 is guarded, but the layout doesn't list it"
+}
+
 type Id = u32 where 1 <= it <= 2
 type Start = Int where 0 <= it <= 5
 type Few = Int where 1 <= it <= 3
@@ -126,6 +133,8 @@ fn is_true_of(refusal: Refusal, layout: Layout) -> Bool {
       and overlap(a.bit, a.width, b.bit, b.width)
     :input_with_safe_state(a) => layout.inputs.has(a) and a.safe_state != :off
     :zero_time_limit => layout.time_limit_ms == 0
+    :unknown_guarded_module(id) =>
+      layout.guarded.has(id) and layout.modules.all(module => module.id != id)
   }
 }
 
@@ -161,6 +170,7 @@ test "a refusal's reason is true of the layout" (seed: Int) {
       inputs: any_wires(edit rng, 51),
       outputs: any_wires(edit rng, 63),
       time_limit_ms: if rng.chance(0.2) { u64(rng.below(3)) } else { none },
+      guarded: List.filled_by(rng.below(2), _ => u32(1 + rng.below(3))),
     }
 
     _ = check(layout) catch refusal { expect is_true_of(refusal, layout) }

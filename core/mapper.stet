@@ -112,8 +112,9 @@ pub fn Mapper.begin_cycle(edit self, bus: Bus, edit image: Image) {
   @is_in_cycle = true
 }
 
-// Ends the cycle by sending the image's outputs to the modules, wherever they are by now. Every
-// other output on the bus is turned off, and the timers start again.
+// Ends the cycle by sending the image's outputs to the modules, wherever they are by now. One
+// that's waiting gets its safe states instead. Every other output on the bus is turned off, and the
+// timers start again.
 pub fn Mapper.end_cycle(edit self, image: Image, edit bus: Bus) {
   require @is_in_cycle, image.shape == @shape()
   claim @next_layout() == (old self).next_layout()

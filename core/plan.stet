@@ -23,9 +23,10 @@ import ./promises {
 }
 import ./transfer { Transfer }
 
-// Only a module that's present is read or driven. One that's mismatched has the right id but other
-// sizes, and one that's duplicated shares its id with another module on the bus.
-pub type Status = present | missing | mismatched | duplicated
+// A module that's present or waiting is recognized, and no other is read or driven. One that's
+// mismatched has the right id but other sizes, and one that's duplicated shares its id with another
+// module on the bus.
+pub type Status = present | missing | mismatched | duplicated | waiting
 
 type Placement = at(Size) | absent(Status)
 
@@ -38,6 +39,8 @@ pub type Plan {
   input_modules: List<Size>,
   // For each module, where its output assignments start and end.
   output_ranges: List<(Size, Size)>,
+  // For each module, whether the layout guards it.
+  is_guarded: List<Bool>,
   // The bus that the remaining fields were built for, or none before and while they're built.
   linked_to: Fingerprint?,
   // That bus's modules, which only the proofs keep.
@@ -108,10 +111,16 @@ pub fn Plan.compile(layout: Layout) -> Plan fails Refusal {
     Size(indexes.get(assignment.module) else panic("a checked layout lists its modules"))
   })
 
+  var is_guarded = set_aside(checked.modules.size, false)
+  for id in checked.guarded {
+    is_guarded[indexes.get(id) else panic("a checked layout lists its modules")] = true
+  }
+
   Plan {
     indexes,
     input_modules,
     output_ranges,
+    is_guarded,
     linked_to: none,
     seen: proof_only([]),
     placements: set_aside(checked.modules.size, :absent(:missing)),
@@ -154,7 +163,31 @@ internal fn Plan.write_outputs(self, image: Image, edit bus: Bus) {
   claim if @seen_modules() == bus.modules { drives_outputs(@layout, image, bus) }
   claim never panics
 
+  if not @is_any_waiting() { return bus.load_outputs(@outputs, image.words) }
+
+  // The steps overwrite every output, so the ones to keep have to be saved first.
+  @load_safe_states(edit bus)
   bus.load_outputs(@outputs, image.words)
+  for index in 0..@layout.modules.size {
+    if @is_waiting(index) and @position_on(bus, index) is some(position) {
+      bus.take_safe_states(position)
+    }
+  }
+}
+
+fn Plan.is_any_waiting(self) -> Bool {
+  if @layout.guarded.is_empty() { return false }
+  for index in 0..@layout.modules.size {
+    if @is_waiting(index) { return true }
+  }
+
+  false
+}
+
+inline fn Plan.is_waiting(self, index: Size) -> Bool {
+  proved require index < @layout.modules.size
+
+  @is_guarded[index] and @placements[index] is :at(_)
 }
 
 // Gives each recognized module the layout's safe states and time limit, and takes away the others'
@@ -330,7 +363,9 @@ inline fn add_outputs(
 internal fn Plan.status(self, id: ModuleId) -> Status? {
   claim is_status(@layout, @seen_modules(), id, result)
 
-  match @placements[try @indexes.get(id)] {
+  index = try @indexes.get(id)
+  match @placements[index] {
+    :at(_) if @is_waiting(index) => :waiting
     :at(_) => :present
     :absent(why) => why
   }
