@@ -259,6 +259,12 @@ pub fn Bus.pass_time(edit self, milliseconds: u64) {
   }
 }
 
+internal fn Bus.timer(self, position: Size) -> Timer {
+  require position < @modules.size
+
+  if @is_watched[position] { @watchdog } else { :stopped }
+}
+
 // Takes away every module's timer, even one that has tripped.
 internal fn Bus.stop_timers(edit self) { @watchdog = :stopped }
 

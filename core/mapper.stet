@@ -108,6 +108,7 @@ pub fn Mapper.begin_cycle(edit self, bus: Bus, edit image: Image) {
   }
 
   @follow(bus)
+  @active.update_latches(bus)
   @active.read_inputs(bus, @valid_inputs, edit image)
   @is_in_cycle = true
 }
@@ -128,6 +129,7 @@ pub fn Mapper.end_cycle(edit self, image: Image, edit bus: Bus) {
   claim terminates
 
   @follow(bus)
+  @active.update_latches(bus)
   @active.write_outputs(image, edit bus)
   @active.restart_timers(edit bus)
   @is_in_cycle = false

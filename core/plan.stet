@@ -4,7 +4,7 @@
 // `compile` does all that can fail or allocate, and `link` builds the transfers in the room that it
 // set aside, whenever the bus isn't the one that they were built for.
 
-part proofs/plan
+part latches, proofs/plan
 
 import ./bits { bit_at }
 import ./bus {
@@ -23,10 +23,10 @@ import ./promises {
 }
 import ./transfer { Transfer }
 
-// A module that's present or waiting is recognized, and no other is read or driven. One that's
-// mismatched has the right id but other sizes, and one that's duplicated shares its id with another
-// module on the bus.
-pub type Status = present | missing | mismatched | duplicated | waiting
+// A module that's present, waiting or timed out is recognized, and no other is read or driven. One
+// that's mismatched has the right id but other sizes, and one that's duplicated shares its id with
+// another module on the bus.
+pub type Status = present | missing | mismatched | duplicated | waiting | timed_out
 
 type Placement = at(Size) | absent(Status)
 
@@ -48,6 +48,10 @@ pub type Plan {
   placements: List<Placement>,
   inputs: Transfer,
   outputs: Transfer,
+  // What the mapper that runs this plan remembers of each module.
+  latches: List<Latch>,
+  // Every latch is `unacknowledged`. It spares a transfer from looking at each module.
+  is_blank: Bool = true,
 }
   // However a plan was made, no output bit of its layout has two drivers.
   claim every i, a in @layout.outputs {
@@ -126,6 +130,7 @@ pub fn Plan.compile(layout: Layout) -> Plan fails Refusal {
     placements: set_aside(checked.modules.size, :absent(:missing)),
     inputs: Transfer.new(checked.inputs.map(assignment => Size(assignment.width))),
     outputs: Transfer.new(checked.outputs.map(assignment => Size(assignment.width))),
+    latches: set_aside(checked.modules.size, :unacknowledged),
     layout: checked,
   }
 }
@@ -365,6 +370,7 @@ internal fn Plan.status(self, id: ModuleId) -> Status? {
 
   index = try @indexes.get(id)
   match @placements[index] {
+    :at(_) if @latches[index] == :timed_out => :timed_out
     :at(_) if @is_waiting(index) => :waiting
     :at(_) => :present
     :absent(why) => why

@@ -91,7 +91,9 @@ pub spec fn is_status(layout: Layout, modules: [Module], id: ModuleId, status: S
 pub spec fn is_status_of(listed: Module, modules: [Module], status: Status) -> Bool {
   match status {
     :missing => every module in modules { module.id != listed.id }
-    :present | :waiting => any at, module in modules { module == listed and is_alone(modules, at) }
+    :present | :waiting | :timed_out => any at, module in modules {
+      module == listed and is_alone(modules, at)
+    }
     :mismatched => any at, module in modules {
       module.id == listed.id and module != listed and is_alone(modules, at)
     }

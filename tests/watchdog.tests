@@ -75,3 +75,41 @@ test "the largest limit is reached exactly" {
   rig.bus.pass_time(each(1, u64.max_value()))
   expect rig.outputs(3) == "01"
 }
+
+test "each transfer that finds a module tripped says so, and its inputs stay valid" {
+  var rig = running()
+  rig.bus.set_inputs(1, 0, 2, 0b11)
+  rig.bus.pass_time(100)
+  expect rig.mapper.status(2) == :present
+  for _ in 0..2 {
+    rig.begin()
+    expect rig.mapper.status(1) == :timed_out and rig.mapper.status(2) == :timed_out
+    expect rig.image.get_field(8, 2) == 0b11
+  }
+
+  rig.end()
+  expect rig.mapper.status(2) == :timed_out and rig.outputs(2) == "10100"
+  rig.begin()
+  expect rig.mapper.status(2) == :present
+}
+
+test "a module isn't timed out if it has been plugged in since, or isn't recognized" {
+  var rig = running()
+  rig.bus.pass_time(100)
+  rig.reseat(3)
+  rig.bus.plug(0, relays)
+  rig.begin()
+  expect rig.mapper.status(1) == :timed_out
+  expect rig.mapper.status(2) == :duplicated and rig.mapper.status(3) == :present
+}
+
+test "a trip is reported under a replacement that has no limit, whose first end clears it" {
+  var rig = running()
+  rig.bus.pass_time(100)
+  rig.stage(Layout { ..layout, time_limit_ms: none })
+  rig.cycle()
+  expect rig.mapper.status(3) == :timed_out and rig.outputs(3) == "10"
+  rig.bus.pass_time(100)
+  rig.cycle()
+  expect rig.mapper.status(3) == :present
+}
