@@ -29,6 +29,19 @@ pub data Offsets { input: Size, output: Size }
 // stay inside the frames even if two buses' hashes were to collide.
 pub data Fingerprint { hash: [u8; 32], input_words: Size, output_words: Size }
 
+// What a mapper leaves on a bus when it ends a cycle. `ends` is higher each time, for that mapper
+// and for that bus. `acknowledgments` tells apart two mappers that run in step on different buses.
+pub data Stamp { ends: u64 = 0, acknowledgments: u64 = 0 }
+
+// What has happened to a bus. A mapper keeps the one that its last transfer saw, to notice what the
+// fingerprint can't: a module that was pulled and put back, or another bus with the same modules.
+pub data History {
+  // The hash of the modules that the bus was made with.
+  origin: [u8; 32],
+  stamp: Stamp? = none,
+  plug_count: Size = 0,
+}
+
 pub type Bus {
   // In their order along the bus. An index into this list is a module's position.
   pub readonly modules: List<Module>,
@@ -44,12 +57,17 @@ pub type Bus {
   // `is_watched`, and the others have none.
   internal readonly watchdog: Timer = :stopped,
   internal readonly is_watched: List<Bool>,
+  internal readonly history: History,
+  // For each module, the `plug_count` just after it was plugged in, or 0 if it came with the bus.
+  internal readonly plug_numbers: List<Size>,
 }
   claim @fingerprint.hash == hash_of(@modules)
   claim @fingerprint.input_words == @input_frame.size
     and @fingerprint.output_words == @output_frame.size
   claim @safe_frame.size == @output_frame.size
   claim @offsets.size == @modules.size and @is_watched.size == @modules.size
+  claim @plug_numbers.size == @modules.size
+    and every number in @plug_numbers { number <= @history.plug_count }
   claim every at, offsets in @offsets {
     offsets.input == input_start(@modules, at) and offsets.output == output_start(@modules, at)
   }
@@ -102,6 +120,8 @@ pub fn Bus.new(take modules: List<Module>) -> Bus {
     output_frame,
     safe_frame: bits.zeros(end.output),
     is_watched: set_aside(modules.size, false),
+    history: History { origin: fingerprint.hash },
+    plug_numbers: set_aside(modules.size, 0),
     modules,
   }
 }
@@ -132,6 +152,8 @@ pub fn Bus.plug(edit self, position: Size, module: Module) {
     next.copy_module(self, from, if from < position { from } else { from + 1 })
   }
 
+  next.history.plug_count += 1
+  next.plug_numbers[position] = next.history.plug_count
   self = next
 }
 
@@ -153,9 +175,9 @@ pub fn Bus.unplug(edit self, position: Size) -> ignorable Module {
   module
 }
 
-// Returns this bus as it would be if these modules had all just been plugged into it.
+// Returns a bus with other modules, which carries on from this one's watchdog and history.
 fn Bus.rebuilt_with(self, take modules: List<Module>) -> Bus {
-  Bus { ..Bus.new(modules), watchdog: @watchdog }
+  Bus { ..Bus.new(modules), watchdog: @watchdog, history: @history }
 }
 
 fn Bus.copy_module(edit self, source: Bus, from_position: Size, to_position: Size) {
@@ -178,6 +200,7 @@ fn Bus.copy_module(edit self, source: Bus, from_position: Size, to_position: Siz
 
   bits.copy_range(source.safe_frame, from.output, edit @safe_frame, to.output, module.output_bits)
   @is_watched[to_position] = source.is_watched[from_position]
+  @plug_numbers[to_position] = source.plug_numbers[from_position]
 }
 
 // Sets `width` inputs of the module at a position, starting with its input `bit`, as sensors would.
@@ -263,6 +286,26 @@ internal fn Bus.timer(self, position: Size) -> Timer {
   require position < @modules.size
 
   if @is_watched[position] { @watchdog } else { :stopped }
+}
+
+// Whether the module at a position has been here since a transfer saw this history. It hasn't if
+// that was another bus, and it may not have if another mapper has left its stamp since.
+internal fn Bus.has_stayed(self, position: Size, seen: History) -> Bool {
+  require position < @modules.size
+
+  @plug_numbers[position] <= seen.plug_count <= @history.plug_count
+    and seen.stamp == @history.stamp
+    and seen.origin == @history.origin
+}
+
+// Advances a mapper's stamp, and leaves it on the bus.
+internal fn Bus.take_stamp(edit self, edit stamp: Stamp) {
+  if @history.stamp is some(last) { stamp.ends = max(stamp.ends, last.ends) }
+
+  // Stamps are only compared for equality, and it would take centuries for one to come around
+  // again.
+  stamp.ends = stamp.ends +% 1
+  @history.stamp = stamp
 }
 
 // Takes away every module's timer, even one that has tripped.

@@ -55,3 +55,40 @@ test "each of a size's low 24 bits counts in the fingerprint" {
   other = each(Module { ..narrow, input_bits: flipped }, Module { ..narrow, output_bits: flipped })
   expect Bus.new([other]).fingerprint.hash != Bus.new([narrow]).fingerprint.hash
 }
+
+test "a module that's pulled and put back hasn't stayed, and one that's only shifted has" {
+  var bus = Bus.new([narrow])
+  bus.plug(1, wide)
+  seen = bus.history
+  expect bus.has_stayed(0, seen) and bus.has_stayed(1, seen)
+
+  bus.unplug(0)
+  expect bus.has_stayed(0, seen)
+  bus.plug(0, narrow)
+  expect not bus.has_stayed(0, seen) and bus.has_stayed(1, seen)
+}
+
+test "no module has stayed on a bus that was built in another way" {
+  var bus = Bus.new([narrow])
+  expect not Bus.new([narrow, wide]).has_stayed(0, bus.history)
+  bus.plug(1, wide)
+  expect not Bus.new([narrow]).has_stayed(0, bus.history)
+}
+
+test "a stamp sets a bus apart from a new one, and from the last one that had that mapper's" {
+  var first = Bus.new([narrow]), second = Bus.new([narrow]), stamp = Stamp {}
+  first.take_stamp(edit stamp)
+  expect not second.has_stayed(0, first.history)
+  second.take_stamp(edit stamp)
+  expect not first.has_stayed(0, second.history)
+}
+
+test "another mapper never leaves the stamp that a bus has had before" {
+  var bus = Bus.new([narrow]), ours = Stamp {}, theirs = Stamp {}
+  for _ in 0..3 { bus.take_stamp(edit ours) }
+  seen = bus.history
+  for _ in 0..5 {
+    bus.take_stamp(edit theirs)
+    expect not bus.has_stayed(0, seen)
+  }
+}
