@@ -31,7 +31,12 @@ pub data Fingerprint { hash: [u8; 32], input_words: Size, output_words: Size }
 
 // What a mapper leaves on a bus when it ends a cycle. `ends` is higher each time, for that mapper
 // and for that bus. `acknowledgments` tells apart two mappers that run in step on different buses.
+// The counts wrap, since it would take centuries for a stamp to come around again.
 pub data Stamp { ends: u64 = 0, acknowledgments: u64 = 0 }
+
+pub fn Stamp.count_acknowledgments(edit self, count: Size) {
+  @acknowledgments = @acknowledgments +% u64(count)
+}
 
 // What has happened to a bus. A mapper keeps the one that its last transfer saw, to notice what the
 // fingerprint can't: a module that was pulled and put back, or another bus with the same modules.
@@ -301,9 +306,6 @@ internal fn Bus.has_stayed(self, position: Size, seen: History) -> Bool {
 // Advances a mapper's stamp, and leaves it on the bus.
 internal fn Bus.take_stamp(edit self, edit stamp: Stamp) {
   if @history.stamp is some(last) { stamp.ends = max(stamp.ends, last.ends) }
-
-  // Stamps are only compared for equality, and it would take centuries for one to come around
-  // again.
   stamp.ends = stamp.ends +% 1
   @history.stamp = stamp
 }

@@ -1,7 +1,7 @@
 // Runs a plan in every cycle, and changes plans only between cycles.
 
 import ./bits
-import ./bus { Bus, Module, ModuleId, is_hash_collision }
+import ./bus { Bus, History, Module, ModuleId, Stamp, is_hash_collision }
 import ./image { Image, Shape }
 import ./layout { Layout }
 import ./plan { Plan, Status }
@@ -18,6 +18,9 @@ pub type Mapper {
   // here so that nothing is allocated for a replacement's shape, which may be any size.
   valid_inputs: List<u64>,
   is_marked: Bool = false,
+  // The bus's history as the last transfer left it, or none before the first.
+  seen: History? = none,
+  stamp: Stamp = Stamp {},
 }
   claim @valid_inputs.size == @active.layout.shape.input_words
   claim if @is_marked { @active.has_valid_inputs(@valid_inputs) }
@@ -28,7 +31,10 @@ pub type Mapper {
   claim every pub method except [begin_cycle] { @layout() == (old self).layout() }
   // Only a transfer changes the steps and statuses, or whether a cycle is under way.
   claim every pub method except [begin_cycle, end_cycle] {
-    identical(@active, old @active) and @is_in_cycle == old @is_in_cycle
+    @seen_modules() == (old self).seen_modules() and @is_in_cycle == old @is_in_cycle
+  }
+  claim every pub method except [begin_cycle, end_cycle, acknowledge, acknowledge_all] {
+    identical(@active, old @active)
   }
 
 // The modules that the steps were last built for.
@@ -102,14 +108,16 @@ pub fn Mapper.begin_cycle(edit self, bus: Bus, edit image: Image) {
 
   if @has_staged {
     edit staged = @spare else panic("a staged plan is in the spare")
+    staged.inherit_latches(@active)
     swap(edit @active, edit staged)
     @has_staged = false
     @is_marked = false
   }
 
   @follow(bus)
-  @active.update_latches(bus)
+  @active.update_latches(bus, @seen, is_beginning: true)
   @active.read_inputs(bus, @valid_inputs, edit image)
+  @seen = bus.history
   @is_in_cycle = true
 }
 
@@ -129,9 +137,11 @@ pub fn Mapper.end_cycle(edit self, image: Image, edit bus: Bus) {
   claim terminates
 
   @follow(bus)
-  @active.update_latches(bus)
+  @active.update_latches(bus, @seen, is_beginning: false)
   @active.write_outputs(image, edit bus)
   @active.restart_timers(edit bus)
+  bus.take_stamp(edit @stamp)
+  @seen = bus.history
   @is_in_cycle = false
 }
 
@@ -148,6 +158,34 @@ inline fn Mapper.follow(edit self, bus: Bus) {
   @active.link(bus)
   @active.mark_valid_inputs(edit @valid_inputs)
   @is_marked = true
+}
+
+// Lets a module that's waiting run from the beginning of the next cycle, unless it has been
+// interrupted again by then. Returns 1 if it's accepted, and 0 if the module isn't waiting.
+pub fn Mapper.acknowledge(edit self, id: ModuleId) -> ignorable Size {
+  claim never panics
+  claim never allocates
+  claim never frees
+  claim terminates
+
+  // A status that only `plan.link` gave can't be checked for interruptions since.
+  if @seen is none { return 0 }
+  count = @active.acknowledge(id)
+  @stamp.count_acknowledgments(count)
+  count
+}
+
+// Acknowledges every module, as a reset button would, and returns how many were accepted.
+pub fn Mapper.acknowledge_all(edit self) -> ignorable Size {
+  claim never panics
+  claim never allocates
+  claim never frees
+  claim terminates
+
+  if @seen is none { return 0 }
+  count = @active.acknowledge_all()
+  @stamp.count_acknowledgments(count)
+  count
 }
 
 // Says what the last transfer found of a module, or returns none if the layout doesn't list it.

@@ -8,8 +8,8 @@ part latches, proofs/plan
 
 import ./bits { bit_at }
 import ./bus {
-  Bus, Fingerprint, Module, ModuleId, different_modules_hash_different_bytes, hash_of, input_start,
-  output_start, is_hash_collision,
+  Bus, Fingerprint, History, Module, ModuleId, different_modules_hash_different_bytes, hash_of,
+  input_start, output_start, is_hash_collision,
 }
 import ./image { Image }
 import ./layout {
@@ -50,8 +50,10 @@ pub type Plan {
   outputs: Transfer,
   // What the mapper that runs this plan remembers of each module.
   latches: List<Latch>,
-  // Every latch is `unacknowledged`. It spares a transfer from looking at each module.
+  // These spare a transfer from looking at each latch. In a blank plan, they're all unacknowledged.
+  // In a settled one, they stay as they are until a module is interrupted.
   is_blank: Bool = true,
+  is_settled: Bool = false,
 }
   // However a plan was made, no output bit of its layout has two drivers.
   claim every i, a in @layout.outputs {
@@ -192,7 +194,7 @@ fn Plan.is_any_waiting(self) -> Bool {
 inline fn Plan.is_waiting(self, index: Size) -> Bool {
   proved require index < @layout.modules.size
 
-  @is_guarded[index] and @placements[index] is :at(_)
+  @is_guarded[index] and @latches[index] != :acknowledged and @placements[index] is :at(_)
 }
 
 // Gives each recognized module the layout's safe states and time limit, and takes away the others'
@@ -238,6 +240,7 @@ pub fn Plan.link(edit self, bus: Bus) {
   if @is_linked_to(bus) { return }
 
   @linked_to = none
+  @is_settled = false
   @place_modules(bus)
   @link_inputs(bus)
   @link_outputs(bus)
@@ -368,7 +371,12 @@ inline fn add_outputs(
 internal fn Plan.status(self, id: ModuleId) -> Status? {
   claim is_status(@layout, @seen_modules(), id, result)
 
-  index = try @indexes.get(id)
+  @status_at(try @indexes.get(id))
+}
+
+fn Plan.status_at(self, index: Size) -> Status {
+  proved require index < @layout.modules.size
+
   match @placements[index] {
     :at(_) if @latches[index] == :timed_out => :timed_out
     :at(_) if @is_waiting(index) => :waiting
