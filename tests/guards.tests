@@ -1,4 +1,6 @@
-import imagemap { Assignment, Bus, Layout, ModuleId, Status }
+import imagemap { Assignment, Bus, Layout, Mapper, ModuleId, Plan, Status }
+import sim
+import tasks
 import ./cabinet { Rig, layout, relays, sensors, without_relays }
 
 const guarded = Layout { ..layout, guarded: [2] }
@@ -156,4 +158,169 @@ test "nothing trips with no limit, and every module of a new bus has just been p
   rig.bus = Bus.new(layout.modules)
   rig.cycle()
   expect shows(rig, 2) == (:waiting, "01000") and shows(rig, 3) == (:present, "10")
+}
+
+type Interruption = reseat | trip | twin | left_out | other_bus
+
+// None of these ends a cycle, so none can leave a mark on the bus.
+fn interrupt(edit rig: Rig, interruption: Interruption) {
+  match interruption {
+    :reseat => rig.reseat(2)
+    :trip => rig.bus.pass_time(100)
+    :twin => {
+      rig.bus.plug(0, relays)
+      rig.begin()
+      rig.bus.unplug(0)
+    }
+    :left_out => {
+      rig.stage(without_relays)
+      rig.begin()
+      rig.stage(guarded)
+      rig.begin()
+    }
+    :other_bus => rig.mapper.begin_cycle(Bus.new(layout.modules), edit rig.image)
+  }
+}
+
+test "any interruption voids an acknowledgment, before or after it takes effect" {
+  var rig = Rig.new(guarded)
+  rig.cycle()
+  rig.begin()
+  expect rig.mapper.acknowledge(2) == 1
+  if each(false, true) { rig.begin() }
+  interrupt(edit rig, each(Interruption.all))
+  rig.end()
+  expect rig.outputs(2) == "01000"
+  rig.cycle()
+  expect shows(rig, 2) == (:waiting, "01000")
+}
+
+test "an acknowledgment is void if the status that it answers is out of date" {
+  var rig = Rig.new(guarded)
+  rig.cycle()
+  interrupt(edit rig, each(:reseat, :trip))
+  expect rig.mapper.acknowledge(2) == 1
+  for _ in 0..2 { rig.cycle() }
+  expect shows(rig, 2) == (:waiting, "01000")
+}
+
+test "a module can be acknowledged in the very first cycle, unless it's then reseated" {
+  var rig = Rig.new(guarded)
+  rig.begin()
+  expect rig.mapper.acknowledge_all() == 1 and rig.mapper.acknowledge(2) == 1
+  is_reseated = each(false, true)
+  if is_reseated { rig.reseat(2) }
+  rig.end()
+  rig.cycle()
+  expect rig.outputs(2) == if is_reseated { "01000" } else { "10100" }
+}
+
+test "nothing is remembered for a module that isn't waiting" {
+  var rig = Rig.new(Layout { ..layout, guarded: [1, 3] })
+  rig.cycle()
+  rig.stage(guarded)
+  expect rig.mapper.acknowledge(2) == 0 and rig.mapper.acknowledge(9) == 0
+  expect rig.mapper.acknowledge_all() == 2
+  rig.cycle()
+  expect shows(rig, 2) == (:waiting, "01100")
+}
+
+test "a plan that was linked ahead of time can't be acknowledged before a transfer" {
+  var rig = Rig.new(guarded), plan = Plan.compile(guarded)
+  plan.link(rig.bus)
+  rig.mapper = Mapper.new(plan)
+  expect rig.mapper.acknowledge(2) == 0 and rig.mapper.acknowledge_all() == 0
+  rig.cycle()
+  expect shows(rig, 2) == (:waiting, "01000")
+}
+
+test "acknowledgments and interruptions both outlast a layout that has no guard" {
+  var rig = started()
+  rig.stage(Layout { ..layout, modules: layout.modules.reversed(), time_limit_ms: none })
+  rig.cycle()
+  is_reseated = each(false, true)
+  if is_reseated { rig.reseat(2) }
+  for _ in 0..2 { rig.cycle() }
+  rig.stage(guarded)
+  rig.cycle()
+  expect shows(rig, 2) == if is_reseated { (:waiting, "01100") } else { (:present, "10100") }
+}
+
+test "a new mapper doesn't inherit an acknowledgment" {
+  var rig = started()
+  rig.mapper = Mapper.new(Plan.compile(guarded))
+  rig.cycle()
+  expect shows(rig, 2) == (:waiting, "01100")
+}
+
+test "a module waits when its mapper comes back from another bus" {
+  var rig = started()
+  first_bus = replace(edit rig.bus, Bus.new(layout.modules))
+  rig.cycle()
+  expect rig.mapper.acknowledge(2) == 1
+  rig.cycle()
+  rig.bus = first_bus
+  rig.cycle()
+  expect shows(rig, 2) == (:waiting, "01100")
+}
+
+test "an acknowledgment doesn't start the twin on a bus that has run for just as long" {
+  var rig = started(), other = Rig.new(guarded)
+  for _ in 0..3 { other.cycle() }
+  rig.bus = other.bus
+  rig.cycle()
+  expect shows(rig, 2) == (:waiting, "01000")
+}
+
+test "another mapper's cycle interrupts a module" {
+  var rig = started()
+  ours = replace(edit rig.mapper, Mapper.new(Plan.compile(without_relays)))
+  for _ in 0..each(1..5) { rig.cycle() }
+  rig.mapper = ours
+  rig.cycle()
+  expect shows(rig, 2) == (:waiting, "01000")
+}
+
+shared type Plant { rig: Rig, is_acknowledged: Bool = false }
+
+shared port Machine = Plant { begin, end, reseat, reset }
+
+fn Plant.begin(edit self) { @rig.begin() }
+
+fn Plant.end(edit self) {
+  @rig.end()
+  expect @is_acknowledged or @rig.outputs(2) == "01000"
+}
+
+fn Plant.reseat(edit self) {
+  @rig.reseat(2)
+  @is_acknowledged = false
+}
+
+// The operator's press counts only if it came after the last reseating.
+fn Plant.reset(edit self) {
+  if @rig.mapper.acknowledge_all() > 0 { @is_acknowledged = true }
+}
+
+fn now_and_then(action: fn()) {
+  for _ in 0..8 {
+    _ = tasks.sleep(Duration.from_ms(sim.one_of([0, 1, 2])))
+    action()
+  }
+}
+
+test "nothing restarts by itself while other tasks reseat a module and press reset" {
+  simulate(only: [], () => {
+    with Machine = Plant { rig: Rig.new(guarded) } {
+      _ = tasks.all(
+        () => now_and_then(() => {
+          Machine.begin()
+          _ = tasks.sleep(1ms)
+          Machine.end()
+        }),
+        () => now_and_then(() => Machine.reseat()),
+        () => now_and_then(() => Machine.reset()),
+      )
+    }
+  })
 }

@@ -1,22 +1,56 @@
 // Compares the package with a model that looks up one bit at a time, as a cabinet is rewired at
 // random. The model keeps its own copy of every bit, and knows nothing of words or frames.
 
-import imagemap { Assignment, Bus, Image, Layout, Mapper, Module, Plan, Shape, Status }
+import imagemap { Assignment, Bus, Image, Layout, Mapper, Module, Plan, SafeState, Shape, Status }
 import random { Rng }
 
 const shape = Shape { input_words: 5, output_words: 4 }
 const first_output = 320
 const bit_count = 576
 
-data Device { module: Module, inputs: List<Bool>, outputs: List<Bool> }
+// How far a device has come since it was last interrupted.
+type Progress = interrupted | shown_waiting | accepted | acknowledged
 
-type Model { running: Layout, next: Layout, devices: List<Device>, image: List<Bool?> }
+data Device {
+  module: Module,
+  inputs: List<Bool>,
+  outputs: List<Bool>,
+  safe_states: List<SafeState> = [],
+  limit_ms: u64? = none,
+  elapsed_ms: i128 = 0,
+  is_tripped: Bool = false,
+  progress: Progress = :interrupted,
+}
 
-fn Model.status(self, id: u32) -> Status? {
-  listed = try @running.modules.first_where(module => module.id == id)
-  match @devices.filter(device => device.module.id == id) {
+fn Device.new(module: Module) -> Device {
+  Device {
+    module,
+    inputs: List.filled(module.input_bits, false),
+    outputs: List.filled(module.output_bits, false),
+  }
+}
+
+fn Device.take_safe_states(edit self) {
+  for bit in 0..@outputs.size {
+    if @safe_states[bit] != :keep { @outputs[bit] = @safe_states[bit] == :on }
+  }
+}
+
+type Model {
+  running: Layout,
+  next: Layout,
+  devices: List<Device>,
+  image: List<Bool?>,
+  // What the last transfer found.
+  statuses: Map<u32, Status>,
+}
+
+fn Model.find(self, listed: Module) -> Status {
+  match @devices.filter(device => device.module.id == listed.id) {
     [] => :missing
-    [only] => if only.module == listed { :present } else { :mismatched }
+    [only] if only.module != listed => :mismatched
+    [only] if only.is_tripped => :timed_out
+    [only] => if @waits(only) { :waiting } else { :present }
     else => :duplicated
   }
 }
@@ -25,8 +59,29 @@ fn Model.recognizes(self, module: Module) -> Bool {
   @running.modules.has(module) and @devices.count(other => other.module.id == module.id) == 1
 }
 
+fn Model.waits(self, device: Device) -> Bool {
+  @running.guarded.has(device.module.id) and device.progress != :acknowledged
+}
+
+fn Model.look_at_devices(edit self) {
+  @statuses = Map.of(@running.modules, module => (module.id, @find(module)))
+  for at in 0..@devices.size {
+    module = @devices[at].module
+    if not @recognizes(module) {
+      @devices[at].progress = :interrupted
+    } else if @statuses[module.id] == :waiting and @devices[at].progress == :interrupted {
+      @devices[at].progress = :shown_waiting
+    }
+  }
+}
+
 fn Model.begin_cycle(edit self) {
   @running = @next
+  for edit device in @devices {
+    if device.progress == :accepted { device.progress = :acknowledged }
+  }
+
+  @look_at_devices()
   for address in 0..first_output { @image[address] = none }
   for a in @running.inputs {
     for device in @devices {
@@ -37,20 +92,50 @@ fn Model.begin_cycle(edit self) {
 }
 
 fn Model.end_cycle(edit self) {
+  @look_at_devices()
   for at in 0..@devices.size {
     module = @devices[at].module
     var outputs = List.filled(module.output_bits, false)
+    var safe_states = List.filled(module.output_bits, SafeState.off)
     for a in @running.outputs {
       if module.id != a.module or not @recognizes(module) { continue }
-      for i in 0..a.width { outputs[a.bit + i] = @image[a.address + i] == true }
+      for i in 0..a.width {
+        outputs[a.bit + i] = @image[a.address + i] == true
+        safe_states[a.bit + i] = a.safe_state
+      }
     }
 
-    @devices[at].outputs = outputs
+    limit_ms = if @recognizes(module) { @running.time_limit_ms } else { none }
+    var device = Device { ..@devices[at], safe_states, limit_ms, elapsed_ms: 0, is_tripped: false }
+    if @waits(device) { device.take_safe_states() } else { device.outputs = outputs }
+    @devices[at] = device
   }
+}
+
+fn Model.pass_time(edit self, milliseconds: u64) {
+  for edit device in @devices {
+    device.elapsed_ms += milliseconds
+    if device.limit_ms is some(limit) and device.elapsed_ms >= limit {
+      device.take_safe_states()
+      device.is_tripped = true
+      device.progress = :interrupted
+    }
+  }
+}
+
+fn Model.acknowledge(edit self, id: u32) -> Int {
+  if @statuses.get(id) != :waiting { return 0 }
+  for edit device in @devices {
+    if device.module.id == id and device.progress == :shown_waiting { device.progress = :accepted }
+  }
+
+  1
 }
 
 fn is_allowed(layout: Layout) -> Bool {
   if Set.of(layout.modules.map(module => module.id)).size < layout.modules.size { return false }
+  if layout.time_limit_ms == 0 or layout.inputs.any(a => a.safe_state != :off) { return false }
+  if not Set.of(layout.modules.map(m => m.id)).has_all(Set.of(layout.guarded)) { return false }
   var fed = Set<Int>(), driven = Set<(u32, Int)>()
   for a in layout.inputs {
     module = layout.modules.first_where(m => m.id == a.module) else return false
@@ -124,29 +209,60 @@ fn any_valid_layout(edit rng: Rng) -> Layout {
   layout
 }
 
+// Gives a layout safe states, and perhaps a time limit and some guards.
+fn protect(edit rng: Rng, edit layout: Layout) {
+  for edit a in layout.outputs { a.safe_state = pick(edit rng, SafeState.all) }
+  if rng.chance(0.7) {
+    layout.time_limit_ms = pick(edit rng, [1, 5, 10, u64.max_value()])
+  }
+
+  layout.guarded = rng.sample(layout.modules, rng.below(layout.modules.size + 1)).map(m => m.id)
+}
+
 // Makes a small slip, which may or may not spoil the assignments.
 fn disturb(edit rng: Rng, edit assignments: List<Assignment>) {
   if assignments.is_empty() { return }
   edit assignment = assignments[rng.below(assignments.size)]
-  match rng.below(4) {
+  match rng.below(5) {
     0 => assignment.address += 1
     1 => assignment.bit += 1
     2 => assignment.width += 1
+    3 => assignment.safe_state = pick(edit rng, SafeState.all)
     else => assignment.module = pick(edit rng, catalog + misfits).id
   }
 }
 
-type World { model: Model, mapper: Mapper, bus: Bus, image: Image }
+// `protection` is the chance that a layout asks for any.
+type World { model: Model, mapper: Mapper, bus: Bus, image: Image, protection: F64 }
+
+fn World.new(edit rng: Rng, protection: F64) -> World {
+  var layout = any_valid_layout(edit rng)
+  if rng.chance(protection) { protect(edit rng, edit layout) }
+  var world = World {
+    model: Model {
+      running: layout,
+      next: layout,
+      devices: [],
+      image: List.filled_by(bit_count, address => if address < first_output {
+        none
+      } else {
+        false
+      }),
+      statuses: Map.of(layout.modules, module => (module.id, Status.missing)),
+    },
+    mapper: Mapper.new(Plan.compile(layout)),
+    bus: Bus.new([]),
+    image: Image.new(shape),
+    protection,
+  }
+
+  for module in catalog { world.plug(edit rng, module) }
+  world
+}
 
 fn World.plug(edit self, edit rng: Rng, module: Module) {
   position = rng.below(@model.devices.size + 1)
-  inputs = List.filled(module.input_bits, false)
-  @model.devices.insert(position, Device {
-    module,
-    inputs,
-    outputs: List.filled(module.output_bits, false),
-  })
-
+  @model.devices.insert(position, Device.new(module))
   @bus.plug(position, module)
 }
 
@@ -161,6 +277,7 @@ fn World.maybe_change(edit self, edit rng: Rng) {
     }
     3 | 4 => {
       var layout = any_valid_layout(edit rng)
+      if rng.chance(@protection) { protect(edit rng, edit layout) }
       if rng.chance(0.3) { disturb(edit rng, edit layout.inputs) }
       if rng.chance(0.3) { disturb(edit rng, edit layout.outputs) }
       var plan = Plan.compile(layout) catch _ {
@@ -203,36 +320,86 @@ fn World.compare(self) {
     for bit, is_on in device.outputs { expect (@bus.outputs(position, bit, 1) == 1) == is_on }
   }
 
-  for module in catalog + misfits { expect @mapper.status(module.id) == @model.status(module.id) }
+  for module in catalog + misfits {
+    expect @mapper.status(module.id) == @model.statuses.get(module.id)
+  }
+}
+
+fn World.begin_cycle(edit self) {
+  @mapper.begin_cycle(@bus, edit @image)
+  @model.begin_cycle()
+}
+
+fn World.end_cycle(edit self) {
+  @mapper.end_cycle(@image, edit @bus)
+  @model.end_cycle()
+}
+
+fn World.maybe_interrupt_or_acknowledge(edit self, edit rng: Rng) {
+  match rng.below(10) {
+    0 | 1 => @maybe_change(edit rng)
+    2 | 3 => {
+      milliseconds: u64 = pick(edit rng, [0, 1, 1, 4, 4, 5, u64.max_value()])
+      @bus.pass_time(milliseconds)
+      @model.pass_time(milliseconds)
+    }
+    4 | 5 => {
+      id = pick(edit rng, catalog + misfits).id
+      expect @mapper.acknowledge(id) == @model.acknowledge(id)
+    }
+    6 => {
+      var count = 0
+      for module in catalog { count += @model.acknowledge(module.id) }
+      expect @mapper.acknowledge_all() == count
+    }
+    7 => if not @model.devices.is_empty() {
+      position = rng.below(@model.devices.size)
+      module = @bus.unplug(position)
+      @bus.plug(position, module)
+      @model.devices[position] = Device.new(module)
+    }
+    else => {}
+  }
 }
 
 test "every bit agrees with a plain model, as modules and layouts come and go" (seed: Int) {
   var rng = random.new(seed)
-  layout = any_valid_layout(edit rng)
-  var world = World {
-    model: Model {
-      running: layout,
-      next: layout,
-      devices: [],
-      image: List.filled(bit_count, none),
-    },
-    mapper: Mapper.new(Plan.compile(layout)),
-    bus: Bus.new([]),
-    image: Image.new(shape),
-  }
-
-  for module in catalog { world.plug(edit rng, module) }
+  var world = World.new(edit rng, protection: 0.0)
   for _ in 0..20 {
     world.maybe_change(edit rng)
     world.stir_signals(edit rng)
-    world.mapper.begin_cycle(world.bus, edit world.image)
-    world.model.begin_cycle()
+    world.begin_cycle()
     world.compare()
 
     world.maybe_change(edit rng)
     world.stir_signals(edit rng)
-    world.mapper.end_cycle(world.image, edit world.bus)
-    world.model.end_cycle()
+    world.end_cycle()
+    world.compare()
+  }
+}
+
+test "every bit agrees with it through trips, interruptions and acknowledgments too" (seed: Int) {
+  var rng = random.new(seed)
+  var world = World.new(edit rng, protection: 0.8), is_bus_new = false
+  for _ in 0..60 {
+    for _ in 0..rng.below(4) { world.maybe_interrupt_or_acknowledge(edit rng) }
+
+    // Two new buses can be the same value, as NOTES.md explains. So a cycle ends on each one.
+    if not is_bus_new and rng.chance(0.05) {
+      world.bus = Bus.new(world.bus.modules)
+      world.model.devices = world.bus.modules.map(module => Device.new(module))
+      is_bus_new = true
+    }
+
+    world.compare()
+    world.stir_signals(edit rng)
+    if world.mapper.is_in_cycle and rng.chance(0.8) {
+      world.end_cycle()
+      is_bus_new = false
+    } else {
+      world.begin_cycle()
+    }
+
     world.compare()
   }
 }
