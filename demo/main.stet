@@ -1,4 +1,5 @@
-// An oven's controller keeps running the same program while its cabinet is rewired.
+// An oven's controller keeps running the same program while its cabinet is rewired. Then it hangs,
+// and the heater stays off until someone presses reset.
 
 import imagemap { Assignment, Bus, Image, Layout, Mapper, Module, ModuleId, Plan, Shape }
 
@@ -44,6 +45,17 @@ const second_layout = Layout {
   ],
 }
 
+// Without the program, the heater goes off and the fault lamp comes on.
+const protected_layout = Layout {
+  ..second_layout,
+  outputs: [
+    Assignment { address: heater, module: relays.id, bit: 0, safe_state: :off },
+    Assignment { address: fault_lamp, module: relays.id, bit: 1, safe_state: :on },
+  ],
+  time_limit_ms: 100,
+  guarded: [relays.id],
+}
+
 fn position(bus: Bus, id: ModuleId) -> Size { bus.find(id) else panic("the module is plugged in") }
 
 fn run_cycle(edit mapper: Mapper, edit bus: Bus, edit image: Image, title: Str) {
@@ -53,9 +65,20 @@ fn run_cycle(edit mapper: Mapper, edit bus: Bus, edit image: Image, title: Str) 
 
   door = show(image.get_field(door_closed, 1))
   degrees = show(image.get_field(temperature, 16))
+  Console.print("{title}\n  door {door}, temperature {degrees}, {show_outputs(bus)}")
+  if mapper.status(relays.id) is some(status) and status != :present {
+    Console.print("  the relays' status is {status.name}")
+  }
+}
+
+fn show_outputs(bus: Bus) -> Text {
   at = position(bus, relays.id)
-  outputs = "heater {bus.outputs(at, 0, 1)}, fault lamp {bus.outputs(at, 1, 1)}"
-  Console.print("{title}\n  door {door}, temperature {degrees}, {outputs}")
+  "heater {bus.outputs(at, 0, 1)}, fault lamp {bus.outputs(at, 1, 1)}"
+}
+
+fn press_reset(edit mapper: Mapper, edit bus: Bus, edit image: Image) {
+  accepted = mapper.acknowledge_all().with_noun("module", "modules")
+  run_cycle(edit mapper, edit bus, edit image, "Reset is pressed, which acknowledges {accepted}:")
 }
 
 fn show(reading: u64?) -> Text {
@@ -88,6 +111,16 @@ fn main() {
   bus.set_inputs(position(bus, new_thermometer.id), 8, 16, 175)
   mapper.stage(Plan.compile(second_layout))
   run_cycle(edit mapper, edit bus, edit image, "Another model is fitted, with a new layout:")
+
+  mapper.stage(Plan.compile(protected_layout))
+  run_cycle(edit mapper, edit bus, edit image, "The relays get a guard and a time limit:")
+  press_reset(edit mapper, edit bus, edit image)
+
+  bus.pass_time(100)
+  Console.print("The program hangs for 100 ms, and the relays trip:\n  {show_outputs(bus)}")
+  run_cycle(edit mapper, edit bus, edit image, "The program runs again:")
+  run_cycle(edit mapper, edit bus, edit image, "A cycle later:")
+  press_reset(edit mapper, edit bus, edit image)
 
   Console.print("\nEach cycle now runs:\n{mapper.listing().trim_end()}")
 }
