@@ -203,9 +203,13 @@ fn Bus.copy_module(edit self, source: Bus, from_position: Size, to_position: Siz
     module.output_bits,
   )
 
-  bits.copy_range(source.safe_frame, from.output, edit @safe_frame, to.output, module.output_bits)
-  @is_watched[to_position] = source.is_watched[from_position]
   @plug_numbers[to_position] = source.plug_numbers[from_position]
+  @is_watched[to_position] = source.is_watched[from_position]
+
+  // Between cycles, only a timer can bring the safe states into use.
+  if source.is_watched[from_position] {
+    bits.copy_range(source.safe_frame, from.output, edit @safe_frame, to.output, module.output_bits)
+  }
 }
 
 // Sets `width` inputs of the module at a position, starting with its input `bit`, as sensors would.
