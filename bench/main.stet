@@ -1,9 +1,10 @@
 // Times cycles on cabinets of several sizes, and checks each one's bits against a plain loop.
 //
 // Every module has 16 inputs and 16 outputs. The program copies nothing, so a cycle's time is just
-// the two transfers. With no arguments, it times cabinets of 32 and 4,096 modules.
+// the two transfers. With no arguments, it times cabinets of 32 and 4,096 modules. The last two
+// times are for the same layout with a time limit, a guard on each module and mixed safe states.
 
-import imagemap { Assignment, Bus, Image, Layout, Mapper, Module, Plan, Shape }
+import imagemap { Assignment, Bus, Image, Layout, Mapper, Module, Plan, SafeState, Shape }
 import random { Rng }
 
 const module_bits = 16
@@ -51,6 +52,28 @@ fn has_right_bits(layout: Layout, bus: Bus, image: Image) -> Bool {
     )
 }
 
+fn with_protection(edit rng: Rng, layout: Layout) -> Layout {
+  Layout {
+    ..layout,
+    outputs: layout.outputs.map(a => Assignment { ..a, safe_state: SafeState.all[rng.below(3)] }),
+    time_limit_ms: 100,
+    guarded: layout.modules.map(module => module.id),
+  }
+}
+
+// The outputs have to have been following this image until then.
+fn has_safe_states(layout: Layout, bus: Bus, image: Image) -> Bool {
+  layout.outputs.all(a => {
+    expected: u64? = match a.safe_state {
+      :off => 0
+      :on => (u64(1) << a.width) - 1
+      :keep => image.get_field(a.address, a.width)
+    }
+
+    expected == bus.outputs(a.module, a.bit, a.width)
+  })
+}
+
 fn run_cycle(edit mapper: Mapper, edit bus: Bus, edit image: Image) {
   mapper.begin_cycle(bus, edit image)
   mapper.end_cycle(image, edit bus)
@@ -89,7 +112,19 @@ fn measure(wiring: Wiring, module_count: Size) -> List<Text> {
 
   cycle = microseconds(() => run_cycle(edit mapper, edit bus, edit image))
   if not has_right_bits(layout, bus, image) { fail WrongBits { wiring, module_count } }
-  times = [cycle, two_changes / 2.0, compile].map(time => time.to_fixed(2))
+
+  protected = with_protection(edit rng, layout)
+  mapper.stage(Plan.compile(protected))
+  waiting = microseconds(() => run_cycle(edit mapper, edit bus, edit image))
+  if not has_safe_states(protected, bus, image) { fail WrongBits { wiring, module_count } }
+
+  mapper.acknowledge_all()
+  running = microseconds(() => run_cycle(edit mapper, edit bus, edit image))
+  if not has_right_bits(protected, bus, image) { fail WrongBits { wiring, module_count } }
+  bus.pass_time(100)
+  if not has_safe_states(protected, bus, image) { fail WrongBits { wiring, module_count } }
+
+  times = [cycle, two_changes / 2.0, compile, running, waiting].map(time => time.to_fixed(2))
   ["{module_count}", "{wiring.name}", "{mapper.step_count()}"] + times
 }
 
@@ -107,7 +142,8 @@ fn main() {
 
   if counts.is_empty() { counts = [32, 4096] }
 
-  print_row(["modules", "wiring", "steps", "cycle, us", "after change, us", "compile, us"])
+  times: List<Text> = ["cycle", "after change", "compile", "protected", "all waiting"]
+  print_row(["modules", "wiring", "steps"] + times.map(time => "{time}, us"))
   for count in counts {
     for wiring in Wiring.all { print_row(measure(wiring, count)) }
   }

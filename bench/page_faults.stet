@@ -1,9 +1,11 @@
 // Takes a cabinet through each kind of change, and fails if any transfer has a page fault. That's
-// how Linux allocates memory that was only reserved, and `claim never allocates` can't see it.
+// how Linux allocates memory that was only reserved, and `claim never allocates` can't see it. It
+// does the same for acknowledging and for letting time pass.
 //
-// The arguments are the number of modules, the bits in each, and the width of each assignment.
+// The arguments are the number of modules, the bits in each, the width of each assignment, and 1
+// for a layout with guards, safe states and a time limit, or 0 for one without.
 
-import imagemap { Assignment, Bus, Image, Layout, Mapper, Module, Plan, Shape }
+import imagemap { Assignment, Bus, Image, Layout, Mapper, Module, Plan, SafeState, Shape }
 import io
 
 // The number that this process has had so far.
@@ -34,13 +36,27 @@ fn make_layout(module_count: Size, module_bits: Size, width: Size) -> Layout {
   }
 }
 
+fn with_protection(layout: Layout) -> Layout {
+  Layout {
+    ..layout,
+    outputs: List.filled_by(layout.outputs.size, i => {
+      Assignment { ..layout.outputs[i], safe_state: SafeState.all[(i + 1) % 3] }
+    }),
+    time_limit_ms: 100,
+    guarded: layout.modules.map(module => module.id),
+  }
+}
+
 type Rig { mapper: Mapper, image: Image, complaints: List<Text> = [] }
 
-fn Rig.cycle(edit self, edit bus: Bus, occasion: Str) {
+fn Rig.cycle(edit self, edit bus: Bus, occasion: Str, milliseconds: u64 = 0) {
   _ = page_faults()  // Reading the count needs memory too.
   before = page_faults()
   @mapper.begin_cycle(bus, edit @image)
+  @mapper.acknowledge(0)
+  @mapper.acknowledge_all()
   @mapper.end_cycle(@image, edit bus)
+  bus.pass_time(milliseconds)
   faults = page_faults() - before
   if faults > 0 { @complaints.push("{faults} page faults {occasion}") }
 }
@@ -61,6 +77,9 @@ fn complaints(layout: Layout) -> List<Text> {
   plan.link(empty)
   rig.mapper.stage(plan)
   rig.cycle(edit bus, "after a replacement that was linked to another bus")
+
+  rig.cycle(edit bus, "as time passes", milliseconds: 100)
+  rig.cycle(edit bus, "after that time")
   rig.complaints
 }
 
@@ -68,10 +87,11 @@ data BadArguments {}
 
 fn main() -> u8 {
   sizes = Env.args().map(arg => Size.of(arg.to_int() else -1) else fail BadArguments {})
-  [module_count, module_bits, width] = sizes else fail BadArguments {}
+  [module_count, module_bits, width, is_protected] = sizes else fail BadArguments {}
 
-  _ = complaints(make_layout(4, 256, 128))  // This loads the code.
-  found = complaints(make_layout(module_count, module_bits, width))
+  _ = complaints(with_protection(make_layout(4, 256, 128)))  // This loads the code.
+  layout = make_layout(module_count, module_bits, width)
+  found = complaints(if is_protected == 1 { with_protection(layout) } else { layout })
   for complaint in found { Console.print("{sizes}: {complaint}") }
   if found.is_empty() { 0 } else { 1 }
 }

@@ -27,5 +27,9 @@ cabinets = [
     for bits, width in [(16, 1), (16, 16), (1024, 128)]
 ] + [(1, bits, bits) for bits in [1 << 16, 1 << 20, 1 << 27]]
 
-codes = [subprocess.call(["tmp/page_faults", *map(str, cabinet)]) for cabinet in cabinets]
+codes = [
+    subprocess.call(["tmp/page_faults", *map(str, cabinet), is_protected])
+    for cabinet in cabinets
+    for is_protected in "01"
+]
 sys.exit(1 if any(codes) else 0)
