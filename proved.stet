@@ -1,7 +1,7 @@
 // The spec's promises in a customer's words, proved from the mapper's claims. They'd show a mistake
 // in core/promises.stet, which the mapper's own proofs can't.
 
-import ./core/bus { Bus, Module }
+import ./core/bus { Bus, Module, ModuleId }
 import ./core/image { Image }
 import ./core/layout { Assignment, Layout, is_reordering, is_sound }
 import ./core/mapper { Mapper }
@@ -9,10 +9,16 @@ import ./core/plan { Plan }
 import ./core/promises { drives_outputs, shows_inputs }
 
 // A plan keeps its layout sorted, and that changes nothing for the layout as it was written.
-pub proof fn order_does_not_matter(sorted: Layout, written: Layout, bus: Bus, image: Image) {
+pub proof fn order_does_not_matter(
+  sorted: Layout,
+  written: Layout,
+  held: [ModuleId],
+  bus: Bus,
+  image: Image,
+) {
   require is_reordering(sorted, written)
   claim if shows_inputs(sorted, bus, image) { shows_inputs(written, bus, image) }
-  claim if drives_outputs(sorted, image, bus) { drives_outputs(written, image, bus) }
+  claim if drives_outputs(sorted, held, image, bus) { drives_outputs(written, held, image, bus) }
 }
 
 // No reading is made up for a module that isn't there, that has other sizes, or that has a twin.
@@ -58,10 +64,11 @@ pub proof fn other_modules_never_shift_an_input(
   }
 }
 
-// An output follows one address. Nothing else in the image, and nothing else on the bus, changes
-// it.
+// Unless its module is waiting, an output follows one address. Nothing else in the image, and
+// nothing else on the bus, changes it.
 pub proof fn an_output_has_one_driver(
   layout: Layout,
+  held: [ModuleId],
   a: Assignment,
   bit: Size,
   module: Module,
@@ -79,15 +86,23 @@ pub proof fn an_output_has_one_driver(
     a.module == module.id,
     a.bit <= bit < a.bit + a.width
   require is_only_at(bus, module, at), is_only_at(other_bus, module, other_at)
-  require drives_outputs(layout, image, bus), drives_outputs(layout, other_image, other_bus)
+  require drives_outputs(layout, held, image, bus),
+    drives_outputs(layout, held, other_image, other_bus)
+  require not held.has(module.id)
 
   claim (bus.output_at(at, bit) == other_bus.output_at(other_at, bit))
     == (image.value_at(address) == other_image.value_at(address))
 }
 
 // A module that the layout doesn't list never has an output turned on.
-pub proof fn a_stranger_is_never_driven(layout: Layout, bus: Bus, image: Image, at: Size) {
-  require drives_outputs(layout, image, bus),
+pub proof fn a_stranger_is_never_driven(
+  layout: Layout,
+  held: [ModuleId],
+  bus: Bus,
+  image: Image,
+  at: Size,
+) {
+  require drives_outputs(layout, held, image, bus),
     at < bus.modules.size,
     not layout.modules.has(bus.modules[at])
   claim every bit in 0..bus.modules[at].output_bits { not bus.output_at(at, bit) }
@@ -112,7 +127,9 @@ pub fn a_cycle_uses_one_layout(
   mapper.stage(replacement) catch _ {}
   mapper.end_cycle(image, edit rewired_bus)
   proof_only(
-    has_read and (mapper.is_fooled_by(rewired_bus) or drives_outputs(layout, image, rewired_bus))
+    has_read
+      and (mapper.is_fooled_by(rewired_bus)
+        or drives_outputs(layout, mapper.held(), image, rewired_bus))
   )
 }
 

@@ -98,6 +98,8 @@ pub fn copy_range(from: [u64], from_at: Size, edit to: [u64], to_at: Size, count
       }
   }
 
+  claim never panics
+
   for done in 0..count by 64 {
     width = min(64, count - done)
     write_field(edit to, to_at + done, width, read_field(from, from_at + done, width))

@@ -92,7 +92,8 @@ pub type Bus {
 // nothing stops two modules from having the same id.
 pub fn Bus.new(take modules: List<Module>) -> Bus {
   claim result.modules == modules
-  claim every at in 0..modules.size { result.is_off(at) }
+  claim every at in 0..modules.size { result.is_off(at) and not result.is_watched[at] }
+  claim result.history.stamp is none
 
   var offsets = List<Offsets>(), end = Offsets { input: 0, output: 0 }, hash = sha256.Sha256.new()
   for position, module in modules {
@@ -147,10 +148,17 @@ pub fn Bus.find(self, id: ModuleId) -> Size? { @modules.find_where(module => mod
 pub fn Bus.plug(edit self, position: Size, module: Module) {
   require position <= @modules.size
   claim @modules == (old @modules)[..position] + [module] + (old @modules)[position..]
-  claim @is_off(position)
+  claim @is_off(position) and @timer_at(position) == :stopped
   claim every from in 0..old @modules.size {
     @has_bits_of(if from < position { from } else { from + 1 }, old self, from)
   }
+
+  claim every from in 0..old @modules.size {
+    @has_state_of(if from < position { from } else { from + 1 }, old self, from)
+  }
+
+  claim @history == History { ..old @history, plug_count: @plug_numbers[position] }
+    and @plug_numbers[position] > (old @history).plug_count
 
   var next = @rebuilt_with(@modules[..position] + [module] + @modules[position..])
   for from in 0..@modules.size {
@@ -170,6 +178,12 @@ pub fn Bus.unplug(edit self, position: Size) -> ignorable Module {
     @has_bits_of(to, old self, if to < position { to } else { to + 1 })
   }
 
+  claim every to in 0..@modules.size {
+    @has_state_of(to, old self, if to < position { to } else { to + 1 })
+  }
+
+  claim @history == old @history
+
   module = @modules[position]
   var next = @rebuilt_with(@modules[..position] + @modules[position + 1..])
   for to in 0..next.modules.size {
@@ -182,14 +196,20 @@ pub fn Bus.unplug(edit self, position: Size) -> ignorable Module {
 
 // Returns a bus with other modules, which carries on from this one's watchdog and history.
 fn Bus.rebuilt_with(self, take modules: List<Module>) -> Bus {
+  claim result.modules == modules and result.watchdog == @watchdog and result.history == @history
+  claim every at in 0..modules.size { result.is_off(at) and not result.is_watched[at] }
+
   Bus { ..Bus.new(modules), watchdog: @watchdog, history: @history }
 }
 
 fn Bus.copy_module(edit self, source: Bus, from_position: Size, to_position: Size) {
   proved require from_position < source.modules.size,
     @modules.get(to_position) == source.modules[from_position]
+  proved require source.history.plug_count <= @history.plug_count, source.watchdog == @watchdog
   claim @modules == old @modules and @has_bits_of(to_position, source, from_position)
   claim every at in 0..@modules.size { at == to_position or @has_bits_of(at, old self, at) }
+  claim @has_state_of(to_position, source, from_position)
+  claim every at in 0..@modules.size { at == to_position or @has_state_of(at, old self, at) }
 
   module = source.modules[from_position]
   from = source.offsets[from_position]
@@ -217,6 +237,7 @@ pub fn Bus.set_inputs(edit self, position: Size, bit: Size, width: Width, value:
   require position < @modules.size, bit + width <= @modules[position].input_bits
   require value <= bits.low_mask(width)
   claim @modules == old @modules and @output_frame == old @output_frame
+  claim identical(self, Bus { ..old self, input_frame: @input_frame })
   claim every at, module in @modules {
     every n in 0..module.input_bits {
       @input_at(at, n)
@@ -274,6 +295,29 @@ internal fn Bus.load_outputs(edit self, transfer: Transfer, words: [u64]) {
 
 // Lets time pass. If a module's timer reaches its limit, its outputs take their safe states.
 pub fn Bus.pass_time(edit self, milliseconds: u64) {
+  claim @differs_only_in_outputs(old self) and @has_history_of(old self)
+  claim @safe_frame == old @safe_frame
+  claim every at in 0..@modules.size {
+    match (old self).timer_at(at) {
+      :running(left) if milliseconds < left =>
+        @timer_at(at) is :running(rest) and rest == left - milliseconds
+      :running(_) => @timer_at(at) == :tripped
+      :stopped | :tripped => @timer_at(at) == (old self).timer_at(at)
+    }
+  }
+
+  // Just the modules that trip take their safe states.
+  claim every at, module in @modules {
+    every bit in 0..module.output_bits {
+      @output_at(at, bit)
+        == if (old self).timer_at(at) is :running(left) and milliseconds >= left {
+          (old self).safe_at(at, bit)
+        } else {
+          (old self).output_at(at, bit)
+        }
+    }
+  }
+
   claim never panics
   claim never allocates
   claim never frees
@@ -287,12 +331,24 @@ pub fn Bus.pass_time(edit self, milliseconds: u64) {
 
   @watchdog = :tripped
   for position in 0..@modules.size {
+    invariant every at, module in @modules {
+      every bit in 0..module.output_bits {
+        @output_at(at, bit)
+          == if at < position and @is_watched[at] {
+            @safe_at(at, bit)
+          } else {
+            (old self).output_at(at, bit)
+          }
+      }
+    }
+
     if @is_watched[position] { @take_safe_states(position) }
   }
 }
 
 internal fn Bus.timer(self, position: Size) -> Timer {
   require position < @modules.size
+  claim result == @timer_at(position)
 
   if @is_watched[position] { @watchdog } else { :stopped }
 }
@@ -301,6 +357,7 @@ internal fn Bus.timer(self, position: Size) -> Timer {
 // that was another bus, and it may not have if another mapper has left its stamp since.
 internal fn Bus.has_stayed(self, position: Size, seen: History) -> Bool {
   require position < @modules.size
+  claim result == @has_stayed_at(position, seen)
 
   @plug_numbers[position] <= seen.plug_count <= @history.plug_count
     and seen.stamp == @history.stamp
@@ -342,6 +399,18 @@ internal fn Bus.set_safe_state(
   state: SafeState,
 ) {
   proved require position < @modules.size, bit + width <= @modules[position].output_bits
+  claim every at, module in @modules {
+    every n in 0..module.output_bits {
+      @safe_at(at, n)
+        == if at == position and bit <= n < bit + width and state != :off {
+          safe_value(state, @output_at(at, n))
+        } else {
+          (old self).safe_at(at, n)
+        }
+    }
+  }
+
+  claim never panics
 
   start = @offsets[position].output + bit
   match state {
@@ -353,6 +422,14 @@ internal fn Bus.set_safe_state(
 
 internal fn Bus.take_safe_states(edit self, position: Size) {
   proved require position < @modules.size
+  claim every at, module in @modules {
+    every bit in 0..module.output_bits {
+      @output_at(at, bit)
+        == if at == position { @safe_at(at, bit) } else { (old self).output_at(at, bit) }
+    }
+  }
+
+  claim never panics
 
   start = @offsets[position].output
   bits.copy_range(@safe_frame, start, edit @output_frame, start, @modules[position].output_bits)
@@ -367,6 +444,44 @@ pub spec fn Bus.input_at(self, position: Int, bit: Int) -> Bool {
 
 pub spec fn Bus.output_at(self, position: Int, bit: Int) -> Bool {
   bit_at(@output_frame, output_start(@modules, position) + bit)
+}
+
+// Whether an output will be on once its module has taken its safe states.
+pub spec fn Bus.safe_at(self, position: Int, bit: Int) -> Bool {
+  bit_at(@safe_frame, output_start(@modules, position) + bit)
+}
+
+// What a safe state makes of an output.
+pub spec fn safe_value(state: SafeState, is_on: Bool) -> Bool {
+  state == :on or (state == :keep and is_on)
+}
+
+internal spec fn Bus.timer_at(self, position: Int) -> Timer {
+  if @is_watched.get(position) == true { @watchdog } else { :stopped }
+}
+
+// The module at a position was already plugged in when the bus had this history, and no cycle has
+// ended on the bus since.
+internal spec fn Bus.has_stayed_at(self, position: Int, seen: History) -> Bool {
+  @plug_numbers.get(position) is some(number)
+    and number <= seen.plug_count <= @history.plug_count
+    and seen.stamp == @history.stamp
+    and seen.origin == @history.origin
+}
+
+pub spec fn Bus.has_history_of(self, other: Bus) -> Bool {
+  @history == other.history and @plug_numbers == other.plug_numbers
+}
+
+// The module at a position has the timer of one on another bus, with the safe states that go with
+// it, and was plugged in when that one was.
+pub spec fn Bus.has_state_of(self, position: Int, other: Bus, other_position: Int) -> Bool {
+  @modules.get(position) is some(module)
+    and @plug_numbers.get(position) == other.plug_numbers.get(other_position)
+    and @timer_at(position) == other.timer_at(other_position)
+    and (@timer_at(position) == :stopped or every bit in 0..module.output_bits {
+      @safe_at(position, bit) == other.safe_at(other_position, bit)
+    })
 }
 
 pub spec fn Bus.is_off(self, position: Int) -> Bool {

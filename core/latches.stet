@@ -22,20 +22,45 @@ table next_latch(latch: Latch, is_tripped: Bool, has_stayed: Bool, is_beginning:
   :acknowledged                 | false | true  | _     => :acknowledged
 }
 
-internal fn Plan.latch(self, id: ModuleId) -> Latch {
+fn Plan.latch(self, id: ModuleId) -> Latch {
+  claim result == @latch_of(id)
+
   if @indexes.get(id) is some(index) { @latches[index] } else { :unacknowledged }
 }
 
 // Takes account of what a transfer finds on the bus. `seen` is what the last one saw, if any.
 internal inline fn Plan.update_latches(edit self, bus: Bus, seen: History?, is_beginning: Bool) {
+  claim @has_next_latches(old self, bus, seen, is_beginning)
+  claim never panics
+
   if bus.watchdog != :tripped and (@is_blank or (@is_settled and seen == bus.history)) { return }
 
   @update_each_latch(bus, seen, is_beginning)
 }
 
 fn Plan.update_each_latch(edit self, bus: Bus, seen: History?, is_beginning: Bool) {
+  claim @has_next_latches(old self, bus, seen, is_beginning)
+  claim never panics
+
   @unsettle()
   for index in 0..@latches.size {
+    invariant not @is_blank and not @is_settled and @latches.size == old @latches.size
+    invariant every i in index..@latches.size { @latches[i] == (old @latches)[i] }
+    invariant every i in 0..index { @latches[i] == :unacknowledged or @placements[i] is :at(_) }
+    invariant if @seen == bus.modules {
+      every i in 0..index {
+        is_next_latch(
+          @layout,
+          bus,
+          seen,
+          is_beginning,
+          @layout.modules[i].id,
+          (old @latches)[i],
+          @latches[i],
+        )
+      }
+    }
+
     @latches[index] = if @position_on(bus, index) is some(position) {
       has_stayed = seen is some(history) and bus.has_stayed(position, history)
       next_latch(@latches[index], bus.timer(position) == :tripped, has_stayed, is_beginning)
@@ -50,6 +75,9 @@ fn Plan.update_each_latch(edit self, bus: Bus, seen: History?, is_beginning: Boo
 
 // Takes over from the plan that ran before this one.
 internal fn Plan.inherit_latches(edit self, earlier: Plan) {
+  claim every module in @layout.modules { @latch_of(module.id) == earlier.latch_of(module.id) }
+  claim never panics
+
   if @is_blank and earlier.is_blank { return }
 
   @unsettle()
@@ -57,12 +85,43 @@ internal fn Plan.inherit_latches(edit self, earlier: Plan) {
 }
 
 internal fn Plan.acknowledge(edit self, id: ModuleId) -> Size {
+  claim result == if (old self).status(id) == :waiting { 1 } else { 0 }
+  claim every other: ModuleId {
+    @latch_of(other)
+      == if other == id and result == 1 { :pending } else { (old self).latch_of(other) }
+  }
+
+  claim never panics
+
   @acknowledge_at(@indexes.get(id) else return 0)
 }
 
 internal fn Plan.acknowledge_all(edit self) -> Size {
+  claim result == @layout.modules.count(module => (old self).status(module.id) == :waiting)
+  claim every id: ModuleId {
+    @latch_of(id)
+      == if (old self).status(id) == :waiting { :pending } else { (old self).latch_of(id) }
+  }
+
+  claim never panics
+
   var count: Size = 0
-  for index in 0..@latches.size { count += @acknowledge_at(index) }
+  for index in 0..@latches.size {
+    invariant count
+      == @layout.modules[..index].count(module => (old self).status(module.id) == :waiting)
+    invariant count <= index and @latches.size == old @latches.size
+    invariant every i, latch in @latches {
+      latch
+        == if i < index and (old self).status_at(i) == :waiting {
+          :pending
+        } else {
+          (old @latches)[i]
+        }
+    }
+
+    count += @acknowledge_at(index)
+  }
+
   count
 }
 
@@ -79,4 +138,31 @@ fn Plan.acknowledge_at(edit self, index: Size) -> Size {
 inline fn Plan.unsettle(edit self) {
   @is_blank = false
   @is_settled = false
+}
+
+// The claims are written in terms of these definitions, which are never compiled.
+
+internal spec fn Plan.latch_of(self, id: ModuleId) -> Latch {
+  if @indexes.get(id) is some(index) { @latches[index] } else { :unacknowledged }
+}
+
+// The guarded modules that wait if they're recognized.
+internal spec fn Plan.held(self) -> [ModuleId] {
+  claim every id: ModuleId {
+    result.has(id) == (@layout.guarded.has(id) and @latch_of(id) != :acknowledged)
+  }
+
+  @layout.guarded.filter(id => @latch_of(id) != :acknowledged)
+}
+
+spec fn Plan.has_next_latches(
+  self,
+  earlier: Plan,
+  bus: Bus,
+  seen: History?,
+  is_beginning: Bool,
+) -> Bool {
+  @seen != bus.modules or every id: ModuleId {
+    is_next_latch(@layout, bus, seen, is_beginning, id, earlier.latch_of(id), @latch_of(id))
+  }
 }

@@ -89,6 +89,9 @@ pub fn check(layout: Layout) -> Layout fails Refusal {
   modules = modules_by_id(layout.modules)
   for assignment in layout.inputs { check_assignment(layout.shape, modules, :input, assignment) }
   for assignment in layout.outputs { check_assignment(layout.shape, modules, :output, assignment) }
+  prove every a in layout.inputs { is_input_of(layout, a) and a.safe_state == :off }
+  prove every a in layout.outputs { is_output_of(layout, a) }
+
   if layout.time_limit_ms == 0 { fail :zero_time_limit }
   for id in layout.guarded {
     if not modules.has(id) { fail :unknown_guarded_module(id) }

@@ -4,8 +4,11 @@ import ./bits
 import ./bus { Bus, History, Module, ModuleId, Stamp, is_hash_collision }
 import ./image { Image, Shape }
 import ./layout { Layout }
-import ./plan { Plan, Status }
-import ./promises { drives_outputs, is_status, shows_inputs }
+import ./plan { Latch, Plan, Status }
+import ./promises {
+  drives_outputs, fits_latch, holds_outputs, is_next_latch, is_status, restarts_timers,
+  shows_inputs,
+}
 
 pub type Mapper {
   active: Plan,
@@ -29,10 +32,13 @@ pub type Mapper {
   }
   // Only the start of a cycle changes the layout.
   claim every pub method except [begin_cycle] { @layout() == (old self).layout() }
-  // Only a transfer changes the steps and statuses, or whether a cycle is under way.
+  // Only a transfer changes what the mapper knows of the bus, or whether a cycle is under way.
   claim every pub method except [begin_cycle, end_cycle] {
-    @seen_modules() == (old self).seen_modules() and @is_in_cycle == old @is_in_cycle
+    @seen_modules() == (old self).seen_modules()
+      and @is_in_cycle == old @is_in_cycle
+      and @seen == old @seen
   }
+  // Apart from a transfer, only acknowledging changes a latch.
   claim every pub method except [begin_cycle, end_cycle, acknowledge, acknowledge_all] {
     identical(@active, old @active)
   }
@@ -44,6 +50,22 @@ pub spec fn Mapper.seen_modules(self) -> [Module] { @active.seen_modules() }
 // one exception to the claims about a cycle.
 pub spec fn Mapper.is_fooled_by(self, bus: Bus) -> Bool {
   is_hash_collision(@seen_modules(), bus.modules)
+}
+
+internal spec fn Mapper.latch(self, id: ModuleId) -> Latch { @active.latch_of(id) }
+
+// The guarded modules that aren't acknowledged, and so wait if they're recognized.
+pub spec fn Mapper.held(self) -> [ModuleId] { @active.held() }
+
+pub spec fn Mapper.accepts(self, id: ModuleId) -> Bool {
+  @seen is not none and @active.status(id) == :waiting
+}
+
+// This mapper is an earlier one after a transfer on this bus, as far as its latches go.
+pub spec fn Mapper.has_next_latches(self, earlier: Mapper, bus: Bus, is_beginning: Bool) -> Bool {
+  every id: ModuleId {
+    is_next_latch(@layout(), bus, earlier.seen, is_beginning, id, earlier.latch(id), @latch(id))
+  }
 }
 
 // A replacement can't resize the image, since programs rely on its addresses.
@@ -61,7 +83,7 @@ fn describe(shape: Shape) -> Text {
 
 pub fn Mapper.new(take plan: Plan) -> Mapper {
   claim result.layout() == plan.layout and result.next_layout() == plan.layout
-  claim not result.is_in_cycle
+  claim not result.is_in_cycle and result.seen is none
 
   Mapper { valid_inputs: bits.zeros(plan.layout.shape.first_output()), active: plan }
 }
@@ -99,6 +121,8 @@ pub fn Mapper.begin_cycle(edit self, bus: Bus, edit image: Image) {
   claim @layout() == (old self).next_layout() and @next_layout() == @layout()
   claim @is_fooled_by(bus) or shows_inputs(@layout(), bus, image)
   claim image.has_outputs_of(old image)
+  claim @is_fooled_by(bus) or @has_next_latches(old self, bus, true)
+  claim @seen == bus.history
   claim @is_in_cycle
   claim @is_fooled_by(bus) or @seen_modules() == bus.modules
   claim never panics
@@ -127,7 +151,11 @@ pub fn Mapper.begin_cycle(edit self, bus: Bus, edit image: Image) {
 pub fn Mapper.end_cycle(edit self, image: Image, edit bus: Bus) {
   require @is_in_cycle, image.shape == @shape()
   claim @next_layout() == (old self).next_layout()
-  claim @is_fooled_by(bus) or drives_outputs((old self).layout(), image, bus)
+  claim @is_fooled_by(bus) or drives_outputs((old self).layout(), @held(), image, bus)
+  claim @is_fooled_by(bus) or holds_outputs((old self).layout(), @held(), old bus, bus)
+  claim @is_fooled_by(bus) or restarts_timers((old self).layout(), bus)
+  claim @is_fooled_by(bus) or @has_next_latches(old self, old bus, false)
+  claim @seen == bus.history and bus.history.stamp is not none
   claim bus.differs_only_in_outputs(old bus)
   claim old @is_in_cycle and not @is_in_cycle
   claim @is_fooled_by(bus) or @seen_modules() == bus.modules
@@ -163,6 +191,12 @@ inline fn Mapper.follow(edit self, bus: Bus) {
 // Lets a module that's waiting run from the beginning of the next cycle, unless it has been
 // interrupted again by then. Returns 1 if it's accepted, and 0 if the module isn't waiting.
 pub fn Mapper.acknowledge(edit self, id: ModuleId) -> ignorable Size {
+  claim result == if (old self).accepts(id) { 1 } else { 0 }
+  claim every other: ModuleId {
+    @latch(other) == if other == id and result == 1 { :pending } else { (old self).latch(other) }
+  }
+
+  claim @next_layout() == (old self).next_layout()
   claim never panics
   claim never allocates
   claim never frees
@@ -177,6 +211,12 @@ pub fn Mapper.acknowledge(edit self, id: ModuleId) -> ignorable Size {
 
 // Acknowledges every module, as a reset button would, and returns how many were accepted.
 pub fn Mapper.acknowledge_all(edit self) -> ignorable Size {
+  claim result == @layout().modules.count(module => (old self).accepts(module.id))
+  claim every id: ModuleId {
+    @latch(id) == if (old self).accepts(id) { :pending } else { (old self).latch(id) }
+  }
+
+  claim @next_layout() == (old self).next_layout()
   claim never panics
   claim never allocates
   claim never frees
@@ -191,6 +231,7 @@ pub fn Mapper.acknowledge_all(edit self) -> ignorable Size {
 // Says what the last transfer found of a module, or returns none if the layout doesn't list it.
 pub fn Mapper.status(self, id: ModuleId) -> Status? {
   claim is_status(@layout(), @seen_modules(), id, result)
+  claim fits_latch(result, @latch(id), @held().has(id))
   claim never panics
 
   @active.status(id)

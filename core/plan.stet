@@ -9,7 +9,7 @@ part latches, proofs/plan
 import ./bits { bit_at }
 import ./bus {
   Bus, Fingerprint, History, Module, ModuleId, different_modules_hash_different_bytes, hash_of,
-  input_start, output_start, is_hash_collision,
+  input_start, output_start, is_hash_collision, safe_value,
 }
 import ./image { Image }
 import ./layout {
@@ -18,7 +18,8 @@ import ./layout {
 }
 import ./memory { set_aside }
 import ./promises {
-  drives_outputs, is_alone, is_driven, is_recognized_at, is_status, is_status_of, is_supplied,
+  drives_outputs, fits_latch, gives_safe_states, holds_outputs, is_next_latch, latch_at,
+  restarts_timers, is_alone, is_driven, is_recognized_at, is_status, is_status_of, is_supplied,
   shows_inputs,
 }
 import ./transfer { Transfer }
@@ -70,6 +71,7 @@ pub type Plan {
     and are_output_ranges(@output_ranges, @layout, @layout.modules.size)
   claim are_widths_of(@inputs.widths, @layout.inputs)
     and are_widths_of(@outputs.widths, @layout.outputs)
+  claim are_guards(@is_guarded, @layout.modules, @layout.guarded)
   // What `link` made is right for the bus that it saw.
   claim are_placements(@placements, @layout.modules, @seen)
   claim if @linked_to is some(fingerprint) {
@@ -79,6 +81,14 @@ pub type Plan {
   }
   claim if @linked_to is not none { are_inputs_linked(@layout, @seen, @inputs) }
   claim if @linked_to is not none { are_outputs_linked(@layout, @seen, @outputs) }
+  // The flags are true of the latches.
+  claim @latches.size == @layout.modules.size
+  claim if @is_blank {
+    every latch in @latches { latch == :unacknowledged }
+  }
+  claim if @is_settled {
+    every index, latch in @latches { is_steady(latch, @placements[index]) }
+  }
 
 // The modules that were on the bus when the plan was last linked. At first it's empty.
 pub spec fn Plan.seen_modules(self) -> [Module] { @seen }
@@ -118,7 +128,9 @@ pub fn Plan.compile(layout: Layout) -> Plan fails Refusal {
   })
 
   var is_guarded = set_aside(checked.modules.size, false)
-  for id in checked.guarded {
+  for done, id in checked.guarded {
+    invariant are_guards(is_guarded, checked.modules, checked.guarded[..done])
+
     is_guarded[indexes.get(id) else panic("a checked layout lists its modules")] = true
   }
 
@@ -167,7 +179,8 @@ internal fn Plan.read_inputs(self, bus: Bus, valid: [u64], edit image: Image) {
 internal fn Plan.write_outputs(self, image: Image, edit bus: Bus) {
   proved require @is_linked_to(bus), image.shape == @layout.shape
   claim bus.differs_only_in_outputs(old bus)
-  claim if @seen_modules() == bus.modules { drives_outputs(@layout, image, bus) }
+  claim if @seen_modules() == bus.modules { drives_outputs(@layout, @held(), image, bus) }
+  claim if @seen_modules() == bus.modules { holds_outputs(@layout, @held(), old bus, bus) }
   claim never panics
 
   if not @is_any_waiting() { return bus.load_outputs(@outputs, image.words) }
@@ -175,7 +188,41 @@ internal fn Plan.write_outputs(self, image: Image, edit bus: Bus) {
   // The steps overwrite every output, so the ones to keep have to be saved first.
   @load_safe_states(edit bus)
   bus.load_outputs(@outputs, image.words)
+  @hold_waiting_modules(edit bus)
+}
+
+fn Plan.hold_waiting_modules(self, edit bus: Bus) {
+  claim if @seen == bus.modules {
+    every at, module in bus.modules {
+      every bit in 0..module.output_bits {
+        bus.output_at(at, bit)
+          == if is_recognized_at(@layout, @seen, module.id, at) and @held().has(module.id) {
+            bus.safe_at(at, bit)
+          } else {
+            (old bus).output_at(at, bit)
+          }
+      }
+    }
+  }
+
+  claim never panics
+
   for index in 0..@layout.modules.size {
+    invariant if @seen == bus.modules {
+      every at, module in bus.modules {
+        every bit in 0..module.output_bits {
+          bus.output_at(at, bit)
+            == if is_recognized_at(@layout, @seen, module.id, at)
+                and @held().has(module.id)
+                and @layout.modules[..index].has(module) {
+                  bus.safe_at(at, bit)
+                } else {
+                  (old bus).output_at(at, bit)
+                }
+        }
+      }
+    }
+
     if @is_waiting(index) and @position_on(bus, index) is some(position) {
       bus.take_safe_states(position)
     }
@@ -183,6 +230,10 @@ internal fn Plan.write_outputs(self, image: Image, edit bus: Bus) {
 }
 
 fn Plan.is_any_waiting(self) -> Bool {
+  claim result or every position, module in @seen {
+    not (is_recognized_at(@layout, @seen, module.id, position) and @held().has(module.id))
+  }
+
   if @layout.guarded.is_empty() { return false }
   for index in 0..@layout.modules.size {
     if @is_waiting(index) { return true }
@@ -200,21 +251,71 @@ inline fn Plan.is_waiting(self, index: Size) -> Bool {
 // Gives each recognized module the layout's safe states and time limit, and takes away the others'
 // timers. It has to follow `write_outputs`, since `keep` stands for what was written.
 internal fn Plan.restart_timers(self, edit bus: Bus) {
+  claim if @seen_modules() == bus.modules { restarts_timers(@layout, bus) }
+  claim never panics
+
   limit_ms = @layout.time_limit_ms else return bus.stop_timers()
   @load_safe_states(edit bus)
   bus.restart_timers(limit_ms)
   for index in 0..@layout.modules.size {
+    invariant if @seen == bus.modules {
+      every at, module in bus.modules {
+        bus.is_watched[at]
+          == (is_recognized_at(@layout, @seen, module.id, at)
+            and @layout.modules[..index].has(module))
+      }
+    }
+
     if @position_on(bus, index) is some(position) { bus.watch(position) }
   }
 }
 
 fn Plan.load_safe_states(self, edit bus: Bus) {
+  claim if @seen == bus.modules { gives_safe_states(@layout, bus) }
+  claim never panics
+
   bus.clear_safe_states()
   for index, (start, end) in @output_ranges {
+    invariant if @seen == bus.modules { has_safe_states_up_to(@layout, bus, index) }
+
     position = @position_on(bus, index) else continue
-    for a in @layout.outputs[start..end] {
-      bus.set_safe_state(position, a.bit, a.width, a.safe_state)
+    add_safe_states(edit bus, position, @layout.outputs, start, end)
+  }
+}
+
+// Gives the module at a position the safe states of its assignments, from `start` to `end`.
+inline fn add_safe_states(
+  edit bus: Bus,
+  position: Size,
+  outputs: [Assignment],
+  start: Size,
+  end: Size,
+) {
+  proved require position < bus.modules.size,
+    start <= end <= outputs.size,
+    are_in_bit_order(outputs)
+  proved require every i in start..end {
+    outputs[i].module == outputs[start].module
+      and outputs[i].bit + outputs[i].width <= bus.modules[position].output_bits
+  }
+
+  claim if every bit in 0..bus.modules[position].output_bits {
+    not (old bus).safe_at(position, bit)
+  } {
+    adds_safe_states(old bus, bus, position, outputs, start, end)
+  }
+
+  claim never panics
+
+  for i in start..end {
+    invariant if every bit in 0..bus.modules[position].output_bits {
+      not (old bus).safe_at(position, bit)
+    } {
+      adds_safe_states(old bus, bus, position, outputs, start, i)
     }
+
+    a = outputs[i]
+    bus.set_safe_state(position, a.bit, a.width, a.safe_state)
   }
 }
 
@@ -222,7 +323,18 @@ fn Plan.load_safe_states(self, edit bus: Bus) {
 // transfer stays inside the module even if two buses' hashes were to collide.
 inline fn Plan.position_on(self, bus: Bus, index: Size) -> Size? {
   proved require index < @layout.modules.size
+  claim if result is some(position) {
+    bus.modules.get(position) == @layout.modules[index] and @placements[index] is :at(_)
+  }
 
+  claim if @seen == bus.modules {
+    every position in 0..bus.modules.size {
+      is_recognized_at(@layout, @seen, @layout.modules[index].id, position)
+        == (result is some(at) and at == position)
+    }
+  }
+
+  proof placement_is_recognition(@layout, @seen, index, @placements[index])
   :at(position) = @placements[index] else return none
   if bus.modules.get(position) == @layout.modules[index] { position } else { none }
 }
@@ -230,7 +342,7 @@ inline fn Plan.position_on(self, bus: Bus, index: Size) -> Size? {
 // Builds the transfers for a bus, unless that's been done. A cycle does this itself when it has to,
 // so call it only to spare a new plan's first cycle the time.
 pub fn Plan.link(edit self, bus: Bus) {
-  claim @layout == old @layout and @linked_to == bus.fingerprint
+  claim @layout == old @layout and @linked_to == bus.fingerprint and @latches == old @latches
   claim @seen_modules() == bus.modules or is_hash_collision(@seen_modules(), bus.modules)
   claim never panics
 
@@ -248,7 +360,7 @@ pub fn Plan.link(edit self, bus: Bus) {
 }
 
 fn Plan.place_modules(edit self, bus: Bus) {
-  proved require @linked_to is none
+  proved require @linked_to is none, not @is_settled
   claim @seen == bus.modules
 
   @placements.fill(:absent(:missing))
@@ -370,6 +482,7 @@ inline fn add_outputs(
 
 internal fn Plan.status(self, id: ModuleId) -> Status? {
   claim is_status(@layout, @seen_modules(), id, result)
+  claim fits_latch(result, @latch_of(id), @held().has(id))
 
   @status_at(try @indexes.get(id))
 }

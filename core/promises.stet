@@ -2,10 +2,10 @@
 // written in these terms. Nothing here is compiled, and nothing here knows of steps.
 
 import ./bits { bit_at }
-import ./bus { Bus, Module, ModuleId }
+import ./bus { Bus, History, Module, ModuleId, safe_value }
 import ./image { Image }
 import ./layout { Layout }
-import ./plan { Status }
+import ./plan { Latch, Status }
 
 // Each address shows the module input that the layout gives it, if that module is recognized. Every
 // other input address is invalid, and is 0 in the image's words.
@@ -33,12 +33,12 @@ pub spec fn is_supplied(layout: Layout, modules: [Module], address: Int) -> Bool
   }
 }
 
-// Each output of a recognized module follows the address that the layout gives it. Every other
-// output on the bus is off.
-pub spec fn drives_outputs(layout: Layout, image: Image, bus: Bus) -> Bool {
+// Each output of a recognized module follows the address that the layout gives it, unless the
+// module is held. Every output on the bus that has no address is off.
+pub spec fn drives_outputs(layout: Layout, held: [ModuleId], image: Image, bus: Bus) -> Bool {
   (every a in layout.outputs {
     every position in 0..bus.modules.size {
-      if is_recognized_at(layout, bus.modules, a.module, position) {
+      if is_recognized_at(layout, bus.modules, a.module, position) and not held.has(a.module) {
         every bit in a.bit..a.bit + a.width {
           image.value_at(a.address + bit - a.bit) == bus.output_at(position, bit)
         }
@@ -50,6 +50,94 @@ pub spec fn drives_outputs(layout: Layout, image: Image, bus: Bus) -> Bool {
         is_driven(layout, bus.modules, position, bit) or not bus.output_at(position, bit)
       }
     }
+}
+
+// Each assigned output of a recognized module that's held has taken its safe state.
+pub spec fn holds_outputs(layout: Layout, held: [ModuleId], before: Bus, after: Bus) -> Bool {
+  every a in layout.outputs {
+    every position in 0..after.modules.size {
+      if is_recognized_at(layout, after.modules, a.module, position) and held.has(a.module) {
+        every bit in a.bit..a.bit + a.width {
+          after.output_at(position, bit)
+            == safe_value(a.safe_state, before.output_at(position, bit))
+        }
+      }
+    }
+  }
+}
+
+// If the layout has a time limit, each recognized module has all of it left, and has the layout's
+// safe states. No other module has a timer.
+pub spec fn restarts_timers(layout: Layout, bus: Bus) -> Bool {
+  (layout.time_limit_ms is none or gives_safe_states(layout, bus))
+    and every position, module in bus.modules {
+      bus.timer_at(position)
+        == if layout.time_limit_ms is some(limit)
+            and is_recognized_at(layout, bus.modules, module.id, position) {
+              :running(limit)
+            } else {
+              :stopped
+            }
+    }
+}
+
+// Each output's safe state is the one that the layout gives it, or else is off.
+pub spec fn gives_safe_states(layout: Layout, bus: Bus) -> Bool {
+  (every a in layout.outputs {
+    every position in 0..bus.modules.size {
+      if is_recognized_at(layout, bus.modules, a.module, position) {
+        every bit in a.bit..a.bit + a.width {
+          bus.safe_at(position, bit) == safe_value(a.safe_state, bus.output_at(position, bit))
+        }
+      }
+    }
+  })
+    and every position, module in bus.modules {
+      every bit in 0..module.output_bits {
+        is_driven(layout, bus.modules, position, bit) or not bus.safe_at(position, bit)
+      }
+    }
+}
+
+// What a transfer makes of a module's latch. It's lost if the transfer doesn't recognize the
+// module, or if that has tripped or been plugged in since the last transfer, which saw the history
+// `seen`.
+pub spec fn is_next_latch(
+  layout: Layout,
+  bus: Bus,
+  seen: History?,
+  is_beginning: Bool,
+  id: ModuleId,
+  before: Latch,
+  after: Latch,
+) -> Bool {
+  (after == :unacknowledged or any position in 0..bus.modules.size {
+    is_recognized_at(layout, bus.modules, id, position)
+  })
+    and every position in 0..bus.modules.size {
+      if is_recognized_at(layout, bus.modules, id, position) {
+        after == latch_at(bus, position, seen, is_beginning, before)
+      }
+    }
+}
+
+pub spec fn latch_at(
+  bus: Bus,
+  position: Int,
+  seen: History?,
+  is_beginning: Bool,
+  before: Latch,
+) -> Latch {
+  if bus.timer_at(position) == :tripped {
+    :timed_out
+  } else if before == :timed_out
+      or not (seen is some(history) and bus.has_stayed_at(position, history)) {
+    :unacknowledged
+  } else if before == :pending and is_beginning {
+    :acknowledged
+  } else {
+    before
+  }
 }
 
 // The module at this position is recognized, and the layout gives this output of it an address.
@@ -85,6 +173,16 @@ pub spec fn is_status(layout: Layout, modules: [Module], id: ModuleId, status: S
     any listed in layout.modules { listed.id == id and is_status_of(listed, modules, known) }
   } else {
     every listed in layout.modules { listed.id != id }
+  }
+}
+
+// Which of a recognized module's statuses is the right one.
+pub spec fn fits_latch(status: Status?, latch: Latch, is_held: Bool) -> Bool {
+  match status {
+    some(:timed_out) => latch == :timed_out
+    some(:waiting) => latch != :timed_out and is_held
+    some(:present) => latch != :timed_out and not is_held
+    else => true
   }
 }
 

@@ -10,7 +10,8 @@ spec fn is_index_of(indexes: Map<ModuleId, Size>, listed: [Module]) -> Bool {
 spec fn is_placement(placement: Placement, listed: Module, modules: [Module]) -> Bool {
   match placement {
     :at(position) => is_alone(modules, position) and modules[position] == listed
-    :absent(why) => why != :present and is_status_of(listed, modules, why)
+    :absent(why) =>
+      why is :missing | :mismatched | :duplicated and is_status_of(listed, modules, why)
   }
 }
 
@@ -220,4 +221,64 @@ spec fn uses_only(before: Transfer, after: Transfer, start: Int, end: Int) -> Bo
   after.widths == before.widths
     and after.unused.size == before.unused.size
     and every i in 0..after.unused.size { start <= i < end or after.unused[i] == before.unused[i] }
+}
+
+// Guards and safe states.
+
+spec fn are_guards(is_guarded: [Bool], listed: [Module], guarded: [ModuleId]) -> Bool {
+  is_guarded.size == listed.size
+    and every index, module in listed { is_guarded[index] == guarded.has(module.id) }
+}
+
+// A latch that the next transfer leaves as it is, unless its module has been interrupted.
+spec fn is_steady(latch: Latch, placement: Placement) -> Bool {
+  latch == :unacknowledged or (latch == :acknowledged and placement is :at(_))
+}
+
+// The bus has the safe states of the first `done` listed modules, and every other is off.
+spec fn has_safe_states_up_to(layout: Layout, bus: Bus, done: Int) -> Bool {
+  require 0 <= done <= layout.modules.size
+
+  (every a in layout.outputs {
+    every position in 0..bus.modules.size {
+      if is_recognized_at(layout, bus.modules, a.module, position)
+          and layout.modules[..done].has(bus.modules[position]) {
+        has_safe_state(bus, position, a)
+      }
+    }
+  })
+    and every position, module in bus.modules {
+      every bit in 0..module.output_bits {
+        not bus.safe_at(position, bit)
+          or (is_driven(layout, bus.modules, position, bit) and layout.modules[..done].has(module))
+      }
+    }
+}
+
+spec fn has_safe_state(bus: Bus, position: Int, a: Assignment) -> Bool {
+  every bit in a.bit..a.bit + a.width {
+    bus.safe_at(position, bit) == safe_value(a.safe_state, bus.output_at(position, bit))
+  }
+}
+
+// The module at a position has been given the safe states of the assignments from `start` to `end`,
+// and no other safe state has changed.
+spec fn adds_safe_states(
+  before: Bus,
+  after: Bus,
+  position: Int,
+  outputs: [Assignment],
+  start: Int,
+  end: Int,
+) -> Bool {
+  require 0 <= start <= end <= outputs.size
+
+  (every i in start..end { has_safe_state(after, position, outputs[i]) })
+    and every at, module in after.modules {
+      every bit in 0..module.output_bits {
+        after.safe_at(at, bit) == before.safe_at(at, bit)
+          or (at == position
+            and any i in start..end { outputs[i].bit <= bit < outputs[i].bit + outputs[i].width })
+      }
+    }
 }
