@@ -1,12 +1,12 @@
 // The spec's promises in a customer's words, proved from the mapper's claims. They'd show a mistake
 // in core/promises.stet, which the mapper's own proofs can't.
 
-import ./core/bus { Bus, Module, ModuleId }
+import ./core/bus { Bus, Module, ModuleId, safe_value }
 import ./core/image { Image }
 import ./core/layout { Assignment, Layout, is_reordering, is_sound }
 import ./core/mapper { Mapper }
 import ./core/plan { Plan }
-import ./core/promises { drives_outputs, shows_inputs }
+import ./core/promises { drives_outputs, holds_outputs, is_recognized_at, shows_inputs }
 
 // A plan keeps its layout sorted, and that changes nothing for the layout as it was written.
 pub proof fn order_does_not_matter(
@@ -130,6 +130,202 @@ pub fn a_cycle_uses_one_layout(
     has_read
       and (mapper.is_fooled_by(rewired_bus)
         or drives_outputs(layout, mapper.held(), image, rewired_bus))
+  )
+}
+
+// Runs a cycle, and says whether a module ends it with no acknowledgment, and if it's guarded, in
+// its safe states.
+inline fn stays_safe(
+  edit mapper: Mapper,
+  edit image: Image,
+  edit bus: Bus,
+  id: ModuleId,
+) -> ProofOnly<Bool> {
+  require image.shape == mapper.shape()
+
+  spec before = bus
+  mapper.begin_cycle(bus, edit image)
+  spec was_fooled = mapper.is_fooled_by(bus)
+  mapper.end_cycle(image, edit bus)
+  spec is_held =
+    not mapper.layout().guarded.has(id) or holds_outputs(mapper.layout(), [id], before, bus)
+  proof_only(
+    was_fooled or mapper.is_fooled_by(bus) or (is_held and not mapper.has_acknowledgment(id))
+  )
+}
+
+// No cycle starts a guarded module by itself, whatever the layout and the bus have become. So each
+// of the interruptions below lasts until the next acknowledgment.
+pub fn only_an_acknowledgment_starts_a_module(
+  edit mapper: Mapper,
+  edit image: Image,
+  edit bus: Bus,
+  id: ModuleId,
+) -> ProofOnly<Bool> {
+  require image.shape == mapper.shape()
+  claim result or (old mapper).has_acknowledgment(id)
+
+  stays_safe(edit mapper, edit image, edit bus, id)
+}
+
+// In each of these, reset is pressed after the interruption, but before the mapper has shown the
+// module waiting because of it.
+
+pub fn a_module_that_is_pulled_and_put_back_waits(
+  edit mapper: Mapper,
+  edit image: Image,
+  edit bus: Bus,
+  from: Size,
+  to: Size,
+) -> ProofOnly<Bool> {
+  require image.shape == mapper.shape(), from < bus.modules.size, to < bus.modules.size
+  claim result
+
+  mapper.begin_cycle(bus, edit image)
+  mapper.end_cycle(image, edit bus)
+  module = bus.unplug(from)
+  bus.plug(to, module)
+  mapper.acknowledge_all()
+  stays_safe(edit mapper, edit image, edit bus, module.id)
+}
+
+pub fn a_module_that_trips_waits(
+  edit mapper: Mapper,
+  edit image: Image,
+  edit bus: Bus,
+  id: ModuleId,
+  hang_ms: u64,
+) -> ProofOnly<Bool> {
+  require image.shape == mapper.shape(), mapper.is_in_cycle
+  require mapper.layout().time_limit_ms is some(limit) and hang_ms >= limit
+  claim result
+
+  mapper.end_cycle(image, edit bus)
+  spec was_fooled = mapper.is_fooled_by(bus)
+  bus.pass_time(hang_ms)
+  mapper.acknowledge_all()
+  is_safe = stays_safe(edit mapper, edit image, edit bus, id)
+  proof_only(was_fooled or is_safe)
+}
+
+pub fn a_module_that_goes_unrecognized_waits(
+  edit mapper: Mapper,
+  edit image: Image,
+  bus: Bus,
+  edit later_bus: Bus,
+  id: ModuleId,
+) -> ProofOnly<Bool> {
+  require image.shape == mapper.shape()
+  claim result
+
+  mapper.begin_cycle(bus, edit image)
+  spec was_fooled = mapper.is_fooled_by(bus)
+  spec was_recognized = any at in 0..bus.modules.size {
+    is_recognized_at(mapper.layout(), bus.modules, id, at)
+  }
+
+  mapper.acknowledge_all()
+  is_safe = stays_safe(edit mapper, edit image, edit later_bus, id)
+  proof_only(was_fooled or was_recognized or is_safe)
+}
+
+// This needs a cycle to have ended on the last bus, as NOTES.md explains.
+pub fn every_module_of_a_new_bus_waits(
+  edit mapper: Mapper,
+  edit image: Image,
+  edit bus: Bus,
+  modules: [Module],
+  id: ModuleId,
+) -> ProofOnly<Bool> {
+  require image.shape == mapper.shape(), mapper.is_in_cycle
+  claim result
+
+  mapper.end_cycle(image, edit bus)
+  bus = Bus.new(modules)
+  mapper.acknowledge_all()
+  stays_safe(edit mapper, edit image, edit bus, id)
+}
+
+pub fn every_module_waits_for_a_new_mapper(
+  take plan: Plan,
+  edit image: Image,
+  edit bus: Bus,
+  id: ModuleId,
+) -> ProofOnly<Bool> {
+  require image.shape == plan.layout.shape
+  claim result
+
+  var mapper = Mapper.new(plan)
+  mapper.acknowledge_all()
+  stays_safe(edit mapper, edit image, edit bus, id)
+}
+
+// Waiting forever would keep all of those promises, so this says that a reset works.
+pub fn an_acknowledged_module_runs(
+  edit mapper: Mapper,
+  edit image: Image,
+  edit bus: Bus,
+  id: ModuleId,
+) -> ProofOnly<Bool> {
+  require image.shape == mapper.shape(), mapper.is_in_cycle, not mapper.has_staged
+  claim result
+
+  mapper.end_cycle(image, edit bus)
+  spec was_fooled = mapper.is_fooled_by(bus)
+  if mapper.status(id) != :waiting { return proof_only(true) }
+  prove was_fooled
+    or any at in 0..bus.modules.size { is_recognized_at(mapper.layout(), bus.modules, id, at) }
+  mapper.acknowledge(id)
+  prove mapper.has_acknowledgment(id)
+  mapper.begin_cycle(bus, edit image)
+  spec was_ever_fooled = was_fooled or mapper.is_fooled_by(bus)
+  prove was_ever_fooled or (mapper.has_acknowledgment(id) and not mapper.held().has(id))
+  mapper.end_cycle(image, edit bus)
+  proof_only(was_ever_fooled or mapper.is_fooled_by(bus) or not mapper.held().has(id))
+}
+
+// If the program hangs, the outputs go to the safe states of the last cycle that ended, just when
+// its limit is reached. It makes no difference that another layout's cycle has begun since, or that
+// a new module has shifted the others.
+pub fn a_hang_leaves_outputs_safe(
+  edit mapper: Mapper,
+  edit image: Image,
+  edit bus: Bus,
+  take replacement: Plan,
+  newcomer: Module,
+  first_ms: u64,
+  second_ms: u64,
+) -> ProofOnly<Bool> {
+  require image.shape == mapper.shape(), mapper.is_in_cycle
+  claim result
+
+  spec layout = mapper.layout()
+  mapper.end_cycle(image, edit bus)
+  spec was_fooled = mapper.is_fooled_by(bus)
+  spec sent = bus
+
+  bus.pass_time(first_ms)
+  mapper.stage(replacement) catch _ {}
+  mapper.begin_cycle(bus, edit image)
+  bus.plug(0, newcomer)
+  bus.pass_time(second_ms)
+
+  spec is_late = layout.time_limit_ms is some(limit) and first_ms + second_ms >= limit
+  proof_only(
+    was_fooled or every a in layout.outputs {
+      every at in 0..sent.modules.size {
+        if is_recognized_at(layout, sent.modules, a.module, at) {
+          every bit in a.bit..a.bit + a.width {
+            bus.output_at(at + 1, bit)
+              == if is_late {
+                safe_value(a.safe_state, sent.output_at(at, bit))
+              } else {
+                sent.output_at(at, bit)
+              }
+          }
+        }
+      }
+    }
   )
 }
 

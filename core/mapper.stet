@@ -54,6 +54,11 @@ pub spec fn Mapper.is_fooled_by(self, bus: Bus) -> Bool {
 
 internal spec fn Mapper.latch(self, id: ModuleId) -> Latch { @active.latch_of(id) }
 
+// A module's acknowledgment has been accepted, and no transfer has seen an interruption since.
+pub spec fn Mapper.has_acknowledgment(self, id: ModuleId) -> Bool {
+  @latch(id) is :pending | :acknowledged
+}
+
 // The guarded modules that aren't acknowledged, and so wait if they're recognized.
 pub spec fn Mapper.held(self) -> [ModuleId] { @active.held() }
 
