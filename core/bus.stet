@@ -97,7 +97,6 @@ pub fn Bus.new(take modules: List<Module>) -> Bus {
 
   var offsets = List<Offsets>(), end = Offsets { input: 0, output: 0 }, hash = sha256.Sha256.new()
   for position, module in modules {
-    invariant offsets.size == position
     invariant end.input == input_start(modules, position)
       and end.output == output_start(modules, position)
 

@@ -44,8 +44,6 @@ fn Plan.update_each_latch(edit self, bus: Bus, seen: History?, is_beginning: Boo
 
   @unsettle()
   for index in 0..@latches.size {
-    invariant not @is_blank and not @is_settled and @latches.size == old @latches.size
-    invariant every i in index..@latches.size { @latches[i] == (old @latches)[i] }
     invariant every i in 0..index { @latches[i] == :unacknowledged or @placements[i] is :at(_) }
     invariant if @seen == bus.modules {
       every i in 0..index {

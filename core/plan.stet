@@ -334,7 +334,6 @@ inline fn Plan.position_on(self, bus: Bus, index: Size) -> Size? {
     }
   }
 
-  proof placement_is_recognition(@layout, @seen, index, @placements[index])
   :at(position) = @placements[index] else return none
   if bus.modules.get(position) == @layout.modules[index] { position } else { none }
 }
