@@ -4,7 +4,7 @@
 - **Should a bus have an identity of its own?** A `Bus` is a plain value, so a mapper knows it only by its history: the modules that it was made with, how many were plugged in since, and a stamp that each end of a cycle leaves on it. A random id from `Bus.new` would settle the first two cases below, but every caller would then need the port `Random`, and existing calls have to keep their forms. An id that the caller passes would do too.
   - Until a cycle has ended on it, a bus can't be told from a new one that was built in the same way. So an acknowledgment that's given before that first end survives a swap between the two. Voiding all such acknowledgments would break a program that acknowledges in its first cycle.
   - Two mappers that have ended as many cycles and accepted as many acknowledgments leave the same stamp. If their buses were built in the same way, they don't notice if they exchange them.
-  - A bus on which another mapper has ended a cycle can't be told from another bus, so that interrupts all of its modules. The ticket doesn't list this interruption, but rule 7 needs it.
+  - A bus on which another mapper has ended a cycle can't be told from another bus, so that interrupts all of its modules. The ticket doesn't list this interruption, but rule 7 needs it. Another mapper's `begin_cycle` only reads the bus, so it interrupts nothing.
 
 ## Rules that must always hold
 1. An address shows or drives the module bit that the layout gives it, wherever that module is on the bus and whichever others are missing. Only rules 7 and 8 put a safe state in its place.
@@ -30,8 +30,7 @@
 - Until a plan has seen a bus, all of its modules have the status `missing`.
 
 ### Safe states and the watchdog
-- An output assignment's safe state is off (the default), on, or keep, which leaves each bit as it is on the module.
-- A layout is refused if its time limit is 0, if it guards a module that it doesn't list, or if it gives an input the safe state on or keep. Off is the same as giving none.
+- The safe state off is the same as giving none, so an input that has it isn't refused.
 - Each end of a cycle gives every recognized module that cycle's safe states and limit, and restarts its timer. Beginning a cycle and staging a layout do neither.
 - A module has no timer if the last end didn't recognize it or had no limit, or if it was plugged in since.
 - When its timer reaches the limit, a module trips: its outputs take their safe states at once, with no call to the mapper. It stays tripped until a cycle ends.

@@ -30,7 +30,7 @@ fn main() {
 }
 ```
 
-demo/main.stet rewires an oven's cabinet as it runs. To see it: `stet build demo/main.stet -o tmp/demo && tmp/demo`.
+demo/main.stet rewires an oven's cabinet as it runs, and then shows a trip and a reset. To see it: `stet build demo/main.stet -o tmp/demo && tmp/demo`.
 
 ## Using it
 | Call | What it does |
@@ -39,15 +39,36 @@ demo/main.stet rewires an oven's cabinet as it runs. To see it: `stet build demo
 | `mapper.begin_cycle(bus, edit image)` | Changes to the staged plan, if there is one, and reads the inputs. |
 | `image.get`, `image.get_field` | Read a bit, or a number of up to 64 bits. They return none if any of it is invalid. |
 | `image.set`, `image.set_field` | Write outputs, which keep their values from cycle to cycle. |
-| `mapper.end_cycle(image, edit bus)` | Sends the outputs. |
+| `mapper.end_cycle(image, edit bus)` | Sends the outputs, and restarts the modules' timers. |
 | `mapper.stage(plan)` | Offers a replacement, at any time. It fails if the image's shape would change. |
-| `mapper.status(id)`, `mapper.listing()` | Say whether a module was found, and show the compiled steps. |
+| `mapper.status(id)`, `mapper.listing()` | Say whether a module was found, and is waiting or timed out, and show the compiled steps. |
+| `mapper.acknowledge(id)`, `mapper.acknowledge_all()` | Let waiting modules run from the next cycle, and return how many were accepted. |
 | `bus.plug`, `unplug`, `set_inputs`, `outputs` | Play the part of the cabinet. They go by position, which `bus.find(id)` looks up. |
+| `bus.pass_time(milliseconds)` | Lets time pass for the modules' timers. There's no real clock. |
 
 - **Modules are found by their ids.** Moving one, or fitting a spare with the same id and sizes, needs no new layout. Fitting another model, or moving a wire, does.
 - **A module is used only if it's certainly the right one.** If it's missing, has other sizes than the layout says, or shares its id with another on the bus, its inputs are invalid and its outputs are off. Likewise, an input address that the layout doesn't assign is invalid, and a module output that it doesn't assign is off.
-- **A layout is refused** if it drives an output bit twice, feeds an address twice, lists a module twice, or has an assignment that isn't inside a listed module and the right part of the image. One source may go to several places.
+- **A layout is refused** if it drives an output bit twice, feeds an address twice, lists a module twice, or has an assignment that isn't inside a listed module and the right part of the image. It's also refused if it has a time limit of 0, guards a module that it doesn't list, or gives an input the safe state on or keep. One source may go to several places.
 - **A mistake in the calling program panics:** an address outside the image, a write to an input, a value that's too wide for its field, an image of another shape, or ending a cycle that wasn't begun.
+
+### Safe states, the watchdog and guards
+A layout can ask for protection from a program that hangs, and from a module that restarts by itself.
+
+```stet
+protected = Layout {
+  ..layout,
+  outputs: [Assignment { address: 64, module: lamps.id, bit: 3, safe_state: :on }],
+  time_limit_ms: 100,
+  guarded: [lamps.id],
+}
+```
+
+- **A safe state** is `:off`, which is the default, `:on`, or `:keep`, which leaves each bit as it is on the module.
+- **With a time limit,** the modules *trip* if no cycle ends for that long, and their outputs take their safe states. Transfers give them the status `timed_out`, up to and including the next end of a cycle.
+- **A guarded module** is held in its safe states, with the status `waiting`, until the program acknowledges it. It waits again whenever it's plugged in, trips, or isn't recognized by a transfer.
+- **Check for all three statuses of a working module.** Its inputs are valid if it's `present`, `waiting` or `timed_out`.
+
+NOTES.md has the exact rules.
 
 ## Speed
 These are from bench/main.stet, on one core of a Xeon server. Each module has 16 inputs and 16 outputs, and a cycle is both transfers.
@@ -63,23 +84,36 @@ These are from bench/main.stet, on one core of a Xeon server. Each module has 16
 
 When the bus changes, the next transfer first rebuilds the steps in place, which is the time "after a change". A new plan's first cycle does the same, unless you call `plan.link(bus)` before staging it. If the bus changes again in mid-cycle, both transfers rebuild, so leave room in your cycle for twice that time. Measure it with your own layout, since some patterns of bits take two or three times as long to rebuild.
 
+Those layouts ask for no protection. One that does takes longer at each end of a cycle, which writes the safe states to the bus again. These cycles have a time limit, a guard on every module, and a mix of safe states.
+
+| Modules | Addresses | All running | All waiting |
+|-:|-|-:|-:|
+| 32 | in the bus's order | 0.4 µs | 0.9 µs |
+| 32 | every bit shuffled | 3.5 µs | 6 µs |
+| 4,096 | in the bus's order | 60 µs | 110 µs |
+| 4,096 | every bit shuffled | 1,000 µs | 1,900 µs |
+
 ## What's proved
 These hold for every layout and every bus, with the one exception that's under "Where the proofs stop". A module is *recognized* if it's the only one on the bus with its id, and has the sizes that the layout lists.
 
 - **Inputs.** After `begin_cycle`, each assigned address shows the module bit that the layout gives it, if that module is recognized, wherever it is and whichever others are missing. Every other input address is invalid, and 0 in `image.words`. The image's outputs are left as they were.
-- **Outputs.** After `end_cycle`, each assigned output of a recognized module follows the one address that the layout gives it. Every other output on the bus is off. The bus's modules and inputs are left as they were.
+- **Outputs.** After `end_cycle`, each assigned output of a recognized module follows the one address that the layout gives it, unless that module is guarded and not acknowledged. Then it has its safe state. Every other output on the bus is off. The bus's modules and inputs are left as they were.
+- **The watchdog.** If the layout has a limit, `end_cycle` gives each recognized module all of it, and that layout's safe states. No other module has a timer. `pass_time` trips a module exactly when its time is used up, which gives its outputs those safe states, and changes no other bit. Plugging or pulling other modules leaves its timer and safe states alone.
+- **Guards.** A module stays acknowledged through a transfer exactly when that transfer recognizes it, it hasn't tripped, and the bus's history says that it has stayed plugged in since the last one. Only `acknowledge` and `acknowledge_all` can make it acknowledged again, and only as the next cycle begins. So a guarded module ends the next cycle in its safe states if it's pulled and put back, trips, goes unrecognized or gets a new mapper, even if it's acknowledged before that cycle. The same goes for a new bus, if a cycle has just ended on the last one. No later cycle starts it without an acknowledgment.
+- **Acknowledging.** Once a mapper has made a transfer, both calls accept just the modules whose status is `waiting`, and return their number. They and `pass_time` never panic, allocate, free memory or loop forever.
 - **One layout for each cycle.** Both transfers move their bits by the same layout, even if another is staged or the bus changes between them. The layout changes only in `begin_cycle`, and then to the one that was last staged. A refused `stage` changes nothing, and a cycle can't be ended twice.
-- **Refusals.** `Plan.compile` refuses a layout exactly when one of the reasons above applies, and otherwise keeps all of its assignments. No plan drives an output bit from two places. `Plan.compile` and `stage` never panic, whatever sizes a layout has.
-- **Statuses.** `mapper.status` is right for the bus that the last transfer saw.
+- **Refusals.** `Plan.compile` refuses a layout exactly when one of the reasons above applies, and otherwise keeps all of its assignments, its limit and its guards. No plan drives an output bit from two places. `Plan.compile` and `stage` never panic, whatever sizes a layout has.
+- **Statuses.** `mapper.status` is right for the bus that the last transfer saw, including whether a module is waiting or timed out.
 - **Transfers always finish.** `begin_cycle` and `end_cycle` never panic, unless they're given an image of another shape or end a cycle that wasn't begun. So the room that a plan sets aside is enough on every bus. They never allocate or free memory, and never loop forever, even when the layout or the bus has just changed. `plan.link` rebuilds nothing if the plan is already linked to that bus.
 - **The image.** `get` and `get_field` return the bits at their addresses, or none exactly when one is invalid. `set` and `set_field` change just their own bits, and can't change an input or make it valid.
-- **The simulated bus.** `set_inputs`, `inputs` and `outputs` reach just the bits that they name. A module is plugged in with its bits off, and `plug` and `unplug` leave the other modules' bits alone.
+- **The simulated bus.** `set_inputs`, `inputs` and `outputs` reach just the bits that they name. A module is plugged in with its bits off and no timer, and `plug` and `unplug` leave the other modules' bits alone.
 - **Reading and writing.** `get`, `get_field`, `set`, `set_field`, `set_inputs`, `inputs`, `outputs` and `status` never panic, unless they're given bits that aren't there, an input to set in the image, or a value that's too wide.
 
 core/promises.stet defines what a cycle has to do, and core/mapper.stet claims it. proved.stet derives the spec's promises from that, such as that other modules never shift an address.
 
 ### Where the proofs stop
-- **A change of bus is noticed by a SHA-256 of its list of modules.** It's proved that different lists give the hash different bytes. If two lists had the same SHA-256 anyway, which nobody has ever seen, a transfer could use the old steps and statuses. That's `is_fooled_by` in the claims about inputs, outputs and statuses. Even then it wouldn't panic or allocate.
+- **A change of bus is noticed by a SHA-256 of its list of modules.** It's proved that different lists give the hash different bytes. If two lists had the same SHA-256 anyway, which nobody has ever seen, a transfer could use the old steps and statuses. That's `is_fooled_by` in the claims about inputs, outputs, timers, guards and statuses. Even then it wouldn't panic or allocate.
+- **One bus is told from another by its history,** since a `Bus` has no identity. Two can have the same history if no cycle has ended on either, or if two mappers have run them in step. Then an acknowledgment carries over from one to the other. NOTES.md has the details.
 - It isn't proved that `Mapper.new`, `Image.new`, `Bus.new`, `plug` and `unplug` never panic. They allocate in proportion to the sizes that they're given, and sizes far beyond any memory can also overflow a sum.
 - Nothing is proved about time.
 
@@ -87,10 +121,11 @@ core/promises.stet defines what a cycle has to do, and core/mapper.stet claims i
 - Which reason a refusal gives, and its wording.
 - That the list of steps is short, and what `listing` and `step_count` show.
 - That `Plan.compile` needs memory only for a layout's modules and assignments, so that a replacement with a wild size can't use it all up.
-- That a transfer has no page faults. The proof that it never allocates is about the heap, and can't see whether the system has supplied the memory that was set aside.
+- That a guarded module waits when its mapper comes back from another bus, or when another mapper has ended a cycle on it.
+- That a transfer has no page faults, and nor does acknowledging or letting time pass. The proof that it never allocates is about the heap, and can't see whether the system has supplied the memory that was set aside.
 - `bus.find`.
 
-tests/model.tests also compares every bit and status with a plain model, while modules and layouts change at random, both between cycles and in the middle of them.
+tests/model.tests also compares every bit and status with a plain model, while modules and layouts change at random, both between cycles and in the middle of them, and while time passes and modules are acknowledged.
 
 ## What's checked as it runs
 The calling program's mistakes, which are listed under "Using it", are checked on every call. tests/mistakes.tests tries each of them.
