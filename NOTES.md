@@ -1,20 +1,19 @@
 # Notes
 
 ## Open questions about the spec
-- **Should a bus have an identity of its own?** A `Bus` is a plain value, so a mapper knows it only by its history: the modules that it was made with, how many were plugged in since, and a stamp that each end of a cycle leaves on it. A random id from `Bus.new` would settle the first two cases below, but every caller would then need the port `Random`, and existing calls have to keep their forms. An id that the caller passes would do too.
-  - Until a cycle has ended on it, a bus can't be told from a new one that was built in the same way. So an acknowledgment that's given before that first end survives a swap between the two. Voiding all such acknowledgments would break a program that acknowledges in its first cycle.
-  - Two mappers that have ended as many cycles and accepted as many acknowledgments leave the same stamp. If their buses were built in the same way, they don't notice if they exchange them.
-  - A bus on which another mapper has ended a cycle can't be told from another bus, so that interrupts all of its modules. The ticket doesn't list this interruption, but rule 7 needs it. Another mapper's `begin_cycle` only reads the bus, so it interrupts nothing.
+- **Should a forced input have a value when no module supplies it?** The ticket says that a forced input reads as its forced value, but rule 3 and SPEC.md say that a missing module's inputs are invalid, and the ticket doesn't name that rule. So the rule wins: the address is invalid until a module supplies it, and a force can't hide a pulled module. The cost is that an electrician can't stand in for a module that isn't fitted yet.
 
 ## Rules that must always hold
-1. An address shows or drives the module bit that the layout gives it, wherever that module is on the bus and whichever others are missing. Only rules 7 and 8 put a safe state in its place.
+1. An address shows or drives the module bit that the layout gives it, wherever that module is on the bus and whichever others are missing. Only a force on that address puts another value in its place, and only rules 7 and 8 a safe state.
 2. No output bit is driven from two places. A layout that would do that is refused.
-3. An input that no module supplied in this cycle is marked invalid. It's never passed off as a reading.
+3. An input that no module supplied in this cycle is marked invalid, even if it's forced. It's never passed off as a reading.
 4. An output that the layout doesn't drive is off, and so is every output of a module that it doesn't recognize.
 5. Each cycle uses one layout from start to finish, and a refused replacement changes nothing. Checking one never stops the controller, whatever sizes it has.
-6. A transfer never allocates or frees memory, even when the layout or the bus has just changed. Nor does it leave the system to supply a page: whatever it uses has been written beforehand. The same goes for acknowledging, and for letting time pass.
+6. A transfer never allocates or frees memory, even when the layout or the bus has just changed. Nor does it leave the system to supply a page: whatever it uses has been written beforehand. The same goes for acknowledging, forcing and releasing, and for letting time pass.
 7. After an interruption, a guarded module never follows the program again until it's acknowledged.
 8. If no cycle ends within the time limit, outputs go to the safe states of the last cycle that did end.
+9. A force changes no other address, and never changes what the program wrote in the image.
+10. An address stays forced until it's released.
 
 ## Other rules
 - Two models with the same id and sizes count as the same module.
@@ -26,7 +25,7 @@
 - A module that's pulled in mid-cycle keeps its inputs valid until that cycle ends, since they were read at its start.
 - An invalid input is 0 in `image.words`, and never its last reading.
 - A field's lowest bit is at its lowest address, in the image and in a module.
-- An image and a bus take all of their memory when they're made, even for bits that no layout uses.
+- An image, a bus and a mapper take all of their memory when they're made, even for bits that no layout uses.
 - Until a plan has seen a bus, all of its modules have the status `missing`.
 
 ### Safe states and the watchdog
@@ -39,9 +38,16 @@
 ### Guards
 - A guarded module that's recognized waits, unless this mapper has acknowledged it since its last interruption.
 - A module is interrupted by being plugged in, even between two transfers, by tripping, and by any transfer that doesn't recognize it, such as one on another bus. Every module of a new bus counts as just plugged in.
+- A cycle that another mapper ends on the bus interrupts all of its modules. Another mapper's `begin_cycle` only reads the bus, so it interrupts nothing.
 - Plugging or pulling other modules doesn't interrupt it, and nor does a replacement layout that still recognizes it.
 - The cycle's layout decides what's guarded. A module that loses its guard runs. One that gains a guard waits, unless it has been acknowledged since its last interruption. Naming a guard twice is the same as once.
 - Each end of a cycle sends a waiting module its safe states. Its status is `waiting`, unless it's `timed_out`. Its inputs stay valid with either status, and the image's outputs are left as the program wrote them.
 - An acknowledgment is accepted only for a module whose status is `waiting`, and nothing is remembered for any other. It's accepted again for as long as that status lasts.
 - None is accepted before a mapper's first transfer, even if `plan.link` has already found a module that waits.
 - An acknowledgment takes effect when the next cycle begins. It's void if the module has been interrupted since the transfer that gave it that status.
+
+### Forces
+- An address can be forced even if the layout doesn't assign it, or its module isn't recognized. It counts as forced, and shows or drives nothing until a module stands behind it.
+- A forced output only takes the place of what the program wrote. So a module that waits or trips has its safe states, whatever is forced, and gets the forced value when it runs again.
+- The safe state `keep` holds a forced value that the module already has, like any other, even if the force is released while the module waits or is tripped.
+- Forcing and releasing neither interrupt a module nor acknowledge it, and they restart no timer.

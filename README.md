@@ -113,7 +113,10 @@ core/promises.stet defines what a cycle has to do, and core/mapper.stet claims i
 
 ### Where the proofs stop
 - **A change of bus is noticed by a SHA-256 of its list of modules.** It's proved that different lists give the hash different bytes. If two lists had the same SHA-256 anyway, which nobody has ever seen, a transfer could use the old steps and statuses. That's `is_fooled_by` in the claims about inputs, outputs, timers, guards and statuses. Even then it wouldn't panic or allocate.
-- **One bus is told from another by its history,** since a `Bus` has no identity. Two can have the same history if no cycle has ended on either, or if two mappers have run them in step. Then an acknowledgment carries over from one to the other. NOTES.md has the details.
+- **One bus is told from another by its history,** since a `Bus` has no identity. That's the modules that it was made with, how many were plugged in since, and a stamp that each end of a cycle leaves on it.
+  - Until a cycle has ended on it, a bus can't be told from a new one that was built in the same way. So an acknowledgment that's given before that first end survives a swap between the two.
+  - Two mappers that have ended as many cycles and accepted as many acknowledgments leave the same stamp. If their buses were built in the same way, they don't notice if they exchange them, and their acknowledgments carry over.
+  - A bus on which another mapper has ended a cycle can't be told from another bus, so that interrupts all of its modules.
 - It isn't proved that `Mapper.new`, `Image.new`, `Bus.new`, `plug` and `unplug` never panic. They allocate in proportion to the sizes that they're given, and sizes far beyond any memory can also overflow a sum.
 - Nothing is proved about time.
 

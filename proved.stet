@@ -229,7 +229,7 @@ pub fn a_module_that_goes_unrecognized_waits(
   proof_only(was_fooled or was_recognized or is_safe)
 }
 
-// This needs a cycle to have ended on the last bus, as NOTES.md explains.
+// This needs a cycle to have ended on the last bus, as README.md explains.
 pub fn every_module_of_a_new_bus_waits(
   edit mapper: Mapper,
   edit image: Image,
