@@ -2,6 +2,7 @@
 
 import ./bits
 import ./bus { Bus, History, Module, ModuleId, Stamp, is_hash_collision }
+import ./forces { Forces }
 import ./image { Image, Shape }
 import ./layout { Layout }
 import ./plan { Latch, Plan, Status }
@@ -24,8 +25,10 @@ pub type Mapper {
   // The bus's history as the last transfer left it, or none before the first.
   seen: History? = none,
   stamp: Stamp = Stamp {},
+  forces: Forces,
 }
   claim @valid_inputs.size == @active.layout.shape.input_words
+  claim @forces.shape == @active.layout.shape
   claim if @is_marked { @active.has_valid_inputs(@valid_inputs) }
   claim if @has_staged {
     @spare is some(staged) and staged.layout.shape == @active.layout.shape
@@ -90,7 +93,8 @@ pub fn Mapper.new(take plan: Plan) -> Mapper {
   claim result.layout() == plan.layout and result.next_layout() == plan.layout
   claim not result.is_in_cycle and result.seen is none
 
-  Mapper { valid_inputs: bits.zeros(plan.layout.shape.first_output()), active: plan }
+  shape = plan.layout.shape
+  Mapper { valid_inputs: bits.zeros(shape.first_output()), forces: Forces.new(shape), active: plan }
 }
 
 // The layout of the current cycle, or between cycles, of the last one.
@@ -232,6 +236,32 @@ pub fn Mapper.acknowledge_all(edit self) -> ignorable Size {
   @stamp.count_acknowledgments(count)
   count
 }
+
+// Forces an address on or off, until it's released or forced again.
+pub fn Mapper.force(edit self, address: Size, is_on: Bool) {
+  require address < @shape().bit_count()
+
+  @forces.force(address, is_on)
+}
+
+// Ends the force on an address, if it has one.
+pub fn Mapper.release(edit self, address: Size) {
+  require address < @shape().bit_count()
+
+  @forces.release(address)
+}
+
+pub fn Mapper.release_all(edit self) { @forces.release_all() }
+
+// Returns what an address is forced to, or none if it isn't forced.
+pub fn Mapper.forced_value(self, address: Size) -> Bool? {
+  require address < @shape().bit_count()
+
+  @forces.get(address)
+}
+
+// The number of addresses that are forced, whether or not a module stands behind them.
+pub fn Mapper.forced_count(self) -> Size { @forces.count }
 
 // Says what the last transfer found of a module, or returns none if the layout doesn't list it.
 pub fn Mapper.status(self, id: ModuleId) -> Status? {

@@ -1,4 +1,4 @@
-// A cabinet for the tests of the watchdog and the guards.
+// A cabinet for the tests of the watchdog, the guards and forces.
 
 import imagemap { Assignment, Bus, Image, Layout, Mapper, Module, ModuleId, Plan, Shape }
 

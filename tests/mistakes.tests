@@ -55,9 +55,13 @@ test "a single bit has to be inside the image too" {
 
 type Call = begin(Shape) | end(Shape)
 
-fn make_calls(calls: [Call]) {
+fn empty_mapper() -> Mapper {
   plan = Plan.compile(Layout { shape, modules: [] }) catch _ { panic("an empty layout is sound") }
-  var mapper = Mapper.new(plan), bus = Bus.new([])
+  Mapper.new(plan)
+}
+
+fn make_calls(calls: [Call]) {
+  var mapper = empty_mapper(), bus = Bus.new([])
   for call in calls {
     match call {
       :begin(image_shape) => {
@@ -97,4 +101,18 @@ test "a module's bits can't be reached through its neighbor" {
   })
 
   expect has_panicked == (bit == 8)
+}
+
+test "only an address of the image can be forced, released or asked about" {
+  (address, call) = (each(-1, 0, 127, 128), each("force", "release", "ask"))
+  has_panicked = panics(() => {
+    var mapper = empty_mapper()
+    match call {
+      "force" => mapper.force(address, true)
+      "release" => mapper.release(address)
+      else => { _ = mapper.forced_value(address) }
+    }
+  })
+
+  expect has_panicked == (address < 0 or address == 128)
 }

@@ -1,0 +1,45 @@
+// The addresses that are forced on or off. They know nothing of layouts or modules.
+
+import ./bits
+import ./image { Shape }
+
+pub type Forces {
+  pub readonly shape: Shape,
+  // A bit for each address, which is 1 if it's forced.
+  mask: List<u64>,
+  // What each address is forced to. The bits outside the mask mean nothing.
+  values: List<u64>,
+  pub readonly count: Size = 0,
+}
+  claim @mask.size == @shape.input_words + @shape.output_words and @values.size == @mask.size
+
+pub fn Forces.new(shape: Shape) -> Forces {
+  Forces { shape, mask: bits.zeros(shape.bit_count()), values: bits.zeros(shape.bit_count()) }
+}
+
+pub fn Forces.get(self, address: Size) -> Bool? {
+  require address < @shape.bit_count()
+
+  if bits.read_field(@mask, address, 1) == 0 { return none }
+  bits.read_field(@values, address, 1) == 1
+}
+
+pub fn Forces.force(edit self, address: Size, is_on: Bool) {
+  require address < @shape.bit_count()
+
+  if @get(address) is none { @count += 1 }
+  bits.write_field(edit @mask, address, 1, 1)
+  bits.write_field(edit @values, address, 1, if is_on { 1 } else { 0 })
+}
+
+pub fn Forces.release(edit self, address: Size) {
+  require address < @shape.bit_count()
+
+  if @get(address) is not none { @count -= 1 }
+  bits.write_field(edit @mask, address, 1, 0)
+}
+
+pub fn Forces.release_all(edit self) {
+  @mask.fill(0)
+  @count = 0
+}

@@ -1,0 +1,54 @@
+import imagemap { Assignment, Bus, Image, Layout, Mapper, Module, Plan, Shape }
+import ./cabinet { Rig }
+
+// Address 65 drives an output of module 2, and module 3's too.
+const layout = Layout {
+  shape: Shape { input_words: 1, output_words: 1 },
+  modules: [
+    Module { id: 1, input_bits: 8 },
+    Module { id: 2, output_bits: 4 },
+    Module { id: 3, output_bits: 1 },
+  ],
+  inputs: [Assignment { address: 0, module: 1, width: 8 }],
+  outputs: [Assignment { address: 64, module: 2, width: 4 }, Assignment { address: 65, module: 3 }],
+}
+
+fn blank_rig(first_layout: Layout) -> Rig {
+  Rig {
+    mapper: Mapper.new(Plan.compile(first_layout)),
+    bus: Bus.new(first_layout.modules),
+    image: Image.new(first_layout.shape),
+  }
+}
+
+fn field(rig: Rig) -> u64? { rig.image.get_field(0, 8) }
+
+fn outputs(rig: Rig) -> (Text, Text) { (rig.outputs(2), rig.outputs(3)) }
+
+fn started() -> Rig {
+  var rig = blank_rig(layout)
+  rig.bus.set_inputs(0, 0, 8, 5)
+  rig.image.set(64, true)
+  rig.cycle()
+  expect field(rig) == 5 and outputs(rig) == ("1000", "0")
+  rig
+}
+
+test "the mapper says at once how many addresses are forced, and to what" {
+  var mapper = started().mapper
+  expect mapper.forced_count() == 0 and every at in 0..128 { mapper.forced_value(at) is none }
+
+  mapper.force(1, true)
+  mapper.force(100, false)
+  mapper.force(100, false)
+  expect mapper.forced_count() == 2
+  expect mapper.forced_value(1) == true and mapper.forced_value(100) == false
+
+  for _ in 0..2 {
+    mapper.release(1)
+    expect mapper.forced_count() == 1 and mapper.forced_value(1) is none
+  }
+
+  mapper.release_all()
+  expect mapper.forced_count() == 0 and mapper.forced_value(100) is none
+}
