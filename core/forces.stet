@@ -43,3 +43,15 @@ pub fn Forces.release_all(edit self) {
   @mask.fill(0)
   @count = 0
 }
+
+// Gives the forced inputs their values. One that no module supplies stays 0, since it's invalid.
+pub fn Forces.override_inputs(self, valid: [u64], edit inputs: [u64]) {
+  proved require valid.size == @shape.input_words, inputs.size == valid.size
+
+  for i in 0..inputs.size {
+    inputs[i] = blend(inputs[i], @mask[i] & valid[i], @values[i])
+  }
+}
+
+// Returns a word with the bits that `mask` selects taken from `values`.
+inline fn blend(word: u64, mask: u64, values: u64) -> u64 { (word & ~mask) | (values & mask) }

@@ -1,6 +1,7 @@
 // The process image, which is all that a controller's program sees of the hardware.
 
 import ./bits { Width, bit_at }
+import ./forces { Forces }
 import ./transfer { Transfer }
 
 // The size of an image, in 64-bit words. The inputs start at address 0, and the outputs follow
@@ -112,9 +113,15 @@ pub fn Image.set_field(edit self, address: Size, width: Width, value: u64) {
 }
 
 // Replaces every input and its validity bit, and leaves the outputs alone.
-internal fn Image.load_inputs(edit self, transfer: Transfer, frame: [u64], valid: [u64]) {
+internal fn Image.load_inputs(
+  edit self,
+  transfer: Transfer,
+  frame: [u64],
+  valid: [u64],
+  forces: Forces,
+) {
   proved require transfer.is_finished(), transfer.stays_inside(frame.size, @shape.input_words)
-  proved require valid.size == @shape.input_words
+  proved require valid.size == @shape.input_words, forces.shape == @shape
   claim never panics
   claim @shape == old @shape
   claim every address in 0..@shape.first_output() {
@@ -125,5 +132,9 @@ internal fn Image.load_inputs(edit self, transfer: Transfer, frame: [u64], valid
   claim @has_outputs_of(old self)
 
   transfer.run(frame, edit @words[..@shape.input_words])
+  if forces.count > 0 {
+    forces.override_inputs(valid, edit @words[..@shape.input_words])
+  }
+
   @valid[..@shape.input_words].copy_from(valid)
 }

@@ -149,7 +149,7 @@ pub fn Mapper.begin_cycle(edit self, bus: Bus, edit image: Image) {
 
   @follow(bus)
   @active.update_latches(bus, @seen, is_beginning: true)
-  @active.read_inputs(bus, @valid_inputs, edit image)
+  @active.read_inputs(bus, @valid_inputs, @forces, edit image)
   @seen = bus.history
   @is_in_cycle = true
 }
@@ -237,7 +237,8 @@ pub fn Mapper.acknowledge_all(edit self) -> ignorable Size {
   count
 }
 
-// Forces an address on or off, until it's released or forced again.
+// Forces an address on or off, until it's released or forced again. A forced input shows its value
+// from the next beginning of a cycle, but only while a module supplies it.
 pub fn Mapper.force(edit self, address: Size, is_on: Bool) {
   require address < @shape().bit_count()
 

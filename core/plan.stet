@@ -11,6 +11,7 @@ import ./bus {
   Bus, Fingerprint, History, Module, ModuleId, different_modules_hash_different_bytes, hash_of,
   input_start, output_start, is_hash_collision, safe_value,
 }
+import ./forces { Forces }
 import ./image { Image }
 import ./layout {
   Assignment, Layout, Refusal, are_in_address_order, are_in_bit_order, check, is_reordering,
@@ -167,13 +168,14 @@ internal fn Plan.mark_valid_inputs(self, edit valid: [u64]) {
   @inputs.mark_destinations(edit valid)
 }
 
-internal fn Plan.read_inputs(self, bus: Bus, valid: [u64], edit image: Image) {
+internal fn Plan.read_inputs(self, bus: Bus, valid: [u64], forces: Forces, edit image: Image) {
   proved require @is_linked_to(bus), @has_valid_inputs(valid), image.shape == @layout.shape
+  proved require forces.shape == @layout.shape
   claim image.has_outputs_of(old image)
   claim if @seen_modules() == bus.modules { shows_inputs(@layout, bus, image) }
   claim never panics
 
-  image.load_inputs(@inputs, bus.input_frame, valid)
+  image.load_inputs(@inputs, bus.input_frame, valid, forces)
 }
 
 internal fn Plan.write_outputs(self, image: Image, edit bus: Bus) {

@@ -52,3 +52,55 @@ test "the mapper says at once how many addresses are forced, and to what" {
   mapper.release_all()
   expect mapper.forced_count() == 0 and mapper.forced_value(100) is none
 }
+
+test "a forced input reads as its value from the next cycle, and its module is left alone" {
+  var rig = started()
+  rig.mapper.force(1, true)
+  rig.mapper.force(2, false)
+  expect rig.mapper.forced_count() == 2 and field(rig) == 5
+
+  rig.cycle()
+  expect field(rig) == 3 and rig.image.words[0] == 3 and rig.bus.inputs(0, 0, 8) == 5
+  expect rig.image.get(1) == true and rig.image.get(2) == false
+
+  rig.bus.set_inputs(0, 0, 8, 252)
+  rig.cycle()
+  expect field(rig) == 250
+
+  rig.mapper.release(2)
+  rig.cycle()
+  expect field(rig) == 254
+}
+
+test "a forced input is invalid while its module isn't recognized, and stays forced" {
+  var rig = started()
+  is_on = each(true, false)
+  rig.mapper.force(1, is_on)
+  rig.cycle()
+
+  rig.pull(1)
+  mismatched = Module { id: 1, input_bits: 9 }
+  stand_ins: List<Module> = each([], [mismatched], [layout.modules[0], layout.modules[0]])
+  for module in stand_ins { rig.bus.plug(0, module) }
+  rig.cycle()
+  expect rig.image.get(1) is none and rig.image.words[0] == 0
+  expect rig.mapper.forced_value(1) == is_on and rig.mapper.forced_count() == 1
+
+  for _ in stand_ins { rig.pull(1) }
+  rig.bus.plug(2, layout.modules[0])
+  rig.cycle()
+  expect field(rig) == if is_on { 2 } else { 0 }
+}
+
+test "a forced input is invalid until a layout assigns it, and then its twin isn't forced" {
+  var rig = started()
+  rig.mapper.force(8, true)
+  rig.cycle()
+  expect rig.image.get(8) is none and rig.image.words[0] == 5
+
+  // Addresses 1 and 8 now have the same sensor.
+  twin = Assignment { address: 8, module: 1, bit: 1 }
+  rig.stage(Layout { ..layout, inputs: layout.inputs + [twin] })
+  rig.cycle()
+  expect rig.image.get(8) == true and field(rig) == 5
+}
