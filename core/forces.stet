@@ -53,5 +53,13 @@ pub fn Forces.override_inputs(self, valid: [u64], edit inputs: [u64]) {
   }
 }
 
+// Copies an image's outputs to the same addresses of another block, with the forced values in
+// place.
+pub fn Forces.override_outputs(self, words: [u64], edit to: [u64]) {
+  proved require words.size == @shape.input_words + @shape.output_words, to.size == words.size
+
+  for i in @shape.input_words..to.size { to[i] = blend(words[i], @mask[i], @values[i]) }
+}
+
 // Returns a word with the bits that `mask` selects taken from `values`.
 inline fn blend(word: u64, mask: u64, values: u64) -> u64 { (word & ~mask) | (values & mask) }

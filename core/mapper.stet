@@ -26,9 +26,12 @@ pub type Mapper {
   seen: History? = none,
   stamp: Stamp = Stamp {},
   forces: Forces,
+  // Room for a copy of the image's words, in which a transfer can force outputs.
+  scratch: List<u64>,
 }
   claim @valid_inputs.size == @active.layout.shape.input_words
   claim @forces.shape == @active.layout.shape
+  claim @scratch.size * 64 == @active.layout.shape.bit_count()
   claim if @is_marked { @active.has_valid_inputs(@valid_inputs) }
   claim if @has_staged {
     @spare is some(staged) and staged.layout.shape == @active.layout.shape
@@ -94,7 +97,12 @@ pub fn Mapper.new(take plan: Plan) -> Mapper {
   claim not result.is_in_cycle and result.seen is none
 
   shape = plan.layout.shape
-  Mapper { valid_inputs: bits.zeros(shape.first_output()), forces: Forces.new(shape), active: plan }
+  Mapper {
+    valid_inputs: bits.zeros(shape.first_output()),
+    forces: Forces.new(shape),
+    scratch: bits.zeros(shape.bit_count()),
+    active: plan,
+  }
 }
 
 // The layout of the current cycle, or between cycles, of the last one.
@@ -175,7 +183,7 @@ pub fn Mapper.end_cycle(edit self, image: Image, edit bus: Bus) {
 
   @follow(bus)
   @active.update_latches(bus, @seen, is_beginning: false)
-  @active.write_outputs(image, edit bus)
+  @active.write_outputs(image, @forces, edit @scratch, edit bus)
   @active.restart_timers(edit bus)
   bus.take_stamp(edit @stamp)
   @seen = bus.history
@@ -238,7 +246,8 @@ pub fn Mapper.acknowledge_all(edit self) -> ignorable Size {
 }
 
 // Forces an address on or off, until it's released or forced again. A forced input shows its value
-// from the next beginning of a cycle, but only while a module supplies it.
+// from the next beginning of a cycle, but only while a module supplies it. A forced output is sent
+// from the next end, in place of what the program wrote, but not in place of a safe state.
 pub fn Mapper.force(edit self, address: Size, is_on: Bool) {
   require address < @shape().bit_count()
 

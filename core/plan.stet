@@ -178,18 +178,29 @@ internal fn Plan.read_inputs(self, bus: Bus, valid: [u64], forces: Forces, edit 
   image.load_inputs(@inputs, bus.input_frame, valid, forces)
 }
 
-internal fn Plan.write_outputs(self, image: Image, edit bus: Bus) {
+// If anything is forced, the outputs are put together in `scratch`, since the image has to keep
+// what the program wrote.
+internal fn Plan.write_outputs(
+  self,
+  image: Image,
+  forces: Forces,
+  edit scratch: [u64],
+  edit bus: Bus,
+) {
   proved require @is_linked_to(bus), image.shape == @layout.shape
+  proved require forces.shape == @layout.shape, scratch.size == image.words.size
   claim bus.differs_only_in_outputs(old bus)
   claim if @seen_modules() == bus.modules { drives_outputs(@layout, @held(), image, bus) }
   claim if @seen_modules() == bus.modules { holds_outputs(@layout, @held(), old bus, bus) }
   claim never panics
 
-  if not @is_any_waiting() { return bus.load_outputs(@outputs, image.words) }
+  if forces.count > 0 { forces.override_outputs(image.words, edit scratch) }
+  words = if forces.count > 0 { scratch[..] } else { image.words[..] }
+  if not @is_any_waiting() { return bus.load_outputs(@outputs, words) }
 
   // The steps overwrite every output, so the ones to keep have to be saved first.
   @load_safe_states(edit bus)
-  bus.load_outputs(@outputs, image.words)
+  bus.load_outputs(@outputs, words)
   @hold_waiting_modules(edit bus)
 }
 

@@ -104,3 +104,95 @@ test "a forced input is invalid until a layout assigns it, and then its twin isn
   rig.cycle()
   expect rig.image.get(8) == true and field(rig) == 5
 }
+
+test "a forced output goes to every bit that it drives, and the image keeps the program's" {
+  var rig = started()
+  rig.mapper.force(64, false)
+  rig.mapper.force(65, true)
+  rig.cycle()
+  expect outputs(rig) == ("0100", "1")
+  expect rig.image.get(64) == true and rig.image.get(65) == false
+
+  rig.mapper.release_all()
+  expect rig.mapper.forced_count() == 0 and outputs(rig) == ("0100", "1")
+  rig.cycle()
+  expect outputs(rig) == ("1000", "0")
+}
+
+test "in mid-cycle, an output's force counts at that end, and an input's at the next beginning" {
+  var rig = started()
+  rig.begin()
+  rig.mapper.force(0, false)
+  rig.mapper.force(67, true)
+  expect field(rig) == 5
+  rig.end()
+  expect rig.outputs(2) == "1001"
+
+  rig.begin()
+  expect field(rig) == 4
+  rig.mapper.release_all()
+  rig.end()
+  expect field(rig) == 4 and rig.outputs(2) == "1000"
+}
+
+test "forcing again replaces the value, and releasing another address does nothing" {
+  var rig = started()
+  rig.mapper.force(66, true)
+  rig.mapper.force(66, false)
+  rig.image.set(66, true)
+  expect rig.mapper.forced_count() == 1
+  expect rig.mapper.forced_value(66) == false and rig.mapper.forced_value(67) is none
+  rig.cycle()
+  expect rig.outputs(2) == "1000"
+
+  rig.mapper.release(67)
+  expect rig.mapper.forced_count() == 1
+  rig.mapper.release(66)
+  rig.cycle()
+  expect rig.outputs(2) == "1010"
+}
+
+test "a force stays with its address when modules move and the layout is replaced" {
+  var rig = started()
+  rig.mapper.force(1, true)
+  rig.mapper.force(66, true)
+  rig.pull(2)
+  rig.bus.plug(0, layout.modules[1])
+  rig.stage(Layout {
+    ..layout,
+    outputs: [
+      Assignment { address: 64, module: 2, width: 2 },
+      Assignment { address: 66, module: 2, bit: 3 },
+      Assignment { address: 67, module: 2, bit: 2 },
+      Assignment { address: 65, module: 3 },
+    ],
+  })
+
+  rig.cycle()
+  expect field(rig) == 7 and rig.outputs(2) == "1001" and rig.mapper.forced_count() == 2
+}
+
+test "the last input and the last output can be forced" {
+  var rig = blank_rig(Layout {
+    shape: layout.shape,
+    modules: [Module { id: 1, input_bits: 64, output_bits: 64 }],
+    inputs: [Assignment { address: 0, module: 1, width: 64 }],
+    outputs: [Assignment { address: 64, module: 1, width: 64 }],
+  })
+
+  rig.mapper.force(63, true)
+  rig.mapper.force(127, true)
+  rig.cycle()
+  expect rig.image.get_field(0, 64) == 1 << 63 and rig.bus.outputs(0, 0, 64) == 1 << 63
+}
+
+test "a new mapper has no forces, even with the old one's image and bus" {
+  var rig = started()
+  rig.mapper.force(1, true)
+  rig.mapper.force(65, true)
+  rig.cycle()
+
+  rig.mapper = Mapper.new(Plan.compile(layout))
+  rig.cycle()
+  expect rig.mapper.forced_count() == 0 and field(rig) == 5 and outputs(rig) == ("1000", "0")
+}
