@@ -1,5 +1,6 @@
 // The addresses that are forced on or off. They know nothing of layouts or modules.
 
+import hint
 import ./bits
 import ./image { Shape }
 
@@ -48,6 +49,7 @@ pub fn Forces.release_all(edit self) {
 pub fn Forces.override_inputs(self, valid: [u64], edit inputs: [u64]) {
   proved require valid.size == @shape.input_words, inputs.size == valid.size
 
+  hint.no_inline()  // Most cycles have no forces, and this keeps their code short.
   for i in 0..inputs.size {
     inputs[i] = blend(inputs[i], @mask[i] & valid[i], @values[i])
   }
@@ -58,6 +60,7 @@ pub fn Forces.override_inputs(self, valid: [u64], edit inputs: [u64]) {
 pub fn Forces.override_outputs(self, words: [u64], edit to: [u64]) {
   proved require words.size == @shape.input_words + @shape.output_words, to.size == words.size
 
+  hint.no_inline()
   for i in @shape.input_words..to.size { to[i] = blend(words[i], @mask[i], @values[i]) }
 }
 

@@ -194,8 +194,13 @@ internal fn Plan.write_outputs(
   claim if @seen_modules() == bus.modules { holds_outputs(@layout, @held(), old bus, bus) }
   claim never panics
 
-  if forces.count > 0 { forces.override_outputs(image.words, edit scratch) }
-  words = if forces.count > 0 { scratch[..] } else { image.words[..] }
+  words = if forces.count == 0 {
+    image.words[..]
+  } else {
+    forces.override_outputs(image.words, edit scratch)
+    scratch[..]
+  }
+
   if not @is_any_waiting() { return bus.load_outputs(@outputs, words) }
 
   // The steps overwrite every output, so the ones to keep have to be saved first.
