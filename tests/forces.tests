@@ -196,3 +196,84 @@ test "a new mapper has no forces, even with the old one's image and bus" {
   rig.cycle()
   expect rig.mapper.forced_count() == 0 and field(rig) == 5 and outputs(rig) == ("1000", "0")
 }
+
+test "a forced output drives nothing that the layout doesn't assign or recognize" {
+  var rig = started()
+  for address in 64..128 { rig.mapper.force(address, true) }
+  rig.stage(Layout {
+    ..layout,
+    outputs: [Assignment { address: 64, module: 2 }, layout.outputs[1]],
+  })
+
+  rig.pull(3)
+  rig.bus.plug(0, Module { id: 3, output_bits: 2 })
+  rig.cycle()
+  expect outputs(rig) == ("1000", "00") and rig.mapper.forced_count() == 64
+}
+
+// Forces each of the relays' outputs to the opposite of its safe state, or if that's keep, of what
+// the program wrote.
+fn with_forced_relays(guarded: List<u32>) -> Rig {
+  var rig = Rig.new(Layout { ..cabinet.layout, guarded })
+  for at, is_on in [true, false, false, true] { rig.mapper.force(64 + at, is_on) }
+  rig
+}
+
+test "a module that waits has its safe states whatever is forced, but its inputs can be forced" {
+  var rig = with_forced_relays(guarded: [2])
+  rig.mapper.force(8, true)
+  rig.cycle()
+  expect rig.mapper.status(2) == :waiting and rig.outputs(2) == "01000" and rig.image.get(8) == true
+
+  rig.mapper.acknowledge(2)
+  rig.cycle()
+  expect rig.mapper.status(2) == :present and rig.outputs(2) == "10010"
+
+  rig.reseat(2)
+  rig.cycle()
+  expect rig.mapper.status(2) == :waiting and rig.outputs(2) == "01000"
+}
+
+test "a trip overrides the forces until a cycle ends, and forcing doesn't put it off" {
+  var rig = with_forced_relays(guarded: [])
+  rig.cycle()
+  rig.bus.pass_time(99)
+  rig.mapper.force(64, true)
+  expect rig.outputs(2) == "10010"
+  rig.bus.pass_time(1)
+  expect rig.outputs(2) == "01010" and rig.mapper.forced_count() == 4
+  rig.cycle()
+  expect rig.outputs(2) == "10010"
+}
+
+test "keep holds a forced value after its release, for as long as the module waits" {
+  var rig = with_forced_relays(guarded: [2])
+  rig.cycle()
+  rig.mapper.acknowledge(2)
+  rig.cycle()
+  rig.bus.pass_time(100)
+  rig.mapper.release_all()
+  for _ in 0..2 { rig.cycle() }
+  expect rig.mapper.status(2) == :waiting and rig.outputs(2) == "01010"
+
+  rig.mapper.acknowledge(2)
+  rig.cycle()
+  expect rig.outputs(2) == "10100"
+}
+
+test "an image with only inputs, or only outputs, can be forced" {
+  (input_words, output_words) = each((2, 0), (0, 2))
+  whole = [Assignment { address: 0, module: 1, width: 128 }]
+  var rig = blank_rig(Layout {
+    shape: Shape { input_words, output_words },
+    modules: [Module { id: 1, input_bits: 128, output_bits: 128 }],
+    inputs: if input_words > 0 { whole } else { [] },
+    outputs: if output_words > 0 { whole } else { [] },
+  })
+
+  for address in [0, 127] { rig.mapper.force(address, true) }
+  rig.cycle()
+  sent: List<u64> = [rig.bus.outputs(0, 0, 64), rig.bus.outputs(0, 64, 64)]
+  expect (if input_words > 0 { rig.image.words } else { sent }) == [1, 1 << 63]
+  expect (if input_words > 0 { sent } else { rig.image.words }) == [0, 0]
+}

@@ -43,6 +43,7 @@ type Model {
   image: List<Bool?>,
   // What the last transfer found.
   statuses: Map<u32, Status>,
+  forces: Map<Int, Bool> = Map(),
 }
 
 fn Model.find(self, listed: Module) -> Status {
@@ -86,7 +87,9 @@ fn Model.begin_cycle(edit self) {
   for a in @running.inputs {
     for device in @devices {
       if device.module.id != a.module or not @recognizes(device.module) { continue }
-      for i in 0..a.width { @image[a.address + i] = device.inputs[a.bit + i] }
+      for i in 0..a.width {
+        @image[a.address + i] = @forces.get(a.address + i) else device.inputs[a.bit + i]
+      }
     }
   }
 }
@@ -100,7 +103,7 @@ fn Model.end_cycle(edit self) {
     for a in @running.outputs {
       if module.id != a.module or not @recognizes(module) { continue }
       for i in 0..a.width {
-        outputs[a.bit + i] = @image[a.address + i] == true
+        outputs[a.bit + i] = @forces.get(a.address + i) else (@image[a.address + i] == true)
         safe_states[a.bit + i] = a.safe_state
       }
     }
@@ -323,6 +326,11 @@ fn World.compare(self) {
   for module in catalog + misfits {
     expect @mapper.status(module.id) == @model.statuses.get(module.id)
   }
+
+  expect @mapper.forced_count() == @model.forces.size
+  for address in 0..bit_count {
+    expect @mapper.forced_value(address) == @model.forces.get(address)
+  }
 }
 
 fn World.begin_cycle(edit self) {
@@ -362,6 +370,28 @@ fn World.maybe_interrupt_or_acknowledge(edit self, edit rng: Rng) {
   }
 }
 
+// Sometimes it forces much of the image, and sometimes it releases the last force by itself.
+fn World.maybe_force_or_release(edit self, edit rng: Rng) {
+  match rng.below(8) {
+    0 | 1 | 2 => for _ in 0..any_width(edit rng, 200) {
+      (address, is_on) = (rng.below(bit_count), rng.chance(0.5))
+      @mapper.force(address, is_on)
+      @model.forces[address] = is_on
+    }
+    3 | 4 => for _ in 0..any_width(edit rng, 20) {
+      forced = @model.forces.keys()
+      address = pick(edit rng, forced + [rng.below(bit_count)])
+      @mapper.release(address)
+      _ = @model.forces.swap_remove(address)
+    }
+    5 => {
+      @mapper.release_all()
+      @model.forces = Map()
+    }
+    else => {}
+  }
+}
+
 test "every bit agrees with a plain model, as modules and layouts come and go" (seed: Int) {
   var rng = random.new(seed)
   var world = World.new(edit rng, protection: 0.0)
@@ -396,6 +426,27 @@ test "every bit agrees with it through trips, interruptions and acknowledgments 
     if world.mapper.is_in_cycle and rng.chance(0.8) {
       world.end_cycle()
       is_bus_new = false
+    } else {
+      world.begin_cycle()
+    }
+
+    world.compare()
+  }
+}
+
+test "every bit agrees with it while addresses are forced and released too" (seed: Int) {
+  var rng = random.new(seed)
+  var world = World.new(edit rng, protection: 0.5)
+  for _ in 0..40 {
+    for _ in 0..rng.below(4) {
+      world.maybe_force_or_release(edit rng)
+      world.maybe_interrupt_or_acknowledge(edit rng)
+    }
+
+    world.compare()
+    world.stir_signals(edit rng)
+    if world.mapper.is_in_cycle and rng.chance(0.8) {
+      world.end_cycle()
     } else {
       world.begin_cycle()
     }
