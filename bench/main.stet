@@ -1,8 +1,9 @@
 // Times cycles on cabinets of several sizes, and checks each one's bits against a plain loop.
 //
 // Every module has 16 inputs and 16 outputs. The program copies nothing, so a cycle's time is just
-// the two transfers. With no arguments, it times cabinets of 32 and 4,096 modules. The last two
-// times are for the same layout with a time limit, a guard on each module and mixed safe states.
+// the two transfers. With no arguments, it times cabinets of 32 and 4,096 modules. One time is with
+// every third address forced. The last two are for the same layout with a time limit, a guard on
+// each module and mixed safe states.
 
 import imagemap { Assignment, Bus, Image, Layout, Mapper, Module, Plan, SafeState, Shape }
 import random { Rng }
@@ -50,6 +51,26 @@ fn has_right_bits(layout: Layout, bus: Bus, image: Image) -> Bool {
     and layout.outputs.all(
       a => image.get_field(a.address, a.width) == bus.outputs(a.module, a.bit, a.width)
     )
+}
+
+fn has_forced_bits(layout: Layout, mapper: Mapper, bus: Bus, image: Image) -> Bool {
+  for a in layout.inputs {
+    for i in 0..a.width {
+      sensed = bus.inputs(a.module, a.bit + i, 1) == 1
+      if image.get(a.address + i) != (mapper.forced_value(a.address + i) else sensed) {
+        return false
+      }
+    }
+  }
+
+  for a in layout.outputs {
+    for i in 0..a.width {
+      sent = bus.outputs(a.module, a.bit + i, 1) == 1
+      if (mapper.forced_value(a.address + i) else image.get(a.address + i)) != sent { return false }
+    }
+  }
+
+  true
 }
 
 fn with_protection(edit rng: Rng, layout: Layout) -> Layout {
@@ -113,6 +134,14 @@ fn measure(wiring: Wiring, module_count: Size) -> List<Text> {
   cycle = microseconds(() => run_cycle(edit mapper, edit bus, edit image))
   if not has_right_bits(layout, bus, image) { fail WrongBits { wiring, module_count } }
 
+  for address in 0..layout.shape.bit_count() by 3 { mapper.force(address, address % 2 == 0) }
+  forced = microseconds(() => run_cycle(edit mapper, edit bus, edit image))
+  if not has_forced_bits(layout, mapper, bus, image) { fail WrongBits { wiring, module_count } }
+
+  mapper.release_all()
+  run_cycle(edit mapper, edit bus, edit image)
+  if not has_right_bits(layout, bus, image) { fail WrongBits { wiring, module_count } }
+
   protected = with_protection(edit rng, layout)
   mapper.stage(Plan.compile(protected))
   waiting = microseconds(() => run_cycle(edit mapper, edit bus, edit image))
@@ -124,7 +153,8 @@ fn measure(wiring: Wiring, module_count: Size) -> List<Text> {
   bus.pass_time(100)
   if not has_safe_states(protected, bus, image) { fail WrongBits { wiring, module_count } }
 
-  times = [cycle, two_changes / 2.0, compile, running, waiting].map(time => time.to_fixed(2))
+  times =
+    [cycle, two_changes / 2.0, compile, forced, running, waiting].map(time => time.to_fixed(2))
   ["{module_count}", "{wiring.name}", "{mapper.step_count()}"] + times
 }
 
@@ -142,7 +172,7 @@ fn main() {
 
   if counts.is_empty() { counts = [32, 4096] }
 
-  times: List<Text> = ["cycle", "after change", "compile", "protected", "all waiting"]
+  times: List<Text> = ["cycle", "after change", "compile", "forced", "protected", "all waiting"]
   print_row(["modules", "wiring", "steps"] + times.map(time => "{time}, us"))
   for count in counts {
     for wiring in Wiring.all { print_row(measure(wiring, count)) }

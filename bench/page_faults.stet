@@ -1,6 +1,6 @@
 // Takes a cabinet through each kind of change, and fails if any transfer has a page fault. That's
 // how Linux allocates memory that was only reserved, and `claim never allocates` can't see it. It
-// does the same for acknowledging and for letting time pass.
+// does the same for acknowledging, forcing and releasing, and for letting time pass.
 //
 // The arguments are the number of modules, the bits in each, the width of each assignment, and 1
 // for a layout with guards, safe states and a time limit, or 0 for one without.
@@ -49,14 +49,20 @@ fn with_protection(layout: Layout) -> Layout {
 
 type Rig { mapper: Mapper, image: Image, complaints: List<Text> = [] }
 
-fn Rig.cycle(edit self, edit bus: Bus, occasion: Str, milliseconds: u64 = 0) {
+fn Rig.cycle(edit self, edit bus: Bus, occasion: Str, milliseconds: u64 = 0, forced: [Size] = []) {
   _ = page_faults()  // Reading the count needs memory too.
   before = page_faults()
+  for address in forced { @mapper.force(address, true) }
   @mapper.begin_cycle(bus, edit @image)
   @mapper.acknowledge(0)
   @mapper.acknowledge_all()
   @mapper.end_cycle(@image, edit bus)
   bus.pass_time(milliseconds)
+  if forced.first() is some(address) {
+    @mapper.release(address)
+    @mapper.release_all()
+  }
+
   faults = page_faults() - before
   if faults > 0 { @complaints.push("{faults} page faults {occasion}") }
 }
@@ -80,6 +86,9 @@ fn complaints(layout: Layout) -> List<Text> {
 
   rig.cycle(edit bus, "as time passes", milliseconds: 100)
   rig.cycle(edit bus, "after that time")
+
+  ends: List<Size> = [0, layout.shape.first_output(), layout.shape.bit_count() - 1]
+  rig.cycle(edit bus, "with the first forces", forced: ends)
   rig.complaints
 }
 
