@@ -2,33 +2,40 @@
 // in core/promises.stet, which the mapper's own proofs can't.
 
 import ./core/bus { Bus, Module, ModuleId, safe_value }
+import ./core/forces { force_at }
 import ./core/image { Image }
 import ./core/layout { Assignment, Layout, is_reordering, is_sound }
 import ./core/mapper { Mapper }
 import ./core/plan { Plan }
-import ./core/promises { drives_outputs, holds_outputs, is_recognized_at, shows_inputs }
+import ./core/promises {
+  drives_outputs, holds_outputs, is_recognized_at, is_supplied, shows_inputs,
+}
 
 // A plan keeps its layout sorted, and that changes nothing for the layout as it was written.
 pub proof fn order_does_not_matter(
   sorted: Layout,
   written: Layout,
+  forces: [Bool?],
   held: [ModuleId],
   bus: Bus,
   image: Image,
 ) {
   require is_reordering(sorted, written)
-  claim if shows_inputs(sorted, bus, image) { shows_inputs(written, bus, image) }
-  claim if drives_outputs(sorted, held, image, bus) { drives_outputs(written, held, image, bus) }
+  claim if shows_inputs(sorted, forces, bus, image) { shows_inputs(written, forces, bus, image) }
+  claim if drives_outputs(sorted, forces, held, image, bus) {
+    drives_outputs(written, forces, held, image, bus)
+  }
 }
 
 // No reading is made up for a module that isn't there, that has other sizes, or that has a twin.
 pub proof fn a_doubtful_module_gives_no_readings(
   layout: Layout,
+  forces: [Bool?],
   bus: Bus,
   image: Image,
   a: Assignment,
 ) {
-  require is_sound(layout), layout.inputs.has(a), shows_inputs(layout, bus, image)
+  require is_sound(layout), layout.inputs.has(a), shows_inputs(layout, forces, bus, image)
   require (every module in bus.modules { module.id != a.module or not layout.modules.has(module) })
     or any j in 0..bus.modules.size {
       any i in 0..j {
@@ -43,6 +50,7 @@ pub proof fn a_doubtful_module_gives_no_readings(
 // the same valid readings. What else is on the buses, or is missing from them, makes no difference.
 pub proof fn other_modules_never_shift_an_input(
   layout: Layout,
+  forces: [Bool?],
   a: Assignment,
   module: Module,
   bus: Bus,
@@ -58,16 +66,18 @@ pub proof fn other_modules_never_shift_an_input(
     bus.input_at(at, bit) == other_bus.input_at(other_at, bit)
   }
 
-  require shows_inputs(layout, bus, image), shows_inputs(layout, other_bus, other_image)
+  require shows_inputs(layout, forces, bus, image),
+    shows_inputs(layout, forces, other_bus, other_image)
   claim every address in a.address..a.address + a.width {
     image.value_at(address) is not none and image.value_at(address) == other_image.value_at(address)
   }
 }
 
-// Unless its module is waiting, an output follows one address. Nothing else in the image, and
-// nothing else on the bus, changes it.
+// Unless its module is waiting or its address is forced, an output follows that one address.
+// Nothing else in the image, no other force and nothing else on the bus changes it.
 pub proof fn an_output_has_one_driver(
   layout: Layout,
+  forces: [Bool?],
   held: [ModuleId],
   a: Assignment,
   bit: Size,
@@ -78,6 +88,7 @@ pub proof fn an_output_has_one_driver(
   other_bus: Bus,
   other_at: Size,
   other_image: Image,
+  other_forces: [Bool?],
 ) {
   address = a.address + bit - a.bit
 
@@ -86,9 +97,11 @@ pub proof fn an_output_has_one_driver(
     a.module == module.id,
     a.bit <= bit < a.bit + a.width
   require is_only_at(bus, module, at), is_only_at(other_bus, module, other_at)
-  require drives_outputs(layout, held, image, bus),
-    drives_outputs(layout, held, other_image, other_bus)
-  require not held.has(module.id)
+  require drives_outputs(layout, forces, held, image, bus),
+    drives_outputs(layout, other_forces, held, other_image, other_bus)
+  require not held.has(module.id),
+    force_at(forces, address) is none,
+    force_at(other_forces, address) is none
 
   claim (bus.output_at(at, bit) == other_bus.output_at(other_at, bit))
     == (image.value_at(address) == other_image.value_at(address))
@@ -97,12 +110,13 @@ pub proof fn an_output_has_one_driver(
 // A module that the layout doesn't list never has an output turned on.
 pub proof fn a_stranger_is_never_driven(
   layout: Layout,
+  forces: [Bool?],
   held: [ModuleId],
   bus: Bus,
   image: Image,
   at: Size,
 ) {
-  require drives_outputs(layout, held, image, bus),
+  require drives_outputs(layout, forces, held, image, bus),
     at < bus.modules.size,
     not layout.modules.has(bus.modules[at])
   claim every bit in 0..bus.modules[at].output_bits { not bus.output_at(at, bit) }
@@ -122,14 +136,15 @@ pub fn a_cycle_uses_one_layout(
   claim never panics
 
   spec layout = mapper.next_layout()
+  spec forces = mapper.forced_values()
   mapper.begin_cycle(bus, edit image)
-  spec has_read = mapper.is_fooled_by(bus) or shows_inputs(layout, bus, image)
+  spec has_read = mapper.is_fooled_by(bus) or shows_inputs(layout, forces, bus, image)
   mapper.stage(replacement) catch _ {}
   mapper.end_cycle(image, edit rewired_bus)
   proof_only(
     has_read
       and (mapper.is_fooled_by(rewired_bus)
-        or drives_outputs(layout, mapper.held(), image, rewired_bus))
+        or drives_outputs(layout, forces, mapper.held(), image, rewired_bus))
   )
 }
 
@@ -327,6 +342,95 @@ pub fn a_hang_leaves_outputs_safe(
       }
     }
   )
+}
+
+// Whatever else is forced, an input reads the same.
+pub proof fn a_force_changes_no_other_input(
+  layout: Layout,
+  bus: Bus,
+  address: Size,
+  forces: [Bool?],
+  image: Image,
+  other_forces: [Bool?],
+  other_image: Image,
+) {
+  require address < layout.shape.first_output()
+  require force_at(forces, address) == force_at(other_forces, address)
+  require shows_inputs(layout, forces, bus, image),
+    shows_inputs(layout, other_forces, bus, other_image)
+  claim image.value_at(address) == other_image.value_at(address)
+}
+
+// No force leaves a mark on what the program wrote, and none ends but by its own release. That
+// holds through a cycle with another layout, on any buses, and whatever is done to other addresses.
+pub fn a_force_lasts_and_leaves_the_program_alone(
+  edit mapper: Mapper,
+  edit image: Image,
+  bus: Bus,
+  take replacement: Plan,
+  edit rewired_bus: Bus,
+  address: Size,
+  other: Size,
+  is_on: Bool,
+) -> Bool? {
+  require image.shape == mapper.shape(), address != other
+  require address < image.shape.bit_count(), other < image.shape.bit_count()
+  claim result == is_on and mapper.forced_count() > 0
+  claim image.has_outputs_of(old image)
+
+  mapper.force(address, is_on)
+  mapper.force(other, not is_on)
+  mapper.stage(replacement) catch _ {}
+  mapper.begin_cycle(bus, edit image)
+  mapper.acknowledge_all()
+  mapper.end_cycle(image, edit rewired_bus)
+  mapper.release(other)
+  mapper.forced_value(address)
+}
+
+// A forced input reads as its value in the next cycle, but never hides that no module supplies it.
+pub fn a_forced_input_shows_unless_it_is_invalid(
+  edit mapper: Mapper,
+  edit image: Image,
+  bus: Bus,
+  address: Size,
+  is_on: Bool,
+) -> Bool? {
+  require image.shape == mapper.shape(), address < image.shape.first_output()
+  claim mapper.is_fooled_by(bus)
+    or result == if is_supplied(mapper.layout(), bus.modules, address) { is_on } else { none }
+
+  mapper.force(address, is_on)
+  mapper.begin_cycle(bus, edit image)
+  image.get(address)
+}
+
+// A force that's made in mid-cycle reaches every bit that its address drives at that cycle's end,
+// whatever the program wrote. But it never moves a waiting module out of its safe states.
+pub fn a_forced_output_is_sent_unless_its_module_waits(
+  edit mapper: Mapper,
+  image: Image,
+  edit bus: Bus,
+  address: Size,
+  is_on: Bool,
+) {
+  require image.shape == mapper.shape(), mapper.is_in_cycle, address < image.shape.bit_count()
+  claim mapper.is_fooled_by(bus) or every a in mapper.layout().outputs {
+    every at in 0..bus.modules.size {
+      if a.address <= address < a.address + a.width
+          and is_recognized_at(mapper.layout(), bus.modules, a.module, at) {
+        bus.output_at(at, a.bit + address - a.address)
+          == if mapper.held().has(a.module) {
+            safe_value(a.safe_state, (old bus).output_at(at, a.bit + address - a.address))
+          } else {
+            is_on
+          }
+      }
+    }
+  }
+
+  mapper.force(address, is_on)
+  mapper.end_cycle(image, edit bus)
 }
 
 spec fn is_only_at(bus: Bus, module: Module, position: Size) -> Bool {

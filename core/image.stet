@@ -125,7 +125,12 @@ internal fn Image.load_inputs(
   claim never panics
   claim @shape == old @shape
   claim every address in 0..@shape.first_output() {
-    bit_at(@words, address) == bit_at(frame, transfer.source(address))
+    bit_at(@words, address)
+        == (if bit_at(valid, address) and forces.by_address[address] is some(is_on) {
+          is_on
+        } else {
+          bit_at(frame, transfer.source(address))
+        })
       and bit_at(@valid, address) == bit_at(valid, address)
   }
 

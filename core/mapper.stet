@@ -48,6 +48,11 @@ pub type Mapper {
   claim every pub method except [begin_cycle, end_cycle, acknowledge, acknowledge_all] {
     identical(@active, old @active)
   }
+  // Only forcing and releasing change a force.
+  claim every pub method except [force, release, release_all] { identical(@forces, old @forces) }
+
+// What each address of the image is forced to, or none.
+pub spec fn Mapper.forced_values(self) -> [Bool?] { @forces.by_address }
 
 // The modules that the steps were last built for.
 pub spec fn Mapper.seen_modules(self) -> [Module] { @active.seen_modules() }
@@ -95,6 +100,7 @@ fn describe(shape: Shape) -> Text {
 pub fn Mapper.new(take plan: Plan) -> Mapper {
   claim result.layout() == plan.layout and result.next_layout() == plan.layout
   claim not result.is_in_cycle and result.seen is none
+  claim every value in result.forced_values() { value is none }
 
   shape = plan.layout.shape
   Mapper {
@@ -136,7 +142,7 @@ pub fn Mapper.stage(edit self, take plan: Plan) fails WrongShape {
 pub fn Mapper.begin_cycle(edit self, bus: Bus, edit image: Image) {
   require image.shape == @shape()
   claim @layout() == (old self).next_layout() and @next_layout() == @layout()
-  claim @is_fooled_by(bus) or shows_inputs(@layout(), bus, image)
+  claim @is_fooled_by(bus) or shows_inputs(@layout(), @forced_values(), bus, image)
   claim image.has_outputs_of(old image)
   claim @is_fooled_by(bus) or @has_next_latches(old self, bus, true)
   claim @seen == bus.history
@@ -168,7 +174,8 @@ pub fn Mapper.begin_cycle(edit self, bus: Bus, edit image: Image) {
 pub fn Mapper.end_cycle(edit self, image: Image, edit bus: Bus) {
   require @is_in_cycle, image.shape == @shape()
   claim @next_layout() == (old self).next_layout()
-  claim @is_fooled_by(bus) or drives_outputs((old self).layout(), @held(), image, bus)
+  claim @is_fooled_by(bus)
+    or drives_outputs((old self).layout(), @forced_values(), @held(), image, bus)
   claim @is_fooled_by(bus) or holds_outputs((old self).layout(), @held(), old bus, bus)
   claim @is_fooled_by(bus) or restarts_timers((old self).layout(), bus)
   claim @is_fooled_by(bus) or @has_next_latches(old self, old bus, false)
@@ -250,6 +257,12 @@ pub fn Mapper.acknowledge_all(edit self) -> ignorable Size {
 // from the next end, in place of what the program wrote, but not in place of a safe state.
 pub fn Mapper.force(edit self, address: Size, is_on: Bool) {
   require address < @shape().bit_count()
+  claim @forced_values() == (old self).forced_values().with_item_at(address, is_on)
+  claim identical(self, Mapper { ..old self, forces: @forces })
+  claim never panics
+  claim never allocates
+  claim never frees
+  claim terminates
 
   @forces.force(address, is_on)
 }
@@ -257,21 +270,42 @@ pub fn Mapper.force(edit self, address: Size, is_on: Bool) {
 // Ends the force on an address, if it has one.
 pub fn Mapper.release(edit self, address: Size) {
   require address < @shape().bit_count()
+  claim @forced_values() == (old self).forced_values().with_item_at(address, none)
+  claim identical(self, Mapper { ..old self, forces: @forces })
+  claim never panics
+  claim never allocates
+  claim never frees
+  claim terminates
 
   @forces.release(address)
 }
 
-pub fn Mapper.release_all(edit self) { @forces.release_all() }
+pub fn Mapper.release_all(edit self) {
+  claim every value in @forced_values() { value is none }
+  claim identical(self, Mapper { ..old self, forces: @forces })
+  claim never panics
+  claim never allocates
+  claim never frees
+  claim terminates
+
+  @forces.release_all()
+}
 
 // Returns what an address is forced to, or none if it isn't forced.
 pub fn Mapper.forced_value(self, address: Size) -> Bool? {
   require address < @shape().bit_count()
+  claim result == @forced_values()[address]
+  claim never panics
 
   @forces.get(address)
 }
 
 // The number of addresses that are forced, whether or not a module stands behind them.
-pub fn Mapper.forced_count(self) -> Size { @forces.count }
+pub fn Mapper.forced_count(self) -> Size {
+  claim result == @forced_values().count(value => value is not none)
+
+  @forces.count
+}
 
 // Says what the last transfer found of a module, or returns none if the layout doesn't list it.
 pub fn Mapper.status(self, id: ModuleId) -> Status? {

@@ -21,7 +21,7 @@ import ./memory { set_aside }
 import ./promises {
   drives_outputs, fits_latch, gives_safe_states, holds_outputs, is_next_latch, latch_at,
   restarts_timers, is_alone, is_driven, is_recognized_at, is_status, is_status_of, is_supplied,
-  shows_inputs,
+  shows_inputs, value_to_send,
 }
 import ./transfer { Transfer }
 
@@ -172,7 +172,7 @@ internal fn Plan.read_inputs(self, bus: Bus, valid: [u64], forces: Forces, edit 
   proved require @is_linked_to(bus), @has_valid_inputs(valid), image.shape == @layout.shape
   proved require forces.shape == @layout.shape
   claim image.has_outputs_of(old image)
-  claim if @seen_modules() == bus.modules { shows_inputs(@layout, bus, image) }
+  claim if @seen_modules() == bus.modules { shows_inputs(@layout, forces.by_address, bus, image) }
   claim never panics
 
   image.load_inputs(@inputs, bus.input_frame, valid, forces)
@@ -190,7 +190,10 @@ internal fn Plan.write_outputs(
   proved require @is_linked_to(bus), image.shape == @layout.shape
   proved require forces.shape == @layout.shape, scratch.size == image.words.size
   claim bus.differs_only_in_outputs(old bus)
-  claim if @seen_modules() == bus.modules { drives_outputs(@layout, @held(), image, bus) }
+  claim if @seen_modules() == bus.modules {
+    drives_outputs(@layout, forces.by_address, @held(), image, bus)
+  }
+
   claim if @seen_modules() == bus.modules { holds_outputs(@layout, @held(), old bus, bus) }
   claim never panics
 
@@ -199,6 +202,10 @@ internal fn Plan.write_outputs(
   } else {
     forces.override_outputs(image.words, edit scratch)
     scratch[..]
+  }
+
+  prove every address in @layout.shape.first_output()..@layout.shape.bit_count() {
+    value_to_send(forces.by_address, image, address) == bit_at(words, address)
   }
 
   if not @is_any_waiting() { return bus.load_outputs(@outputs, words) }

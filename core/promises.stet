@@ -3,18 +3,21 @@
 
 import ./bits { bit_at }
 import ./bus { Bus, History, Module, ModuleId, safe_value }
+import ./forces { force_at }
 import ./image { Image }
 import ./layout { Layout }
 import ./plan { Latch, Status }
 
-// Each address shows the module input that the layout gives it, if that module is recognized. Every
-// other input address is invalid, and is 0 in the image's words.
-pub spec fn shows_inputs(layout: Layout, bus: Bus, image: Image) -> Bool {
+// Each address shows its forced value, or else the module input that the layout gives it, if that
+// module is recognized. Every other input address is invalid, and is 0 in the image's words, even
+// if it's forced.
+pub spec fn shows_inputs(layout: Layout, forces: [Bool?], bus: Bus, image: Image) -> Bool {
   (every a in layout.inputs {
     every position in 0..bus.modules.size {
       if is_recognized_at(layout, bus.modules, a.module, position) {
         every address in a.address..a.address + a.width {
-          image.value_at(address) == bus.input_at(position, a.bit + address - a.address)
+          image.value_at(address)
+            == (force_at(forces, address) else bus.input_at(position, a.bit + address - a.address))
         }
       }
     }
@@ -33,14 +36,20 @@ pub spec fn is_supplied(layout: Layout, modules: [Module], address: Int) -> Bool
   }
 }
 
-// Each output of a recognized module follows the address that the layout gives it, unless the
-// module is held. Every output on the bus that has no address is off.
-pub spec fn drives_outputs(layout: Layout, held: [ModuleId], image: Image, bus: Bus) -> Bool {
+// Each output of a recognized module follows the address that the layout gives it, or that
+// address's force, unless the module is held. Every output on the bus that has no address is off.
+pub spec fn drives_outputs(
+  layout: Layout,
+  forces: [Bool?],
+  held: [ModuleId],
+  image: Image,
+  bus: Bus,
+) -> Bool {
   (every a in layout.outputs {
     every position in 0..bus.modules.size {
       if is_recognized_at(layout, bus.modules, a.module, position) and not held.has(a.module) {
         every bit in a.bit..a.bit + a.width {
-          image.value_at(a.address + bit - a.bit) == bus.output_at(position, bit)
+          value_to_send(forces, image, a.address + bit - a.bit) == bus.output_at(position, bit)
         }
       }
     }
@@ -50,6 +59,10 @@ pub spec fn drives_outputs(layout: Layout, held: [ModuleId], image: Image, bus: 
         is_driven(layout, bus.modules, position, bit) or not bus.output_at(position, bit)
       }
     }
+}
+
+pub spec fn value_to_send(forces: [Bool?], image: Image, address: Int) -> Bool? {
+  force_at(forces, address) else image.value_at(address)
 }
 
 // Each assigned output of a recognized module that's held has taken its safe state.
