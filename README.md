@@ -43,6 +43,8 @@ demo/main.stet rewires an oven's cabinet as it runs, and then shows a trip and a
 | `mapper.stage(plan)` | Offers a replacement, at any time. It fails if the image's shape would change. |
 | `mapper.status(id)`, `mapper.listing()` | Say whether a module was found, and is waiting or timed out, and show the compiled steps. |
 | `mapper.acknowledge(id)`, `mapper.acknowledge_all()` | Let waiting modules run from the next cycle, and return how many were accepted. |
+| `mapper.force(address, is_on)`, `mapper.release(address)`, `mapper.release_all()` | Force an address on or off, and end that, at any time. |
+| `mapper.forced_value(address)`, `mapper.forced_count()` | Say what an address is forced to, or none if it isn't, and how many are forced. |
 | `bus.plug`, `unplug`, `set_inputs`, `outputs` | Play the part of the cabinet. They go by position, which `bus.find(id)` looks up. |
 | `bus.pass_time(milliseconds)` | Lets time pass for the modules' timers. There's no real clock. |
 
@@ -68,7 +70,22 @@ protected = Layout {
 - **A guarded module** is held in its safe states, with the status `waiting`, until the program acknowledges it. It waits again whenever it's plugged in, trips, or isn't recognized by a transfer.
 - **Check for all three statuses of a working module.** Its inputs are valid if it's `present`, `waiting` or `timed_out`.
 
-NOTES.md has the exact rules.
+### Forcing an address
+An electrician can light a lamp, or have the program see a button pressed, without editing the program.
+
+```stet
+mapper.force(64, true)
+mapper.force(0, true)
+Console.print("{mapper.forced_count()}")  // Prints 2.
+mapper.release_all()
+```
+
+- **A forced input** reads as its forced value from the next `begin_cycle`, as a bit, in a field and in `image.words`. The module's own input is left alone.
+- **A forced output** is sent from the next `end_cycle`, to every module bit that its address drives. The image keeps what the program wrote, which is sent again after the release.
+- **A force belongs to its address,** and stays until it's released, even if modules move or the layout is replaced. A new mapper has none.
+- **A force never hides a fault.** An input that no module supplies is still invalid, and a module that waits or trips still takes its safe states.
+
+NOTES.md has the exact rules for protection and for forces.
 
 ## Speed
 These are from bench/main.stet, on one core of a Xeon server. Each module has 16 inputs and 16 outputs, and a cycle is both transfers.
@@ -84,7 +101,9 @@ These are from bench/main.stet, on one core of a Xeon server. Each module has 16
 
 When the bus changes, the next transfer first rebuilds the steps in place, which is the time "after a change". A new plan's first cycle does the same, unless you call `plan.link(bus)` before staging it. If the bus changes again in mid-cycle, both transfers rebuild, so leave room in your cycle for twice that time. Measure it with your own layout, since some patterns of bits take two or three times as long to rebuild.
 
-Those layouts ask for no protection. One that does takes longer at each end of a cycle, which writes the safe states to the bus again. These cycles have a time limit, a guard on every module, and a mix of safe states.
+Nothing is forced in those cycles. While any address is, each transfer makes one more pass over its part of the image, however many are forced. That adds about 0.01 µs to a cycle of 32 modules, and 1 µs to one of 4,096. A mapper sets aside three times the size of `image.words` for this.
+
+Those layouts also ask for no protection. One that does takes longer at each end of a cycle, which writes the safe states to the bus again. These cycles have a time limit, a guard on every module, and a mix of safe states.
 
 | Modules | Addresses | All running | All waiting |
 |-:|-|-:|-:|
@@ -96,11 +115,12 @@ Those layouts ask for no protection. One that does takes longer at each end of a
 ## What's proved
 These hold for every layout and every bus, with the one exception that's under "Where the proofs stop". A module is *recognized* if it's the only one on the bus with its id, and has the sizes that the layout lists.
 
-- **Inputs.** After `begin_cycle`, each assigned address shows the module bit that the layout gives it, if that module is recognized, wherever it is and whichever others are missing. Every other input address is invalid, and 0 in `image.words`. The image's outputs are left as they were.
-- **Outputs.** After `end_cycle`, each assigned output of a recognized module follows the one address that the layout gives it, unless that module is guarded and not acknowledged. Then it has its safe state. Every other output on the bus is off. The bus's modules and inputs are left as they were.
+- **Inputs.** After `begin_cycle`, each assigned address shows its forced value, or else the module bit that the layout gives it, if that module is recognized, wherever it is and whichever others are missing. Every other input address is invalid, and 0 in `image.words`, even if it's forced. The image's outputs are left as they were.
+- **Outputs.** After `end_cycle`, each assigned output of a recognized module follows the one address that the layout gives it: its forced value, or else what the program wrote. But if that module is guarded and not acknowledged, the output has its safe state, whatever is forced. Every other output on the bus is off. The bus's modules and inputs are left as they were.
 - **The watchdog.** If the layout has a limit, `end_cycle` gives each recognized module all of it, and that layout's safe states. No other module has a timer. `pass_time` trips a module exactly when its time is used up, which gives its outputs those safe states, and changes no other bit. Plugging or pulling other modules leaves its timer and safe states alone.
 - **Guards.** A module stays acknowledged through a transfer exactly when that transfer recognizes it, it hasn't tripped, and the bus's history says that it has stayed plugged in since the last one. Only `acknowledge` and `acknowledge_all` can make it acknowledged again, and only as the next cycle begins. So a guarded module ends the next cycle in its safe states if it's pulled and put back, trips, goes unrecognized or gets a new mapper, even if it's acknowledged before that cycle. The same goes for a new bus, if a cycle has just ended on the last one. No later cycle starts it without an acknowledgment.
 - **Acknowledging.** Once a mapper has made a transfer, both calls accept just the modules whose status is `waiting`, and return their number. They and `pass_time` never panic, allocate, free memory or loop forever.
+- **Forces.** A force changes no other address, and never what the program wrote in the image. `force` and `release` change just their own address's force, `release_all` ends them all, and none of the three changes anything else in the mapper. No other call changes a force, and a new mapper has none. `forced_value` and `forced_count` are always right. Forcing and releasing never allocate, free memory or loop forever, and they and `forced_value` only panic for an address outside the image.
 - **One layout for each cycle.** Both transfers move their bits by the same layout, even if another is staged or the bus changes between them. The layout changes only in `begin_cycle`, and then to the one that was last staged. A refused `stage` changes nothing, and a cycle can't be ended twice.
 - **Refusals.** `Plan.compile` refuses a layout exactly when one of the reasons above applies, and otherwise keeps all of its assignments, its limit and its guards. No plan drives an output bit from two places. `Plan.compile` and `stage` never panic, whatever sizes a layout has.
 - **Statuses.** `mapper.status` is right for the bus that the last transfer saw, including whether a module is waiting or timed out.
@@ -125,10 +145,10 @@ core/promises.stet defines what a cycle has to do, and core/mapper.stet claims i
 - That the list of steps is short, and what `listing` and `step_count` show.
 - That `Plan.compile` needs memory only for a layout's modules and assignments, so that a replacement with a wild size can't use it all up.
 - That a guarded module waits when its mapper comes back from another bus, or when another mapper has ended a cycle on it.
-- That a transfer has no page faults, and nor does acknowledging or letting time pass. The proof that it never allocates is about the heap, and can't see whether the system has supplied the memory that was set aside.
+- That a transfer has no page faults, and nor does acknowledging, forcing, releasing or letting time pass. The proof that it never allocates is about the heap, and can't see whether the system has supplied the memory that was set aside.
 - `bus.find`.
 
-tests/model.tests also compares every bit and status with a plain model, while modules and layouts change at random, both between cycles and in the middle of them, and while time passes and modules are acknowledged.
+tests/model.tests also compares every bit and status with a plain model, while modules and layouts change at random, both between cycles and in the middle of them, and while time passes, modules are acknowledged and addresses are forced.
 
 ## What's checked as it runs
 The calling program's mistakes, which are listed under "Using it", are checked on every call. tests/mistakes.tests tries each of them.
