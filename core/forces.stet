@@ -1,6 +1,5 @@
 // The addresses that are forced on or off. They know nothing of layouts or modules.
 
-import hint
 import ./bits { bit_at }
 import ./image { Shape }
 
@@ -90,7 +89,6 @@ pub fn Forces.override_inputs(self, valid: [u64], edit inputs: [u64]) {
 
   claim never panics
 
-  hint.no_inline()  // Most cycles have no forces, and this keeps their code short.
   for i in 0..inputs.size {
     inputs[i] = blend(inputs[i], @mask[i] & valid[i], @values[i])
   }
@@ -106,7 +104,6 @@ pub fn Forces.override_outputs(self, words: [u64], edit to: [u64]) {
 
   claim never panics
 
-  hint.no_inline()
   for i in @shape.input_words..to.size { to[i] = blend(words[i], @mask[i], @values[i]) }
 }
 
