@@ -113,14 +113,18 @@ Those layouts also ask for no protection. One that does takes longer at each end
 | 4,096 | every bit shuffled | 1,000 µs | 1,900 µs |
 
 ## What's proved
-These hold for every layout and every bus, with the one exception that's under "Where the proofs stop". A module is *recognized* if it's the only one on the bus with its id, and has the sizes that the layout lists.
+These hold for every layout and every bus, within the limits under "Where the proofs stop". A module is *recognized* if it's the only one on the bus with its id, and has the sizes that the layout lists.
 
-- **Inputs.** After `begin_cycle`, each assigned address shows its forced value, or else the module bit that the layout gives it, if that module is recognized, wherever it is and whichever others are missing. Every other input address is invalid, and 0 in `image.words`, even if it's forced. The image's outputs are left as they were.
-- **Outputs.** After `end_cycle`, each assigned output of a recognized module follows the one address that the layout gives it: its forced value, or else what the program wrote. But if that module is guarded and not acknowledged, the output has its safe state, whatever is forced. Every other output on the bus is off. The bus's modules and inputs are left as they were.
-- **The watchdog.** If the layout has a limit, `end_cycle` gives each recognized module all of it, and that layout's safe states. No other module has a timer. `pass_time` trips a module exactly when its time is used up, which gives its outputs those safe states, and changes no other bit. Plugging or pulling other modules leaves its timer and safe states alone.
-- **Guards.** A module stays acknowledged through a transfer exactly when that transfer recognizes it, it hasn't tripped, and the bus's history says that it has stayed plugged in since the last one. Only `acknowledge` and `acknowledge_all` can make it acknowledged again, and only as the next cycle begins. So a guarded module ends the next cycle in its safe states if it's pulled and put back, trips, goes unrecognized or gets a new mapper, even if it's acknowledged before that cycle. The same goes for a new bus, if a cycle has just ended on the last one. No later cycle starts it without an acknowledgment.
+- **Inputs.** After `begin_cycle`, each address that's assigned to a recognized module shows its forced value, or else that module's bit. It doesn't matter where the module is, or which others are missing. Every other input address is invalid, and 0 in `image.words`, even if it's forced. The image's outputs are left as they were.
+- **Outputs.** After `end_cycle`, each assigned output of a recognized module has its address's forced value, or else what the program wrote there. But if that module is guarded and not acknowledged, the output has its safe state. Every other output on the bus is off, so a module that isn't recognized is off even where its safe state is `:on` or `:keep`. The bus's modules and inputs are left as they were.
+- **The watchdog.** If the layout has a limit, `end_cycle` starts each recognized module's timer at that limit, and gives it that layout's safe states. No other module has a timer, so none trips before a cycle has ended with it recognized. `pass_time` trips a module exactly when its time is used up, which gives its outputs those safe states, and changes no other bit. Plugging or pulling other modules leaves its timer and safe states alone.
+- **Guards.** While the layout guards a module, it follows the program only if it's acknowledged. A replacement that drops the guard lets it run without that.
+  - Only `acknowledge` and `acknowledge_all` can acknowledge a module, and that takes effect as the next cycle begins.
+  - It stays acknowledged until it trips, is pulled and put back, or goes unrecognized in a transfer, or the mapper notices a change of bus. An acknowledgment that's given before a transfer has seen that interruption doesn't count.
+  - Nothing is acknowledged in a new mapper. Nor is anything on a new bus, if a cycle has just ended on the last one. Other changes of bus aren't always noticed, as "Where the proofs stop" explains.
 - **Acknowledging.** Once a mapper has made a transfer, both calls accept just the modules whose status is `waiting`, and return their number. They and `pass_time` never panic, allocate, free memory or loop forever.
 - **Forces.** A force changes no other address, and never what the program wrote in the image. `force` and `release` change just their own address's force, `release_all` ends them all, and none of the three changes anything else in the mapper. No other call changes a force, and a new mapper has none. `forced_value` and `forced_count` are always right. Forcing and releasing never allocate, free memory or loop forever, and they and `forced_value` only panic for an address outside the image.
+  - A module that waits or trips takes its safe states, whatever is forced. But `:keep` holds whatever the module has, so a forced value can outlast its release while the module waits or is tripped.
 - **One layout for each cycle.** Both transfers move their bits by the same layout, even if another is staged or the bus changes between them. The layout changes only in `begin_cycle`, and then to the one that was last staged. A refused `stage` changes nothing, and a cycle can't be ended twice.
 - **Refusals.** `Plan.compile` refuses a layout exactly when one of the reasons above applies, and otherwise keeps all of its assignments, its limit and its guards. No plan drives an output bit from two places. `Plan.compile` and `stage` never panic, whatever sizes a layout has.
 - **Statuses.** `mapper.status` is right for the bus that the last transfer saw, including whether a module is waiting or timed out.
@@ -133,10 +137,11 @@ core/promises.stet defines what a cycle has to do, and core/mapper.stet claims i
 
 ### Where the proofs stop
 - **A change of bus is noticed by a SHA-256 of its list of modules.** It's proved that different lists give the hash different bytes. If two lists had the same SHA-256 anyway, which nobody has ever seen, a transfer could use the old steps and statuses. That's `is_fooled_by` in the claims about inputs, outputs, timers, guards and statuses. Even then it wouldn't panic or allocate.
-- **One bus is told from another by its history,** since a `Bus` has no identity. That's the modules that it was made with, how many were plugged in since, and a stamp that each end of a cycle leaves on it.
-  - Until a cycle has ended on it, a bus can't be told from a new one that was built in the same way. So an acknowledgment that's given before that first end survives a swap between the two.
-  - Two mappers that have ended as many cycles and accepted as many acknowledgments leave the same stamp. If their buses were built in the same way, they don't notice if they exchange them, and their acknowledgments carry over.
-  - A bus on which another mapper has ended a cycle can't be told from another bus, so that interrupts all of its modules.
+- **A mapper can take one bus for another,** since a `Bus` has no identity. Its acknowledgments then carry over, so a guarded module on the other bus can start without one. This needs both buses to have been made by `Bus.new` from the same list, such as an empty one, but they may have had different modules plugged in since. It can happen in these cases:
+  - No cycle has ended on either bus, and a module was acknowledged after the first `begin_cycle`.
+  - Each bus has its own mapper, the two have ended as many cycles and accepted as many acknowledgments, and one of them moves to the other's bus.
+  - One bus is a copy of the other, and no cycle has ended on either since it was copied.
+- **Another mapper's cycle looks like a change of bus,** so its end interrupts all of the bus's modules.
 - It isn't proved that `Mapper.new`, `Image.new`, `Bus.new`, `plug` and `unplug` never panic. They allocate in proportion to the sizes that they're given, and sizes far beyond any memory can also overflow a sum.
 - Nothing is proved about time.
 
@@ -144,7 +149,7 @@ core/promises.stet defines what a cycle has to do, and core/mapper.stet claims i
 - Which reason a refusal gives, and its wording.
 - That the list of steps is short, and what `listing` and `step_count` show.
 - That `Plan.compile` needs memory only for a layout's modules and assignments, so that a replacement with a wild size can't use it all up.
-- That a guarded module waits when its mapper comes back from another bus, or when another mapper has ended a cycle on it.
+- That, outside the cases above, a guarded module waits when its mapper comes back from another bus, or when another mapper has ended a cycle on it.
 - That a transfer has no page faults, and nor does acknowledging, forcing, releasing or letting time pass. The proof that it never allocates is about the heap, and can't see whether the system has supplied the memory that was set aside.
 - `bus.find`.
 
