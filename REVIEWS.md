@@ -36,3 +36,40 @@ NOTES.md gives each of these as a rule, and I saw each of them. They could still
 4. **A replacement that drops a guard starts a waiting module at once,** with no acknowledgment. Leaving `guarded` out of the new layout is enough.
 5. **A force that seems to do nothing can act later.** Force an output on while its module waits, or while its address is unassigned. It comes on with the acknowledgment, or with the layout that assigns it.
 6. **A forced input is invalid if its module is missing or its address is unassigned,** though it counts as forced. This is the open question in NOTES.md.
+
+## 2027-01-07, second review, of 4c3cf93
+The code is the same as in the review above. I found one bug, of the same kind as that one: it needs a mapper to change buses, and it's outside the limits that README.md now gives. I found none with one mapper on one bus.
+
+### What I tried
+Everything was called from separate programs. I didn't repeat the random runs.
+- The edges of the three cases in which README.md says that a mapper can take one bus for another.
+- Two mappers that share a bus, a mapper that's restarted, and a copy that takes over.
+- Page faults with plans that come from another core, an isolated task or a constant, both by `stet build` and by `stet release`. There were none.
+- A caller's release, and `stet prove deps`, which passed. A caller that has a `Bus` as a `const` couldn't be released, since one of the bus's claims wasn't proved for it. Making the bus at run time works.
+- The guard cases below in a development build and in JavaScript, which gave the same answers.
+- A field and forces that cross address 2^32, on a module that crosses that bit of the frame. The bits were right.
+- Whether a plain cycle is still as fast. At 32 modules in order, it took 483 instructions before safe states, 526 before forces and 548 now, or at best 31, 33 and 34 ns. At 4 modules it took 18, 23 and 24 ns. The cost is fixed, and I don't count it as a bug.
+- Rebuilding the steps for 4,096 modules, with bits that were reversed, byte-swapped, transposed or chosen to collide in a hash. The worst took 4.5 ms, which is within what README.md says. Plugging in 4,096 modules one at a time took 0.4 s, and 16,384 took 6 s.
+
+### Bug: a guarded module starts on another bus, though the two mappers' counts differ
+**Input.** `motor` is module 1 with 1 output. The image has one output word and no inputs. The layout lists and guards the motor, and address 0 drives it. The program has set address 0.
+1. Make buses A and B, each with `Bus.new([motor])`, and give each a new mapper.
+2. Run 100 cycles on each. Both motors are waiting.
+3. Call `acknowledge(1)` on A's mapper, which accepts 1. B's mapper has accepted none.
+4. Run one cycle of A's mapper on B.
+
+**The right answer.** B's motor is `waiting`, and its output is 0, by rule 7 of NOTES.md. README.md excepts two running mappers only if they "have ended as many cycles and accepted as many acknowledgments". These have accepted 1 and 0. The ticket asks README.md to give the limits of telling two buses apart.
+
+**What it did.** B's motor is `present`, and its output is 1. It's still on 50 cycles later, though nothing on B was ever acknowledged. If B has run 99 cycles and not 100, it waits as it should.
+
+It also happens when the mappers have ended different numbers of cycles. Add `lamps`, which is module 2 with 8 outputs and a guard, to the layout and to both buses. Run 90 cycles on A, and then give it a new mapper, as a restart would. That one runs 10 cycles, and acknowledges the motor after its first. B's mapper runs 100, and acknowledges only the lamps after its first. Then run one cycle of A's new mapper on B. B's motor starts, though the counts are 10 and 100.
+
+### For the owner to decide
+These are in addition to the six above. I saw each of them, and each follows from README.md, NOTES.md or a public type.
+1. **An output that's forced off can stay on.** Give a guarded module's output the safe state `keep`, let it trip while the output is on, and force that address off. It's still on 10 cycles later, while the mapper counts it as forced.
+2. **Two mappers can't share a bus, even with separate modules.** Each one's `end_cycle` turns the other's outputs off and takes away their timers. After that, a hang leaves an output off whose safe state is on, while its own mapper still says `present`.
+3. **A replacement that leaves out `time_limit_ms` turns the watchdog off,** with no refusal. An output was still on after a hang of 100 s.
+4. **A replacement can switch a running guarded module on,** with no new acknowledgment. Move its output to an address that the program once set, and that drove nothing until then.
+5. **A program can miss a trip.** If it overruns in mid-cycle, an unguarded module takes its safe states, and runs again at that cycle's end. Its status is `timed_out` only from that end to the next beginning, so logic that runs between `begin_cycle` and `end_cycle` always sees `present`.
+6. **Some bad numbers in a replacement stop the controller before it can be refused.** A width of 0, a negative address or a shape of more than 2^50 words panics where the caller builds the layout. So a program that reads layouts from a file has to check those itself. README.md doesn't list them among the mistakes that panic.
+7. **`plan.link` doesn't make a new plan's first cycle as fast as the others.** With 4,096 modules, it took 365 µs against 194 µs with every bit shuffled, and 92 µs against 39 µs in order and with protection. That's still less than the time that README.md says to allow for a change.
