@@ -17,6 +17,7 @@ pub type Width = bits.Width
 
 // The simulated hardware.
 pub type Bus = bus.Bus
+pub type BusNumber = bus.BusNumber
 pub type Module = bus.Module
 pub type ModuleId = bus.ModuleId
 

@@ -14,6 +14,9 @@ import ./transfer { Transfer }
 // The number that's set on a module, like a station address. It doesn't depend on its position.
 pub type ModuleId = u32
 
+// Tells a bus from others, which may be exactly like it.
+pub type BusNumber = u32
+
 pub data Module { id: ModuleId, input_bits: Size = 0, output_bits: Size = 0 }
 
 // What an output does when it can't follow the program. `keep` leaves it as it is on the module.
@@ -41,6 +44,7 @@ pub fn Stamp.count_acknowledgments(edit self, count: Size) {
 // What has happened to a bus. A mapper keeps the one that its last transfer saw, to notice what the
 // fingerprint can't: a module that was pulled and put back, or another bus with the same modules.
 pub data History {
+  number: BusNumber,
   // The hash of the modules that the bus was made with.
   origin: [u8; 32],
   stamp: Stamp? = none,
@@ -87,11 +91,13 @@ pub type Bus {
         and @offsets[at].output + @modules[at].output_bits <= @offsets[later].output
     }
   }
+  claim every pub method { @number() == (old self).number() }
 
 // Returns a bus with these modules in this order, and all of their bits off. As in a real cabinet,
-// nothing stops two modules from having the same id.
-pub fn Bus.new(take modules: List<Module>) -> Bus {
-  claim result.modules == modules
+// nothing stops two modules from having the same id. Give each bus its own number, since a mapper
+// may mistake those that share one for each other.
+pub fn Bus.new(take modules: List<Module>, number: BusNumber = 0) -> Bus {
+  claim result.modules == modules and result.number() == number
   claim every at in 0..modules.size { result.is_off(at) and not result.is_watched[at] }
   claim result.history.stamp is none
 
@@ -125,7 +131,7 @@ pub fn Bus.new(take modules: List<Module>) -> Bus {
     output_frame,
     safe_frame: bits.zeros(end.output),
     is_watched: set_aside(modules.size, false),
-    history: History { origin: fingerprint.hash },
+    history: History { number, origin: fingerprint.hash },
     plug_numbers: set_aside(modules.size, 0),
     modules,
   }
@@ -139,6 +145,9 @@ fn add_to_hash(edit hash: sha256.Sha256, module: Module, so_far: ProofOnly<List<
   hash.add(u64(module.input_bits).le_bytes())
   hash.add(u64(module.output_bits).le_bytes())
 }
+
+// The number that the bus was made with.
+pub fn Bus.number(self) -> BusNumber { @history.number }
 
 // Returns the position of the first module that has this id.
 pub fn Bus.find(self, id: ModuleId) -> Size? { @modules.find_where(module => module.id == id) }

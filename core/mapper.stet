@@ -180,7 +180,7 @@ pub fn Mapper.end_cycle(edit self, image: Image, edit bus: Bus) {
   claim @is_fooled_by(bus) or restarts_timers((old self).layout(), bus)
   claim @is_fooled_by(bus) or @has_next_latches(old self, old bus, false)
   claim @seen == bus.history and bus.history.stamp is not none
-  claim bus.differs_only_in_outputs(old bus)
+  claim bus.differs_only_in_outputs(old bus) and bus.number() == (old bus).number()
   claim old @is_in_cycle and not @is_in_cycle
   claim @is_fooled_by(bus) or @seen_modules() == bus.modules
   claim never panics
