@@ -1,7 +1,9 @@
 // A mapper that moves between buses.
 
-import imagemap { Bus, BusNumber }
-import ./motor { lamps, motor }
+import imagemap { Bus, BusNumber, Layout }
+import ./motor { lamps, motor, rig_with, shows, unprotected }
+
+const guarded = Layout { ..unprotected, guarded: [motor.id, lamps.id] }
 
 test "a bus that's given no number has 0" { expect Bus.new([motor]).number() == 0 }
 
@@ -12,4 +14,55 @@ test "a bus keeps its number whatever is plugged or pulled, and so does a copy" 
   var duplicate = copy bus
   for _ in 0..2 { duplicate.unplug(0) }
   expect bus.number() == number and duplicate.number() == number
+}
+
+test "an acknowledgment doesn't carry over between buses that were made empty" {
+  var rig = rig_with(guarded, Bus.new([], number: 1)), other_bus = Bus.new([], number: 2)
+  rig.bus.plug(0, motor)
+  other_bus.plug(0, motor)
+  other_bus.plug(1, lamps)
+  rig.begin()
+  expect rig.mapper.acknowledge(motor.id) == 1
+
+  rig.bus = other_bus
+  rig.cycle()
+  expect shows(rig, motor.id) == (:waiting, false)
+  expect rig.mapper.acknowledge(motor.id) == 1
+  rig.cycle()
+  expect shows(rig, motor.id) == (:present, true)
+}
+
+test "an acknowledgment doesn't carry over between buses that have run in step" {
+  (bus, other_bus) = each(
+    (Bus.new([motor, lamps], number: 1), Bus.new([motor, lamps], number: 2)),
+    (Bus.new([motor, lamps]), Bus.new([motor, lamps], number: 4_294_967_295)),
+  )
+
+  var rig = rig_with(guarded, bus), other = rig_with(guarded, other_bus)
+  for _ in 0..100 {
+    rig.cycle()
+    other.cycle()
+  }
+
+  expect rig.mapper.acknowledge(motor.id) == 1
+  rig.bus = other.bus
+  for _ in 0..51 {
+    rig.cycle()
+    expect shows(rig, motor.id) == (:waiting, false)
+  }
+}
+
+test "rewiring a numbered bus doesn't interrupt a module, but one transfer on another does" {
+  var rig = rig_with(guarded, Bus.new([motor, lamps], number: 1))
+  rig.cycle()
+  rig.mapper.acknowledge_all()
+  rig.cycle()
+  rig.pull(lamps.id)
+  rig.bus.plug(0, lamps)
+  rig.cycle()
+  expect shows(rig, motor.id) == (:present, true)
+
+  rig.mapper.begin_cycle(Bus.new([motor, lamps], number: 2), edit rig.image)
+  rig.end()
+  expect shows(rig, motor.id) == (:waiting, false)
 }
