@@ -148,8 +148,13 @@ pub fn a_cycle_uses_one_layout(
   )
 }
 
-// Runs a cycle, and says whether a module ends it with no acknowledgment, and if it's guarded, in
-// its safe states.
+// A module has ended a cycle with no acknowledgment, and if it's guarded, in its safe states.
+spec fn is_left_safe(mapper: Mapper, before: Bus, after: Bus, id: ModuleId) -> Bool {
+  (not mapper.layout().guarded.has(id) or holds_outputs(mapper.layout(), [id], before, after))
+    and not mapper.has_acknowledgment(id)
+}
+
+// Runs a cycle, and says whether that leaves a module safe.
 inline fn stays_safe(
   edit mapper: Mapper,
   edit image: Image,
@@ -162,11 +167,7 @@ inline fn stays_safe(
   mapper.begin_cycle(bus, edit image)
   spec was_fooled = mapper.is_fooled_by(bus)
   mapper.end_cycle(image, edit bus)
-  spec is_held =
-    not mapper.layout().guarded.has(id) or holds_outputs(mapper.layout(), [id], before, bus)
-  proof_only(
-    was_fooled or mapper.is_fooled_by(bus) or (is_held and not mapper.has_acknowledgment(id))
-  )
+  proof_only(was_fooled or mapper.is_fooled_by(bus) or is_left_safe(mapper, before, bus, id))
 }
 
 // No cycle starts a guarded module by itself, whatever the layout and the bus have become. So each
@@ -244,7 +245,37 @@ pub fn a_module_that_goes_unrecognized_waits(
   proof_only(was_fooled or was_recognized or is_safe)
 }
 
-// This needs a cycle to have ended on the last bus, as README.md explains.
+// However alike two buses are, and whichever transfer is the last on one and the first on the
+// other.
+pub fn an_acknowledgment_never_reaches_a_bus_with_another_number(
+  edit mapper: Mapper,
+  edit image: Image,
+  edit bus: Bus,
+  edit other_bus: Bus,
+  id: ModuleId,
+  leaves_at_end: Bool,
+  arrives_at_end: Bool,
+) -> ProofOnly<Bool> {
+  require image.shape == mapper.shape(), bus.number() != other_bus.number()
+  claim result
+
+  if leaves_at_end and mapper.is_in_cycle {
+    mapper.end_cycle(image, edit bus)
+  } else {
+    mapper.begin_cycle(bus, edit image)
+  }
+
+  mapper.acknowledge_all()
+  if not (arrives_at_end and mapper.is_in_cycle) {
+    return stays_safe(edit mapper, edit image, edit other_bus, id)
+  }
+
+  spec before = other_bus
+  mapper.end_cycle(image, edit other_bus)
+  proof_only(mapper.is_fooled_by(other_bus) or is_left_safe(mapper, before, other_bus, id))
+}
+
+// Even if it has the last one's number. That needs a cycle to have ended on the last one.
 pub fn every_module_of_a_new_bus_waits(
   edit mapper: Mapper,
   edit image: Image,

@@ -115,6 +115,11 @@ fn Model.end_cycle(edit self) {
   }
 }
 
+// The next transfer is on a bus with another number, whose devices are just like these.
+fn Model.change_buses(edit self) {
+  for edit device in @devices { device.progress = :interrupted }
+}
+
 fn Model.pass_time(edit self, milliseconds: u64) {
   for edit device in @devices {
     device.elapsed_ms += milliseconds
@@ -238,7 +243,7 @@ fn disturb(edit rng: Rng, edit assignments: List<Assignment>) {
 // `protection` is the chance that a layout asks for any.
 type World { model: Model, mapper: Mapper, bus: Bus, image: Image, protection: F64 }
 
-fn World.new(edit rng: Rng, protection: F64) -> World {
+fn World.new(edit rng: Rng, protection: F64, bus_number: u32 = 0) -> World {
   var layout = any_valid_layout(edit rng)
   if rng.chance(protection) { protect(edit rng, edit layout) }
   var world = World {
@@ -254,7 +259,7 @@ fn World.new(edit rng: Rng, protection: F64) -> World {
       statuses: Map.of(layout.modules, module => (module.id, Status.missing)),
     },
     mapper: Mapper.new(Plan.compile(layout)),
-    bus: Bus.new([]),
+    bus: Bus.new([], bus_number),
     image: Image.new(shape),
     protection,
   }
@@ -341,6 +346,13 @@ fn World.begin_cycle(edit self) {
 fn World.end_cycle(edit self) {
   @mapper.end_cycle(@image, edit @bus)
   @model.end_cycle()
+}
+
+// Now and then, it abandons a cycle.
+fn World.run_any_transfer(edit self, edit rng: Rng) {
+  @stir_signals(edit rng)
+  if @mapper.is_in_cycle and rng.chance(0.8) { @end_cycle() } else { @begin_cycle() }
+  @compare()
 }
 
 fn World.maybe_interrupt_or_acknowledge(edit self, edit rng: Rng) {
@@ -444,13 +456,34 @@ test "every bit agrees with it while addresses are forced and released too" (see
     }
 
     world.compare()
-    world.stir_signals(edit rng)
-    if world.mapper.is_in_cycle and rng.chance(0.8) {
-      world.end_cycle()
-    } else {
-      world.begin_cycle()
+    world.run_any_transfer(edit rng)
+  }
+}
+
+// Both worlds get the same calls, so their buses differ in nothing but their numbers.
+test "every bit agrees with it as two mappers trade buses that are exactly alike" (
+  seed: Int,
+  number: u32,
+) {
+  var rng = random.new(seed)
+  other_number = number ^ (u32(1) << rng.below(32))
+  var worlds = [number, other_number].map(bus_number => {
+    var same_rng = random.new(seed)
+    World.new(edit same_rng, protection: 1.0, bus_number)
+  })
+
+  for _ in 0..20 {
+    is_trading = rng.chance(0.3)
+    if is_trading {
+      worlds.edit_two(0, 1, (a, b) => swap(edit a.bus, edit b.bus))
     }
 
-    world.compare()
+    step_seed = rng.below(1 << 60)
+    for edit world in worlds {
+      if is_trading { world.model.change_buses() }
+      var same_rng = random.new(step_seed)
+      world.run_any_transfer(edit same_rng)
+      for _ in 0..4 { world.maybe_interrupt_or_acknowledge(edit same_rng) }
+    }
   }
 }
