@@ -14,6 +14,7 @@
 8. If no cycle ends within the time limit, outputs go to the safe states of the last cycle that did end.
 9. A force changes no other address, and never changes what the program wrote in the image.
 10. An address stays forced until it's released.
+11. An acknowledgment never carries over to a bus with another number.
 
 ## Other rules
 - Two models with the same id and sizes count as the same module.
@@ -37,7 +38,8 @@
 
 ### Guards
 - A guarded module that's recognized waits, unless this mapper has acknowledged it since its last interruption.
-- A module is interrupted by being plugged in, even between two transfers, by tripping, and by any transfer that doesn't recognize it, such as one on another bus. Every module of a new bus counts as just plugged in.
+- A module is interrupted by being plugged in, even between two transfers, by tripping, and by any transfer that doesn't recognize it.
+- A transfer interrupts every module if its bus's number differs from that of the mapper's last transfer. So does one on another bus with the same number, if the mapper can tell from the list that it was made with, the modules that have been plugged in or the cycles that have ended.
 - A cycle that another mapper ends on the bus interrupts all of its modules. Another mapper's `begin_cycle` only reads the bus, so it interrupts nothing.
 - Plugging or pulling other modules doesn't interrupt it, and nor does a replacement layout that still recognizes it.
 - The cycle's layout decides what's guarded. A module that loses its guard runs. One that gains a guard waits, unless it has been acknowledged since its last interruption. Naming a guard twice is the same as once.

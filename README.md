@@ -45,6 +45,7 @@ demo/main.stet rewires an oven's cabinet as it runs, and then shows a trip and a
 | `mapper.acknowledge(id)`, `mapper.acknowledge_all()` | Let waiting modules run from the next cycle, and return how many were accepted. |
 | `mapper.force(address, is_on)`, `mapper.release(address)`, `mapper.release_all()` | Force an address on or off, and end that, at any time. |
 | `mapper.forced_value(address)`, `mapper.forced_count()` | Say what an address is forced to, or none if it isn't, and how many are forced. |
+| `Bus.new(modules, number: n)`, `bus.number()` | Make a bus with a number from 0 to 4,294,967,295, or 0 if it's given none, and return that number. |
 | `bus.plug`, `unplug`, `set_inputs`, `outputs` | Play the part of the cabinet. They go by position, which `bus.find(id)` looks up. |
 | `bus.pass_time(milliseconds)` | Lets time pass for the modules' timers. There's no real clock. |
 
@@ -67,7 +68,9 @@ protected = Layout {
 
 - **A safe state** is `:off`, which is the default, `:on`, or `:keep`, which leaves each bit as it is on the module.
 - **With a time limit,** the modules *trip* if no cycle ends for that long, and their outputs take their safe states. Transfers give them the status `timed_out`, up to and including the next end of a cycle.
-- **A guarded module** is held in its safe states, with the status `waiting`, until the program acknowledges it. It waits again whenever it's plugged in, trips, or isn't recognized by a transfer.
+- **A guarded module** is held in its safe states, with the status `waiting`, until the program acknowledges it. It waits again whenever it's plugged in, trips, or isn't recognized by a transfer, and whenever the mapper changes to a bus with another number.
+- **Give each bus its own number.** Buses that share one may be mistaken for each other, and a guarded module on one can then start on the other's acknowledgment. A bus keeps its number whatever is plugged or pulled, and so does a copy.
+- **Give each bus one mapper.** Two mappers on one bus turn off each other's outputs and timers, even if their layouts list different modules.
 - **Check for all three statuses of a working module.** Its inputs are valid if it's `present`, `waiting` or `timed_out`.
 
 ### Forcing an address
@@ -121,7 +124,7 @@ These hold for every layout and every bus, within the limits under "Where the pr
 - **Guards.** While the layout guards a module, it follows the program only if it's acknowledged. A replacement that drops the guard lets it run without that.
   - Only `acknowledge` and `acknowledge_all` can acknowledge a module, and that takes effect as the next cycle begins.
   - It stays acknowledged until it trips, is pulled and put back, or goes unrecognized in a transfer, or the mapper notices a change of bus. An acknowledgment that's given before a transfer has seen that interruption doesn't count.
-  - Nothing is acknowledged in a new mapper. Nor is anything on a new bus, if a cycle has just ended on the last one. Other changes of bus aren't always noticed, as "Where the proofs stop" explains.
+  - Nothing is acknowledged in a new mapper, or after a transfer on a bus whose number differs from the last transfer's. Nor is anything on a new bus with the same number, if a cycle has just ended on the last one.
 - **Acknowledging.** Once a mapper has made a transfer, both calls accept just the modules whose status is `waiting`, and return their number. They and `pass_time` never panic, allocate, free memory or loop forever.
 - **Forces.** A force changes no other address, and never what the program wrote in the image. `force` and `release` change just their own address's force, `release_all` ends them all, and none of the three changes anything else in the mapper. No other call changes a force, and a new mapper has none. `forced_value` and `forced_count` are always right. Forcing and releasing never allocate, free memory or loop forever, and they and `forced_value` only panic for an address outside the image.
   - A module that waits or trips takes its safe states, whatever is forced. But `:keep` holds whatever the module has, so a forced value can outlast its release while the module waits or is tripped.
@@ -130,17 +133,14 @@ These hold for every layout and every bus, within the limits under "Where the pr
 - **Statuses.** `mapper.status` is right for the bus that the last transfer saw, including whether a module is waiting or timed out.
 - **Transfers always finish.** `begin_cycle` and `end_cycle` never panic, unless they're given an image of another shape or end a cycle that wasn't begun. So the room that a plan sets aside is enough on every bus. They never allocate or free memory, and never loop forever, even when the layout or the bus has just changed. `plan.link` rebuilds nothing if the plan is already linked to that bus.
 - **The image.** `get` and `get_field` return the bits at their addresses, or none exactly when one is invalid. `set` and `set_field` change just their own bits, and can't change an input or make it valid.
-- **The simulated bus.** `set_inputs`, `inputs` and `outputs` reach just the bits that they name. A module is plugged in with its bits off and no timer, and `plug` and `unplug` leave the other modules' bits alone.
+- **The simulated bus.** `set_inputs`, `inputs` and `outputs` reach just the bits that they name. A module is plugged in with its bits off and no timer, and `plug` and `unplug` leave the other modules' bits alone. No call changes a bus's number.
 - **Reading and writing.** `get`, `get_field`, `set`, `set_field`, `set_inputs`, `inputs`, `outputs` and `status` never panic, unless they're given bits that aren't there, an input to set in the image, or a value that's too wide.
 
 core/promises.stet defines what a cycle has to do, and core/mapper.stet claims it. proved.stet derives the spec's promises from that, such as that other modules never shift an address.
 
 ### Where the proofs stop
 - **A change of bus is noticed by a SHA-256 of its list of modules.** It's proved that different lists give the hash different bytes. If two lists had the same SHA-256 anyway, which nobody has ever seen, a transfer could use the old steps and statuses. That's `is_fooled_by` in the claims about inputs, outputs, timers, guards and statuses. Even then it wouldn't panic or allocate.
-- **A mapper can take one bus for another,** since a `Bus` has no identity. Its acknowledgments then carry over, so a guarded module on the other bus can start without one. This needs both buses to have been made by `Bus.new` from the same list, such as an empty one, but they may have had different modules plugged in since. It can happen in these cases:
-  - No cycle has ended on either bus, and a module was acknowledged after the first `begin_cycle`.
-  - Each bus has its own mapper, the two have ended as many cycles and accepted as many acknowledgments, and one of them moves to the other's bus.
-  - One bus is a copy of the other, and no cycle has ended on either since it was copied.
+- **Buses that share a number may be mistaken for each other,** so give each its own.
 - **Another mapper's cycle looks like a change of bus,** so its end interrupts all of the bus's modules.
 - It isn't proved that `Mapper.new`, `Image.new`, `Bus.new`, `plug` and `unplug` never panic. They allocate in proportion to the sizes that they're given, and sizes far beyond any memory can also overflow a sum.
 - Nothing is proved about time.
@@ -149,7 +149,7 @@ core/promises.stet defines what a cycle has to do, and core/mapper.stet claims i
 - Which reason a refusal gives, and its wording.
 - That the list of steps is short, and what `listing` and `step_count` show.
 - That `Plan.compile` needs memory only for a layout's modules and assignments, so that a replacement with a wild size can't use it all up.
-- That, outside the cases above, a guarded module waits when its mapper comes back from another bus, or when another mapper has ended a cycle on it.
+- That a guarded module waits when another mapper has ended a cycle on its bus, and the other cases in which a mapper tells apart two buses that share a number.
 - That a transfer has no page faults, and nor does acknowledging, forcing, releasing or letting time pass. The proof that it never allocates is about the heap, and can't see whether the system has supplied the memory that was set aside.
 - `bus.find`.
 

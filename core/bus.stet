@@ -43,6 +43,7 @@ pub fn Stamp.count_acknowledgments(edit self, count: Size) {
 
 // What has happened to a bus. A mapper keeps the one that its last transfer saw, to notice what the
 // fingerprint can't: a module that was pulled and put back, or another bus with the same modules.
+// Only the number is sure to tell two buses apart, since they may have had the same past.
 pub data History {
   number: BusNumber,
   // The hash of the modules that the bus was made with.
@@ -368,6 +369,7 @@ internal fn Bus.has_stayed(self, position: Size, seen: History) -> Bool {
   claim result == @has_stayed_at(position, seen)
 
   @plug_numbers[position] <= seen.plug_count <= @history.plug_count
+    and seen.number == @history.number
     and seen.stamp == @history.stamp
     and seen.origin == @history.origin
 }
@@ -473,6 +475,7 @@ internal spec fn Bus.timer_at(self, position: Int) -> Timer {
 internal spec fn Bus.has_stayed_at(self, position: Int, seen: History) -> Bool {
   @plug_numbers.get(position) is some(number)
     and number <= seen.plug_count <= @history.plug_count
+    and seen.number == @history.number
     and seen.stamp == @history.stamp
     and seen.origin == @history.origin
 }

@@ -426,7 +426,7 @@ test "every bit agrees with it through trips, interruptions and acknowledgments 
   for _ in 0..60 {
     for _ in 0..rng.below(4) { world.maybe_interrupt_or_acknowledge(edit rng) }
 
-    // Two new buses can be the same value, as README.md explains. So a cycle ends on each one.
+    // Two new buses with one number can be the same value. So a cycle ends on each one.
     if not is_bus_new and rng.chance(0.05) {
       world.bus = Bus.new(world.bus.modules)
       world.model.devices = world.bus.modules.map(module => Device.new(module))
