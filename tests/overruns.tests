@@ -1,0 +1,81 @@
+// A program that runs past its time limit, and what the beginnings of its cycles tell it.
+
+import imagemap { Bus, Layout }
+import ./cabinet { Rig }
+import ./motor { lamps, motor, rig_with, shows, unprotected }
+
+const layout = Layout { ..unprotected, guarded: [lamps.id], time_limit_ms: 100 }
+
+fn running() -> Rig {
+  var rig = rig_with(layout, Bus.new([motor, lamps]))
+  rig.cycle()
+  rig.mapper.acknowledge(lamps.id)
+  rig.cycle()
+  expect shows(rig, motor.id) == (:present, true) and shows(rig, lamps.id) == (:present, true)
+  rig
+}
+
+fn overrun(edit rig: Rig) {
+  rig.begin()
+  rig.bus.pass_time(100)
+  rig.end()
+}
+
+fn are_both_timed_out(rig: Rig) -> Bool {
+  rig.mapper.status(motor.id) == :timed_out and rig.mapper.status(lamps.id) == :timed_out
+}
+
+test "the cycle after an overrun begins with its modules timed out" {
+  var rig = running()
+  rig.begin()
+  rig.bus.pass_time(100)
+  expect rig.outputs(motor.id) == "0" and rig.outputs(lamps.id) == "00000000"
+  rig.end()
+  expect shows(rig, motor.id) == (:timed_out, true) and shows(rig, lamps.id) == (:timed_out, false)
+
+  rig.begin()
+  expect shows(rig, motor.id) == (:timed_out, true) and shows(rig, lamps.id) == (:timed_out, false)
+  expect rig.mapper.acknowledge_all() == 0 and rig.mapper.acknowledge(lamps.id) == 0
+  rig.end()
+  expect shows(rig, motor.id) == (:present, true) and shows(rig, lamps.id) == (:waiting, false)
+
+  expect rig.mapper.acknowledge_all() == 1
+  rig.cycle()
+  expect shows(rig, motor.id) == (:present, true) and shows(rig, lamps.id) == (:present, true)
+}
+
+test "a hang between cycles is reported by just one cycle" {
+  var rig = running()
+  rig.bus.pass_time(100)
+  rig.begin()
+  expect are_both_timed_out(rig)
+  rig.end()
+  expect are_both_timed_out(rig)
+  rig.begin()
+  expect rig.mapper.status(motor.id) == :present and rig.mapper.status(lamps.id) == :waiting
+}
+
+test "each of two overruns in a row is reported" {
+  var rig = running()
+  overrun(edit rig)
+  rig.begin()
+  expect rig.mapper.status(motor.id) == :timed_out
+  rig.bus.pass_time(100)
+  rig.end()
+  expect rig.mapper.status(motor.id) == :timed_out
+  rig.begin()
+  expect rig.mapper.status(motor.id) == :timed_out
+  rig.begin()
+  expect rig.mapper.status(motor.id) == :present
+}
+
+test "an overrun is reported under a replacement, but not for a module that's been pulled" {
+  var rig = running()
+  overrun(edit rig)
+  rig.reseat(motor.id)
+  rig.stage(Layout { ..layout, time_limit_ms: none })
+  rig.begin()
+  expect rig.mapper.status(motor.id) == :present and rig.mapper.status(lamps.id) == :timed_out
+  rig.end()
+  expect shows(rig, motor.id) == (:present, true) and shows(rig, lamps.id) == (:waiting, false)
+}
