@@ -19,6 +19,10 @@ data Device {
   limit_ms: u64? = none,
   elapsed_ms: i128 = 0,
   is_tripped: Bool = false,
+  // A beginning has reported the trip that it's in.
+  is_reported: Bool = false,
+  // The last transfer was an end, and found a trip that no beginning had reported.
+  is_owed_report: Bool = false,
   progress: Progress = :interrupted,
 }
 
@@ -50,7 +54,7 @@ fn Model.find(self, listed: Module) -> Status {
   match @devices.filter(device => device.module.id == listed.id) {
     [] => :missing
     [only] if only.module != listed => :mismatched
-    [only] if only.is_tripped => :timed_out
+    [only] if only.is_tripped or only.is_owed_report => :timed_out
     [only] => if @waits(only) { :waiting } else { :present }
     else => :duplicated
   }
@@ -83,6 +87,14 @@ fn Model.begin_cycle(edit self) {
   }
 
   @look_at_devices()
+  for edit device in @devices {
+    // A mapper has no room to remember a module that its layout doesn't list.
+    status = @statuses.get(device.module.id)
+    device.is_reported =
+      device.is_tripped and (status == :timed_out or (device.is_reported and status is not none))
+    device.is_owed_report = false
+  }
+
   for address in 0..first_output { @image[address] = none }
   for a in @running.inputs {
     for device in @devices {
@@ -109,7 +121,10 @@ fn Model.end_cycle(edit self) {
     }
 
     limit_ms = if @recognizes(module) { @running.time_limit_ms } else { none }
-    var device = Device { ..@devices[at], safe_states, limit_ms, elapsed_ms: 0, is_tripped: false }
+    var device = Device { ..@devices[at], safe_states, limit_ms, elapsed_ms: 0 }
+    device.is_owed_report = @recognizes(module) and device.is_tripped and not device.is_reported
+    device.is_tripped = false
+    device.is_reported = false
     if @waits(device) { device.take_safe_states() } else { device.outputs = outputs }
     @devices[at] = device
   }
@@ -117,7 +132,11 @@ fn Model.end_cycle(edit self) {
 
 // The next transfer is on a bus with another number, whose devices are just like these.
 fn Model.change_buses(edit self) {
-  for edit device in @devices { device.progress = :interrupted }
+  for edit device in @devices {
+    device.progress = :interrupted
+    device.is_reported = false
+    device.is_owed_report = false
+  }
 }
 
 fn Model.pass_time(edit self, milliseconds: u64) {
