@@ -1,6 +1,7 @@
 # Notes
 
 ## Open questions about the spec
+- **May a trip be reported once more, if the mapper has had to forget that it was?** A mapper only remembers the modules that its layout lists, on its last transfer's bus. Say that a beginning reports a trip, the next is on another bus, and that cycle is ended on the first. That end takes the trip for one that no beginning has reported, so the next beginning reports it again. The same can follow a beginning whose layout doesn't list the module. The ticket asks for no second report, but a transfer can't allocate room to remember more, and an extra alarm is safer than a lost one.
 - **Should a forced input have a value when no module supplies it?** The ticket says that a forced input reads as its forced value, but rule 3 and SPEC.md say that a missing module's inputs are invalid, and the ticket doesn't name that rule. So the rule wins: the address is invalid until a module supplies it, and a force can't hide a pulled module. The cost is that an electrician can't stand in for a module that isn't fitted yet.
 
 ## Rules that must always hold
@@ -15,6 +16,7 @@
 9. A force changes no other address, and never changes what the program wrote in the image.
 10. An address stays forced until it's released.
 11. An acknowledgment never carries over to a bus with another number.
+12. If a module trips, and stays plugged in and recognized, the next beginning of a cycle says so.
 
 ## Other rules
 - Two models with the same id and sizes count as the same module.
@@ -35,6 +37,8 @@
 - A module has no timer if the last end didn't recognize it or had no limit, or if it was plugged in since.
 - When its timer reaches the limit, a module trips: its outputs take their safe states at once, with no call to the mapper. It stays tripped until a cycle ends.
 - Each transfer that finds a recognized module tripped gives it the status `timed_out`. Unless it's guarded, that end sends it the image's outputs as usual.
+- If an end finds a trip that no beginning has reported, the next beginning gives that module the status `timed_out` too, even under a replacement layout. That lasts until the following transfer, and changes no output or timer.
+- That report is dropped if the module has been pulled since, or if the beginning doesn't recognize it or is on another bus. Another mapper's end looks like a change of bus, so it drops the report too.
 
 ### Guards
 - A guarded module that's recognized waits, unless this mapper has acknowledged it since its last interruption.

@@ -68,6 +68,7 @@ protected = Layout {
 
 - **A safe state** is `:off`, which is the default, `:on`, or `:keep`, which leaves each bit as it is on the module.
 - **With a time limit,** the modules *trip* if no cycle ends for that long, and their outputs take their safe states. Transfers give them the status `timed_out`, up to and including the next end of a cycle.
+- **Look for `timed_out` after `begin_cycle`.** If the program overruns in mid-cycle, so that only the end finds the trip, the next beginning gives that status too. It lasts until the following transfer, and the module can't be acknowledged meanwhile.
 - **A guarded module** is held in its safe states, with the status `waiting`, until the program acknowledges it. It waits again whenever it's plugged in, trips, or isn't recognized by a transfer, and whenever the mapper changes to a bus with another number.
 - **Give each bus its own number.** Buses that share one may be mistaken for each other, and a guarded module on one can then start on the other's acknowledgment. A bus keeps its number whatever is plugged or pulled, and so does a copy.
 - **Give each bus one mapper.** Two mappers on one bus turn off each other's outputs and timers, even if their layouts list different modules.
@@ -121,6 +122,7 @@ These hold for every layout and every bus, within the limits under "Where the pr
 - **Inputs.** After `begin_cycle`, each address that's assigned to a recognized module shows its forced value, or else that module's bit. It doesn't matter where the module is, or which others are missing. Every other input address is invalid, and 0 in `image.words`, even if it's forced. The image's outputs are left as they were.
 - **Outputs.** After `end_cycle`, each assigned output of a recognized module has its address's forced value, or else what the program wrote there. But if that module is guarded and not acknowledged, the output has its safe state. Every other output on the bus is off, so a module that isn't recognized is off even where its safe state is `:on` or `:keep`. The bus's modules and inputs are left as they were.
 - **The watchdog.** If the layout has a limit, `end_cycle` starts each recognized module's timer at that limit, and gives it that layout's safe states. No other module has a timer, so none trips before a cycle has ended with it recognized. `pass_time` trips a module exactly when its time is used up, which gives its outputs those safe states, and changes no other bit. Plugging or pulling other modules leaves its timer and safe states alone.
+- **Reporting trips.** If a module trips, and stays plugged in and recognized, the next `begin_cycle` gives it the status `timed_out`. That holds even if the cycle has been ended or the layout replaced since, so long as no other mapper has ended a cycle on the bus and this one has used no other bus. A hang between cycles is reported by one cycle, and not by the beginning that follows its end.
 - **Guards.** While the layout guards a module, it follows the program only if it's acknowledged. A replacement that drops the guard lets it run without that.
   - Only `acknowledge` and `acknowledge_all` can acknowledge a module, and that takes effect as the next cycle begins.
   - It stays acknowledged until it trips, is pulled and put back, or goes unrecognized in a transfer, or the mapper notices a change of bus. An acknowledgment that's given before a transfer has seen that interruption doesn't count.
@@ -141,7 +143,7 @@ core/promises.stet defines what a cycle has to do, and core/mapper.stet claims i
 ### Where the proofs stop
 - **A change of bus is noticed by a SHA-256 of its list of modules.** It's proved that different lists give the hash different bytes. If two lists had the same SHA-256 anyway, which nobody has ever seen, a transfer could use the old steps and statuses. That's `is_fooled_by` in the claims about inputs, outputs, timers, guards and statuses. Even then it wouldn't panic or allocate.
 - **Buses that share a number may be mistaken for each other,** so give each its own.
-- **Another mapper's cycle looks like a change of bus,** so its end interrupts all of the bus's modules.
+- **Another mapper's cycle looks like a change of bus,** so its end interrupts all of the bus's modules, and can hide a trip from this one.
 - It isn't proved that `Mapper.new`, `Image.new`, `Bus.new`, `plug` and `unplug` never panic. They allocate in proportion to the sizes that they're given, and sizes far beyond any memory can also overflow a sum.
 - Nothing is proved about time.
 
@@ -150,10 +152,11 @@ core/promises.stet defines what a cycle has to do, and core/mapper.stet claims i
 - That the list of steps is short, and what `listing` and `step_count` show.
 - That `Plan.compile` needs memory only for a layout's modules and assignments, so that a replacement with a wild size can't use it all up.
 - That a guarded module waits when another mapper has ended a cycle on its bus, and the other cases in which a mapper tells apart two buses that share a number.
+- That a trip isn't reported again if a twin hid its module for a while after it was reported.
 - That a transfer has no page faults, and nor does acknowledging, forcing, releasing or letting time pass. The proof that it never allocates is about the heap, and can't see whether the system has supplied the memory that was set aside.
 - `bus.find`.
 
-tests/model.tests also compares every bit and status with a plain model, while modules and layouts change at random, both between cycles and in the middle of them, and while time passes, modules are acknowledged and addresses are forced.
+tests/model.tests also compares every bit and status with a plain model, while modules and layouts change at random, both between cycles and in the middle of them, and while time passes, modules are acknowledged, addresses are forced and mappers trade buses.
 
 ## What's checked as it runs
 The calling program's mistakes, which are listed under "Using it", are checked on every call. tests/mistakes.tests tries each of them.

@@ -362,16 +362,23 @@ internal fn Bus.timer(self, position: Size) -> Timer {
   if @is_watched[position] { @watchdog } else { :stopped }
 }
 
+// Whether this seems to be the bus that had this history, with no cycle ended on it since.
+internal fn Bus.follows(self, seen: History) -> Bool {
+  claim result == @continues(seen)
+
+  seen.plug_count <= @history.plug_count
+    and seen.number == @history.number
+    and seen.stamp == @history.stamp
+    and seen.origin == @history.origin
+}
+
 // Whether the module at a position has been here since a transfer saw this history. It hasn't if
 // that was another bus, and it may not have if another mapper has left its stamp since.
 internal fn Bus.has_stayed(self, position: Size, seen: History) -> Bool {
   require position < @modules.size
   claim result == @has_stayed_at(position, seen)
 
-  @plug_numbers[position] <= seen.plug_count <= @history.plug_count
-    and seen.number == @history.number
-    and seen.stamp == @history.stamp
-    and seen.origin == @history.origin
+  @plug_numbers[position] <= seen.plug_count and @follows(seen)
 }
 
 // Advances a mapper's stamp, and leaves it on the bus.
@@ -470,14 +477,16 @@ internal spec fn Bus.timer_at(self, position: Int) -> Timer {
   if @is_watched.get(position) == true { @watchdog } else { :stopped }
 }
 
+// The bus has this history, but for any modules that have been plugged in since.
+internal spec fn Bus.continues(self, seen: History) -> Bool {
+  seen.plug_count <= @history.plug_count
+    and History { ..seen, plug_count: @history.plug_count } == @history
+}
+
 // The module at a position was already plugged in when the bus had this history, and no cycle has
 // ended on the bus since.
 internal spec fn Bus.has_stayed_at(self, position: Int, seen: History) -> Bool {
-  @plug_numbers.get(position) is some(number)
-    and number <= seen.plug_count <= @history.plug_count
-    and seen.number == @history.number
-    and seen.stamp == @history.stamp
-    and seen.origin == @history.origin
+  @plug_numbers.get(position) is some(number) and number <= seen.plug_count and @continues(seen)
 }
 
 pub spec fn Bus.has_history_of(self, other: Bus) -> Bool {

@@ -6,20 +6,28 @@ part of plan
 
 pub type Latch =
   | unacknowledged
-  // The last transfer found it tripped.
-  | timed_out
+  // A beginning has reported the trip that it's in.
+  | tripped
+  // An end found a trip that no beginning had reported, so the next beginning has to.
+  | overran
+  // The last transfer reported a trip that's now over, and no other has to.
+  | reported
   // Its acknowledgment takes effect when the next cycle begins.
   | pending
   | acknowledged
 
+pub fn Latch.is_timed_out(self) -> Bool { self is :tripped | :overran | :reported }
+
 // What a transfer does to the latch of a module that it recognizes.
 table next_latch(latch: Latch, is_tripped: Bool, has_stayed: Bool, is_beginning: Bool) -> Latch {
-  _                             | true  | _     | _     => :timed_out
-  _                             | false | false | _     => :unacknowledged
-  :unacknowledged or :timed_out | false | true  | _     => :unacknowledged
-  :pending                      | false | true  | false => :pending
-  :pending                      | false | true  | true  => :acknowledged
-  :acknowledged                 | false | true  | _     => :acknowledged
+  _             | true  | _    | true  => :tripped
+  :tripped      | true  | true | false => :reported
+  _             | true  | _    | false => :overran
+  :overran      | false | true | true  => :reported
+  :pending      | false | true | false => :pending
+  :pending      | false | true | true  => :acknowledged
+  :acknowledged | false | true | _     => :acknowledged
+  _             | false | _    | _     => :unacknowledged
 }
 
 fn Plan.latch(self, id: ModuleId) -> Latch {
@@ -44,7 +52,7 @@ fn Plan.update_each_latch(edit self, bus: Bus, seen: History?, is_beginning: Boo
 
   @unsettle()
   for index in 0..@latches.size {
-    invariant every i in 0..index { @latches[i] == :unacknowledged or @placements[i] is :at(_) }
+    invariant every i in 0..index { @latches[i] != :acknowledged or @placements[i] is :at(_) }
     invariant if @seen == bus.modules {
       every i in 0..index {
         is_next_latch(
@@ -62,6 +70,9 @@ fn Plan.update_each_latch(edit self, bus: Bus, seen: History?, is_beginning: Boo
     @latches[index] = if @position_on(bus, index) is some(position) {
       has_stayed = seen is some(history) and bus.has_stayed(position, history)
       next_latch(@latches[index], bus.timer(position) == :tripped, has_stayed, is_beginning)
+    } else if @latches[index] == :tripped and seen is some(history) and bus.follows(history) {
+      // It may be recognized again before its trip is over, which mustn't be reported twice.
+      :tripped
     } else {
       :unacknowledged
     }

@@ -70,6 +70,9 @@ pub spec fn Mapper.has_acknowledgment(self, id: ModuleId) -> Bool {
   @latch(id) is :pending | :acknowledged
 }
 
+// The last end found a trip that no beginning had reported.
+pub spec fn Mapper.owes_report(self, id: ModuleId) -> Bool { @latch(id) == :overran }
+
 // The guarded modules that aren't acknowledged, and so wait if they're recognized.
 pub spec fn Mapper.held(self) -> [ModuleId] { @active.held() }
 
@@ -307,7 +310,8 @@ pub fn Mapper.forced_count(self) -> Size {
   @forces.count
 }
 
-// Says what the last transfer found of a module, or returns none if the layout doesn't list it.
+// Says what the last transfer found of a module, or returns none if the layout doesn't list it. A
+// trip that only an end has found is also reported by the next beginning.
 pub fn Mapper.status(self, id: ModuleId) -> Status? {
   claim is_status(@layout(), @seen_modules(), id, result)
   claim fits_latch(result, @latch(id), @held().has(id))

@@ -114,7 +114,7 @@ pub spec fn gives_safe_states(layout: Layout, bus: Bus) -> Bool {
 
 // What a transfer makes of a module's latch. It's lost if the transfer doesn't recognize the
 // module, or if that has tripped or been plugged in since the last transfer, which saw the history
-// `seen`.
+// `seen`. But while a trip lasts, the latch may still say that a beginning has reported it.
 pub spec fn is_next_latch(
   layout: Layout,
   bus: Bus,
@@ -124,9 +124,12 @@ pub spec fn is_next_latch(
   before: Latch,
   after: Latch,
 ) -> Bool {
-  (after == :unacknowledged or any position in 0..bus.modules.size {
-    is_recognized_at(layout, bus.modules, id, position)
-  })
+  is_same_trip = before == :tripped and seen is some(history) and bus.continues(history)
+  (after == :unacknowledged
+      or (after == :tripped and is_same_trip)
+      or any position in 0..bus.modules.size {
+        is_recognized_at(layout, bus.modules, id, position)
+      })
     and every position in 0..bus.modules.size {
       if is_recognized_at(layout, bus.modules, id, position) {
         after == latch_at(bus, position, seen, is_beginning, before)
@@ -141,10 +144,13 @@ pub spec fn latch_at(
   is_beginning: Bool,
   before: Latch,
 ) -> Latch {
+  has_stayed = seen is some(history) and bus.has_stayed_at(position, history)
   if bus.timer_at(position) == :tripped {
-    :timed_out
-  } else if before == :timed_out
-      or not (seen is some(history) and bus.has_stayed_at(position, history)) {
+    if is_beginning { return :tripped }
+    if before == :tripped and has_stayed { :reported } else { :overran }
+  } else if before == :overran and has_stayed and is_beginning {
+    :reported
+  } else if before.is_timed_out() or not has_stayed {
     :unacknowledged
   } else if before == :pending and is_beginning {
     :acknowledged
@@ -192,9 +198,9 @@ pub spec fn is_status(layout: Layout, modules: [Module], id: ModuleId, status: S
 // Which of a recognized module's statuses is the right one.
 pub spec fn fits_latch(status: Status?, latch: Latch, is_held: Bool) -> Bool {
   match status {
-    some(:timed_out) => latch == :timed_out
-    some(:waiting) => latch != :timed_out and is_held
-    some(:present) => latch != :timed_out and not is_held
+    some(:timed_out) => latch.is_timed_out()
+    some(:waiting) => not latch.is_timed_out() and is_held
+    some(:present) => not latch.is_timed_out() and not is_held
     else => true
   }
 }

@@ -79,3 +79,49 @@ test "an overrun is reported under a replacement, but not for a module that's be
   rig.end()
   expect shows(rig, motor.id) == (:present, true) and shows(rig, lamps.id) == (:waiting, false)
 }
+
+test "an overrun's report is dropped by a beginning that doesn't recognize the module" {
+  var rig = running()
+  overrun(edit rig)
+  rig.bus.plug(0, motor)
+  rig.begin()
+  expect rig.mapper.status(motor.id) == :duplicated and rig.mapper.status(lamps.id) == :timed_out
+  rig.bus.unplug(0)
+  rig.begin()
+  expect rig.mapper.status(motor.id) == :present
+}
+
+test "an overrun's report is dropped by a beginning on another bus" {
+  var rig = running(), other = rig_with(layout, Bus.new([motor, lamps], number: 1))
+  overrun(edit rig)
+  overrun(edit other)
+  for bus in [other.bus, rig.bus] {
+    rig.mapper.begin_cycle(bus, edit rig.image)
+    expect rig.mapper.status(motor.id) == :present and rig.mapper.status(lamps.id) == :waiting
+  }
+}
+
+test "a beginning that reports an overrun leaves the timers running" {
+  var rig = running()
+  overrun(edit rig)
+  rig.bus.pass_time(60)
+  rig.begin()
+  rig.bus.pass_time(39)
+  expect shows(rig, motor.id) == (:timed_out, true)
+  rig.bus.pass_time(1)
+  expect shows(rig, motor.id) == (:timed_out, false)
+}
+
+test "a trip that a twin hid from a cycle's beginning is reported next, unless it already was" {
+  var rig = running()
+  rig.bus.pass_time(100)
+  was_reported = each(false, true)
+  if was_reported { rig.begin() }
+  rig.bus.plug(0, motor)
+  rig.begin()
+  rig.bus.unplug(0)
+  rig.end()
+  expect rig.mapper.status(motor.id) == :timed_out
+  rig.begin()
+  expect rig.mapper.status(motor.id) == if was_reported { :present } else { :timed_out }
+}
