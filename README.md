@@ -53,6 +53,7 @@ demo/main.stet rewires an oven's cabinet as it runs, and then shows a trip and a
 - **A module is used only if it's certainly the right one.** If it's missing, has other sizes than the layout says, or shares its id with another on the bus, its inputs are invalid and its outputs are off. Likewise, an input address that the layout doesn't assign is invalid, and a module output that it doesn't assign is off.
 - **A layout is refused** if it drives an output bit twice, feeds an address twice, lists a module twice, or has an assignment that isn't inside a listed module and the right part of the image. It's also refused if it has a time limit of 0, guards a module that it doesn't list, or gives an input the safe state on or keep. One source may go to several places.
 - **A mistake in the calling program panics:** an address outside the image, a write to an input, a value that's too wide for its field, an image of another shape, or ending a cycle that wasn't begun.
+- **A bus can be a constant,** if it's made by `Bus.new`. To `plug` or `unplug` modules, or call `Bus.new` from a function that has a `require`, wait until run time. Stet can't release a constant that's made that way.
 
 ### Safe states, the watchdog and guards
 A layout can ask for protection from a program that hangs, and from a module that restarts by itself.
@@ -154,6 +155,7 @@ core/promises.stet defines what a cycle has to do, and core/mapper.stet claims i
 - That a guarded module waits when another mapper has ended a cycle on its bus, and the other cases in which a mapper tells apart two buses that share a number.
 - That a trip isn't reported again if a twin hid its module for a while after it was reported.
 - That a transfer has no page faults, and nor does acknowledging, forcing, releasing or letting time pass. The proof that it never allocates is about the heap, and can't see whether the system has supplied the memory that was set aside.
+- That a program can be released with a bus, an image, a plan or a mapper as a constant.
 - `bus.find`.
 
 tests/model.tests also compares every bit and status with a plain model, while modules and layouts change at random, both between cycles and in the middle of them, and while time passes, modules are acknowledged, addresses are forced and mappers trade buses.

@@ -70,6 +70,9 @@ pub type Bus {
   internal readonly history: History,
   // For each module, the `plug_count` just after it was plugged in, or 0 if it came with the bus.
   internal readonly plug_numbers: List<Size>,
+  // A release proves the claims below of a caller's constant. With a proof-only field, it goes by
+  // the calls that made the constant. Without one it goes by the value, and can't check the hash.
+  is_known_by_its_calls: ProofOnly<Bool> = proof_only(true),
 }
   claim @fingerprint.hash == hash_of(@modules)
   claim @fingerprint.input_words == @input_frame.size
