@@ -2,7 +2,6 @@
 
 ## Open questions about the spec
 - **May a trip be reported once more, if the mapper has had to forget that it was?** A mapper only remembers the modules that its layout lists, on its last transfer's bus. Say that a beginning reports a trip, the next is on another bus, and that cycle is ended on the first. That end takes the trip for one that no beginning has reported, so the next beginning reports it again. The same can follow a beginning whose layout doesn't list the module. The ticket asks for no second report, but a transfer can't allocate room to remember more, and an extra alarm is safer than a lost one.
-- **Should a forced input have a value when no module supplies it?** The ticket says that a forced input reads as its forced value, but rule 3 and SPEC.md say that a missing module's inputs are invalid, and the ticket doesn't name that rule. So the rule wins: the address is invalid until a module supplies it, and a force can't hide a pulled module. The cost is that an electrician can't stand in for a module that isn't fitted yet.
 
 ## Rules that must always hold
 1. An address shows or drives the module bit that the layout gives it, wherever that module is on the bus and whichever others are missing. Only a force on that address puts another value in its place, and only rules 7 and 8 a safe state.

@@ -55,6 +55,17 @@ demo/main.stet rewires an oven's cabinet as it runs, and then shows a trip and a
 - **A mistake in the calling program panics:** an address outside the image, a write to an input, a value that's too wide for its field, an image of another shape, or ending a cycle that wasn't begun.
 - **A bus can be a constant,** if it's made by `Bus.new`. To `plug` or `unplug` modules, or call `Bus.new` from a function that has a `require`, wait until run time. Stet can't release a constant that's made that way.
 
+### Reading a layout from a file
+A number outside these ranges panics as the layout is built, before `Plan.compile` can refuse it. So check each one first, as with `Size.of(n)`, `BitCount.of(n)` or `u32.of(n)`, which return none if it doesn't fit.
+
+| Number | Type | Range |
+|-|-|-|
+| A module's id, and a bus's number | `u32` | 0 to 4,294,967,295 |
+| `input_bits`, `output_bits`, `address` and `bit` | `Size` | 0 to 2^56 |
+| `width` | `BitCount` | 1 to 2^56 |
+| `input_words` and `output_words` | `Size` | 0 or more, and at most 2^50 together |
+| `time_limit_ms` | `u64` | 0 to 2^64 - 1, though 0 is refused |
+
 ### Safe states, the watchdog and guards
 A layout can ask for protection from a program that hangs, and from a module that restarts by itself.
 

@@ -1,6 +1,6 @@
 // A mistake in the calling program has to panic, and the nearest call that's right must not.
 
-import imagemap { Bus, Image, Layout, Mapper, Module, Plan, Shape }
+import imagemap { Assignment, BitCount, Bus, Image, Layout, Mapper, Module, Plan, Shape }
 import sim
 import tasks
 
@@ -115,4 +115,24 @@ test "only an address of the image can be forced, released or asked about" {
   })
 
   expect has_panicked == (address < 0 or address == 128)
+}
+
+const largest = 1 << 56
+
+test "a layout's numbers have the ranges that README.md gives" {
+  n = each(-1, 0, 1, largest, largest + 1)
+  is_size = 0 <= n <= largest
+  expect panics(() => { _ = Module { id: 1, input_bits: n } }) != is_size
+  expect panics(() => { _ = Module { id: 1, output_bits: n } }) != is_size
+  expect panics(() => { _ = Assignment { address: n, module: 1 } }) != is_size
+  expect panics(() => { _ = Assignment { address: 0, module: 1, bit: n } }) != is_size
+  expect panics(() => { _ = Assignment { address: 0, module: 1, width: n } }) != (is_size and n > 0)
+  expect (Size.of(n) is not none) == is_size
+  expect (BitCount.of(n) is not none) == (is_size and n > 0)
+}
+
+test "a shape has at most 2^50 words" {
+  output_words = each(-1, 0, (1 << 50) - 1, 1 << 50)
+  has_panicked = panics(() => { _ = Shape { input_words: 1, output_words } })
+  expect has_panicked == (output_words < 0 or output_words == 1 << 50)
 }
