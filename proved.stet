@@ -438,11 +438,9 @@ pub fn an_overrun_is_reported(
   bus.pass_time(second_ms)
   mapper.end_cycle(image, edit bus)
   spec has_stayed_to_end = has_stayed and recognizes(mapper, bus, id, at)
-  prove not has_stayed_to_end or mapper.owes_report(id)
 
   mapper.stage(replacement) catch _ {}
   bus.plug(0, newcomer)
-  prove not has_stayed_to_end or mapper.owes_report(id)
   mapper.begin_cycle(bus, edit image)
   spec is_owed = has_stayed_to_end and recognizes(mapper, bus, id, at + 1)
   prove not is_owed or mapper.status(id) == :timed_out

@@ -16,8 +16,6 @@ pub type Latch =
   | pending
   | acknowledged
 
-pub fn Latch.is_timed_out(self) -> Bool { self is :tripped | :overran | :reported }
-
 // What a transfer does to the latch of a module that it recognizes.
 table next_latch(latch: Latch, is_tripped: Bool, has_stayed: Bool, is_beginning: Bool) -> Latch {
   _             | true  | _    | true  => :tripped

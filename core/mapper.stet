@@ -70,9 +70,6 @@ pub spec fn Mapper.has_acknowledgment(self, id: ModuleId) -> Bool {
   @latch(id) is :pending | :acknowledged
 }
 
-// The last end found a trip that no beginning had reported.
-pub spec fn Mapper.owes_report(self, id: ModuleId) -> Bool { @latch(id) == :overran }
-
 // The guarded modules that aren't acknowledged, and so wait if they're recognized.
 pub spec fn Mapper.held(self) -> [ModuleId] { @active.held() }
 

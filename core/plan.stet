@@ -515,7 +515,7 @@ fn Plan.status_at(self, index: Size) -> Status {
   proved require index < @layout.modules.size
 
   match @placements[index] {
-    :at(_) if @latches[index].is_timed_out() => :timed_out
+    :at(_) if @latches[index] is :tripped | :overran | :reported => :timed_out
     :at(_) if @is_waiting(index) => :waiting
     :at(_) => :present
     :absent(why) => why

@@ -150,7 +150,7 @@ pub spec fn latch_at(
     if before == :tripped and has_stayed { :reported } else { :overran }
   } else if before == :overran and has_stayed and is_beginning {
     :reported
-  } else if before.is_timed_out() or not has_stayed {
+  } else if is_timed_out(before) or not has_stayed {
     :unacknowledged
   } else if before == :pending and is_beginning {
     :acknowledged
@@ -158,6 +158,8 @@ pub spec fn latch_at(
     before
   }
 }
+
+spec fn is_timed_out(latch: Latch) -> Bool { latch is :tripped | :overran | :reported }
 
 // The module at this position is recognized, and the layout gives this output of it an address.
 pub spec fn is_driven(layout: Layout, modules: [Module], position: Int, bit: Int) -> Bool {
@@ -198,9 +200,9 @@ pub spec fn is_status(layout: Layout, modules: [Module], id: ModuleId, status: S
 // Which of a recognized module's statuses is the right one.
 pub spec fn fits_latch(status: Status?, latch: Latch, is_held: Bool) -> Bool {
   match status {
-    some(:timed_out) => latch.is_timed_out()
-    some(:waiting) => not latch.is_timed_out() and is_held
-    some(:present) => not latch.is_timed_out() and not is_held
+    some(:timed_out) => is_timed_out(latch)
+    some(:waiting) => not is_timed_out(latch) and is_held
+    some(:present) => not is_timed_out(latch) and not is_held
     else => true
   }
 }
