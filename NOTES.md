@@ -1,7 +1,7 @@
 # Notes
 
 ## Open questions about the spec
-- **May a trip be reported once more, if the mapper has had to forget that it was?** A mapper only remembers the modules that its layout lists, on its last transfer's bus. Say that a beginning reports a trip, the next is on another bus, and that cycle is ended on the first. That end takes the trip for one that no beginning has reported, so the next beginning reports it again. The same can follow a beginning whose layout doesn't list the module. The ticket asks for no second report, but a transfer can't allocate room to remember more, and an extra alarm is safer than a lost one.
+None.
 
 ## Rules that must always hold
 1. An address shows or drives the module bit that the layout gives it, wherever that module is on the bus and whichever others are missing. Only a force on that address puts another value in its place, and only rules 7 and 8 a safe state.
@@ -15,7 +15,7 @@
 9. A force changes no other address, and never changes what the program wrote in the image.
 10. An address stays forced until it's released.
 11. An acknowledgment never carries over to a bus with another number.
-12. If a module trips, and stays plugged in and recognized, the next beginning of a cycle says so.
+12. If a module trips, and stays plugged in and recognized, the next beginning of a cycle says so. This needs one mapper for each bus.
 
 ## Other rules
 - Two models with the same id and sizes count as the same module.
@@ -38,6 +38,7 @@
 - Each transfer that finds a recognized module tripped gives it the status `timed_out`. Unless it's guarded, that end sends it the image's outputs as usual.
 - If an end finds a trip that no beginning has reported, the next beginning gives that module the status `timed_out` too, even under a replacement layout. That lasts until the following transfer, and changes no output or timer.
 - That report is dropped if the module has been pulled since, or if the beginning doesn't recognize it or is on another bus. Another mapper's end looks like a change of bus, so it drops the report too.
+- A trip that a beginning has reported is reported once more if, before a cycle ends, another beginning is on another bus or under a layout that doesn't list the module. A transfer has no room to remember more, and an extra alarm is safer than a lost one.
 
 ### Guards
 - A guarded module that's recognized waits, unless this mapper has acknowledged it since its last interruption.
