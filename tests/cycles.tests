@@ -65,6 +65,22 @@ test "addresses stay the same when the modules are rearranged around a stranger"
   expect rig.image.get(16) is none and rig.mapper.status(3) is none
 }
 
+test "whole words behind a stranger take one shifted copy" {
+  (wide, stranger) = (Module { id: 7, input_bits: 128 }, Module { id: 9, input_bits: 5 })
+  whole = Layout {
+    shape: Shape { input_words: 2, output_words: 0 },
+    modules: [wide],
+    inputs: [Assignment { address: 0, module: wide.id, width: 128 }],
+  }
+
+  bus = Bus.new([stranger, wide, Module { id: stranger.id }])
+  var rig = Rig { mapper: Mapper.new(Plan.compile(whole)), bus, image: Image.new(whole.shape) }
+  rig.begin()
+  expect rig.mapper.step_count() == 1
+  expect rig.mapper.listing() == "image[0..2] = input frame[0..] shifted right 5\n"
+  expect rig.bus.find(stranger.id) == 0
+}
+
 test "a missing module's inputs are invalid until it's back, and the others don't shift" {
   var rig = Rig.new([left, right])
   rig.cycle()

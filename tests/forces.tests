@@ -1,5 +1,6 @@
 import imagemap { Assignment, Bus, Image, Layout, Mapper, Module, Plan, Shape }
 import ./cabinet { Rig }
+import ./motor { guarded_motor, motor, started_motor }
 
 // Address 65 drives an output of module 2, and module 3's too.
 const layout = Layout {
@@ -259,6 +260,20 @@ test "keep holds a forced value after its release, for as long as the module wai
   rig.mapper.acknowledge(2)
   rig.cycle()
   expect rig.outputs(2) == "10100"
+}
+
+test "keep holds an output on that's forced off, for as long as the module waits" {
+  kept = Assignment { address: 0, module: motor.id, safe_state: :keep }
+  var rig = started_motor(Layout { ..guarded_motor, outputs: [kept, guarded_motor.outputs[1]] })
+  rig.bus.pass_time(100)
+  rig.mapper.force(0, false)
+  for _ in 0..10 { rig.cycle() }
+  expect rig.mapper.status(motor.id) == :waiting and rig.outputs(motor.id) == "1"
+  expect rig.mapper.forced_count() == 1
+
+  expect rig.mapper.acknowledge(motor.id) == 1
+  rig.cycle()
+  expect rig.mapper.status(motor.id) == :present and rig.outputs(motor.id) == "0"
 }
 
 test "an image with only inputs, or only outputs, can be forced" {

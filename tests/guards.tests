@@ -2,6 +2,7 @@ import imagemap { Assignment, Bus, Layout, Mapper, ModuleId, Plan, Status }
 import sim
 import tasks
 import ./cabinet { Rig, layout, relays, sensors, without_relays }
+import ./motor { guarded_motor, motor, started_motor }
 
 const guarded = Layout { ..layout, guarded: [2] }
 
@@ -146,6 +147,19 @@ test "a replacement interrupts only the modules that it doesn't recognize" {
   rig.stage(guarded)
   rig.cycle()
   expect shows(rig, 2) == (:waiting, "01000")
+}
+
+test "a replacement can drive a running module from another address, with no new acknowledgment" {
+  var rig = started_motor()
+  rig.image.set(0, false)
+  rig.image.set(5, true)
+  rig.cycle()
+  expect shows(rig, motor.id) == (:present, "0")
+
+  moved = Assignment { address: 5, module: motor.id }
+  rig.stage(Layout { ..guarded_motor, outputs: [moved, guarded_motor.outputs[1]] })
+  rig.cycle()
+  expect shows(rig, motor.id) == (:present, "1")
 }
 
 test "nothing trips with no limit, and every module of a new bus has just been plugged in" {

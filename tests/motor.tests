@@ -22,6 +22,18 @@ pub fn rig_with(layout: Layout, take bus: Bus) -> Rig {
   Rig { mapper: Mapper.new(Plan.compile(layout)), bus, image }
 }
 
+pub const guarded_motor = Layout { ..unprotected, guarded: [motor.id], time_limit_ms: 100 }
+
+// The motor has been acknowledged, and is running.
+pub fn started_motor(layout: Layout = guarded_motor) -> Rig {
+  var rig = rig_with(layout, Bus.new([motor, lamps], number: 1))
+  rig.cycle()
+  rig.mapper.acknowledge(motor.id)
+  rig.cycle()
+  expect shows(rig, motor.id) == (:present, true)
+  rig
+}
+
 // A module's status, and whether its first output is on.
 pub fn shows(rig: Rig, id: ModuleId) -> (Status?, Bool) {
   (rig.mapper.status(id), rig.outputs(id).starts_with("1"))

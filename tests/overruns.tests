@@ -125,3 +125,19 @@ test "a trip that a twin hid from a cycle's beginning is reported next, unless i
   rig.begin()
   expect rig.mapper.status(motor.id) == if was_reported { :present } else { :timed_out }
 }
+
+test "a trip is reported once more if a beginning on another bus made the mapper forget it" {
+  var rig = rig_with(Layout { ..layout, guarded: [] }, Bus.new([motor, lamps], number: 1))
+  rig.cycle()
+  rig.bus.pass_time(100)
+  rig.begin()
+  expect rig.mapper.status(motor.id) == :timed_out
+  rig.mapper.begin_cycle(Bus.new([motor, lamps], number: 2), edit rig.image)
+  expect rig.mapper.status(motor.id) == :present
+  rig.end()
+  expect shows(rig, motor.id) == (:timed_out, true)
+  rig.begin()
+  expect rig.mapper.status(motor.id) == :timed_out
+  rig.end()
+  expect rig.mapper.status(motor.id) == :present
+}
