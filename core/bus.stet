@@ -80,7 +80,7 @@ pub type Bus {
   claim @safe_frame.size == @output_frame.size
   claim @offsets.size == @modules.size and @is_watched.size == @modules.size
   claim @plug_numbers.size == @modules.size
-    and every number in @plug_numbers { number <= @history.plug_count }
+    and every plug_number in @plug_numbers { plug_number <= @history.plug_count }
   claim every at, offsets in @offsets {
     offsets.input == input_start(@modules, at) and offsets.output == output_start(@modules, at)
   }
@@ -366,22 +366,23 @@ internal fn Bus.timer(self, position: Size) -> Timer {
 }
 
 // Whether this seems to be the bus that had this history, with no cycle ended on it since.
-internal fn Bus.follows(self, seen: History) -> Bool {
-  claim result == @continues(seen)
+// `continues` says the same for claims, and is written apart so that one slip can't change both.
+internal fn Bus.is_continuation_of(self, earlier: History) -> Bool {
+  claim result == @continues(earlier)
 
-  seen.plug_count <= @history.plug_count
-    and seen.number == @history.number
-    and seen.stamp == @history.stamp
-    and seen.origin == @history.origin
+  earlier.plug_count <= @history.plug_count
+    and earlier.number == @history.number
+    and earlier.stamp == @history.stamp
+    and earlier.origin == @history.origin
 }
 
 // Whether the module at a position has been here since a transfer saw this history. It hasn't if
 // that was another bus, and it may not have if another mapper has left its stamp since.
-internal fn Bus.has_stayed(self, position: Size, seen: History) -> Bool {
+internal fn Bus.has_stayed(self, position: Size, earlier: History) -> Bool {
   require position < @modules.size
-  claim result == @has_stayed_at(position, seen)
+  claim result == @has_stayed_at(position, earlier)
 
-  @plug_numbers[position] <= seen.plug_count and @follows(seen)
+  @plug_numbers[position] <= earlier.plug_count and @is_continuation_of(earlier)
 }
 
 // Advances a mapper's stamp, and leaves it on the bus.
@@ -481,15 +482,17 @@ internal spec fn Bus.timer_at(self, position: Int) -> Timer {
 }
 
 // The bus has this history, but for any modules that have been plugged in since.
-internal spec fn Bus.continues(self, seen: History) -> Bool {
-  seen.plug_count <= @history.plug_count
-    and History { ..seen, plug_count: @history.plug_count } == @history
+internal spec fn Bus.continues(self, earlier: History) -> Bool {
+  earlier.plug_count <= @history.plug_count
+    and History { ..earlier, plug_count: @history.plug_count } == @history
 }
 
 // The module at a position was already plugged in when the bus had this history, and no cycle has
 // ended on the bus since.
-internal spec fn Bus.has_stayed_at(self, position: Int, seen: History) -> Bool {
-  @plug_numbers.get(position) is some(number) and number <= seen.plug_count and @continues(seen)
+internal spec fn Bus.has_stayed_at(self, position: Int, earlier: History) -> Bool {
+  @plug_numbers.get(position) is some(plug_number)
+    and plug_number <= earlier.plug_count
+    and @continues(earlier)
 }
 
 pub spec fn Bus.has_history_of(self, other: Bus) -> Bool {

@@ -59,13 +59,13 @@ test "each of a size's low 24 bits counts in the fingerprint" {
 test "a module that's pulled and put back hasn't stayed, and one that's only shifted has" {
   var bus = Bus.new([narrow])
   bus.plug(1, wide)
-  seen = bus.history
-  expect bus.has_stayed(0, seen) and bus.has_stayed(1, seen)
+  earlier = bus.history
+  expect bus.has_stayed(0, earlier) and bus.has_stayed(1, earlier)
 
   bus.unplug(0)
-  expect bus.has_stayed(0, seen)
+  expect bus.has_stayed(0, earlier)
   bus.plug(0, narrow)
-  expect not bus.has_stayed(0, seen) and bus.has_stayed(1, seen)
+  expect not bus.has_stayed(0, earlier) and bus.has_stayed(1, earlier)
 }
 
 test "no module has stayed on a bus that was built in another way" {
@@ -86,9 +86,9 @@ test "a stamp sets a bus apart from a new one, and from the last one that had th
 test "another mapper never leaves the stamp that a bus has had before" {
   var bus = Bus.new([narrow]), ours = Stamp {}, theirs = Stamp {}
   for _ in 0..3 { bus.take_stamp(edit ours) }
-  seen = bus.history
+  earlier = bus.history
   for _ in 0..5 {
     bus.take_stamp(edit theirs)
-    expect not bus.has_stayed(0, seen)
+    expect not bus.has_stayed(0, earlier)
   }
 }

@@ -4,28 +4,29 @@
 
 part of plan
 
+// The three cases about a trip all give a recognized module the status `timed_out`.
 pub type Latch =
   | unacknowledged
   // A beginning has reported the trip that it's in.
-  | tripped
+  | trip_reported
   // An end found a trip that no beginning had reported, so the next beginning has to.
-  | overran
+  | trip_unreported
   // The last transfer reported a trip that's now over, and no other has to.
-  | reported
+  | trip_over
   // Its acknowledgment takes effect when the next cycle begins.
   | pending
   | acknowledged
 
 // What a transfer does to the latch of a module that it recognizes.
 table next_latch(latch: Latch, is_tripped: Bool, has_stayed: Bool, is_beginning: Bool) -> Latch {
-  _             | true  | _    | true  => :tripped
-  :tripped      | true  | true | false => :reported
-  _             | true  | _    | false => :overran
-  :overran      | false | true | true  => :reported
-  :pending      | false | true | false => :pending
-  :pending      | false | true | true  => :acknowledged
-  :acknowledged | false | true | _     => :acknowledged
-  _             | false | _    | _     => :unacknowledged
+  _                | true  | _    | true  => :trip_reported
+  :trip_reported   | true  | true | false => :trip_over
+  _                | true  | _    | false => :trip_unreported
+  :trip_unreported | false | true | true  => :trip_over
+  :pending         | false | true | false => :pending
+  :pending         | false | true | true  => :acknowledged
+  :acknowledged    | false | true | _     => :acknowledged
+  _                | false | _    | _     => :unacknowledged
 }
 
 fn Plan.latch(self, id: ModuleId) -> Latch {
@@ -34,29 +35,37 @@ fn Plan.latch(self, id: ModuleId) -> Latch {
   if @indexes.get(id) is some(index) { @latches[index] } else { :unacknowledged }
 }
 
-// Takes account of what a transfer finds on the bus. `seen` is what the last one saw, if any.
-internal inline fn Plan.update_latches(edit self, bus: Bus, seen: History?, is_beginning: Bool) {
-  claim @has_next_latches(old self, bus, seen, is_beginning)
+// Takes account of what a transfer finds on the bus. `last_history` is the bus's history as the
+// last transfer left it, or none before the first.
+internal inline fn Plan.update_latches(
+  edit self,
+  bus: Bus,
+  last_history: History?,
+  is_beginning: Bool,
+) {
+  claim @has_next_latches(old self, bus, last_history, is_beginning)
   claim never panics
 
-  if bus.watchdog != :tripped and (@is_blank or (@is_settled and seen == bus.history)) { return }
+  if bus.watchdog != :tripped and (@is_blank or (@is_settled and last_history == bus.history)) {
+    return
+  }
 
-  @update_each_latch(bus, seen, is_beginning)
+  @update_each_latch(bus, last_history, is_beginning)
 }
 
-fn Plan.update_each_latch(edit self, bus: Bus, seen: History?, is_beginning: Bool) {
-  claim @has_next_latches(old self, bus, seen, is_beginning)
+fn Plan.update_each_latch(edit self, bus: Bus, last_history: History?, is_beginning: Bool) {
+  claim @has_next_latches(old self, bus, last_history, is_beginning)
   claim never panics
 
   @unsettle()
   for index in 0..@latches.size {
     invariant every i in 0..index { @latches[i] != :acknowledged or @placements[i] is :at(_) }
-    invariant if @seen == bus.modules {
+    invariant if @linked_modules == bus.modules {
       every i in 0..index {
         is_next_latch(
           @layout,
           bus,
-          seen,
+          last_history,
           is_beginning,
           @layout.modules[i].id,
           (old @latches)[i],
@@ -66,11 +75,13 @@ fn Plan.update_each_latch(edit self, bus: Bus, seen: History?, is_beginning: Boo
     }
 
     @latches[index] = if @position_on(bus, index) is some(position) {
-      has_stayed = seen is some(history) and bus.has_stayed(position, history)
+      has_stayed = last_history is some(history) and bus.has_stayed(position, history)
       next_latch(@latches[index], bus.timer(position) == :tripped, has_stayed, is_beginning)
-    } else if @latches[index] == :tripped and seen is some(history) and bus.follows(history) {
+    } else if @latches[index] == :trip_reported
+        and last_history is some(history)
+        and bus.is_continuation_of(history) {
       // It may be recognized again before its trip is over, which mustn't be reported twice.
-      :tripped
+      :trip_reported
     } else {
       :unacknowledged
     }
@@ -166,10 +177,10 @@ spec fn Plan.has_next_latches(
   self,
   earlier: Plan,
   bus: Bus,
-  seen: History?,
+  last_history: History?,
   is_beginning: Bool,
 ) -> Bool {
-  @seen != bus.modules or every id: ModuleId {
-    is_next_latch(@layout, bus, seen, is_beginning, id, earlier.latch_of(id), @latch_of(id))
+  @linked_modules != bus.modules or every id: ModuleId {
+    is_next_latch(@layout, bus, last_history, is_beginning, id, earlier.latch_of(id), @latch_of(id))
   }
 }

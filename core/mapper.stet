@@ -23,7 +23,7 @@ pub type Mapper {
   valid_inputs: List<u64>,
   is_marked: Bool = false,
   // The bus's history as the last transfer left it, or none before the first.
-  seen: History? = none,
+  last_history: History? = none,
   stamp: Stamp = Stamp {},
   forces: Forces,
   // Room for a copy of the image's words, in which a transfer can force outputs.
@@ -42,7 +42,7 @@ pub type Mapper {
   claim every pub method except [begin_cycle, end_cycle] {
     @seen_modules() == (old self).seen_modules()
       and @is_in_cycle == old @is_in_cycle
-      and @seen == old @seen
+      and @last_history == old @last_history
   }
   // Apart from a transfer, only acknowledging changes a latch.
   claim every pub method except [begin_cycle, end_cycle, acknowledge, acknowledge_all] {
@@ -74,13 +74,21 @@ pub spec fn Mapper.has_acknowledgment(self, id: ModuleId) -> Bool {
 pub spec fn Mapper.held(self) -> [ModuleId] { @active.held() }
 
 pub spec fn Mapper.accepts(self, id: ModuleId) -> Bool {
-  @seen is not none and @active.status(id) == :waiting
+  @last_history is not none and @active.status(id) == :waiting
 }
 
 // This mapper is an earlier one after a transfer on this bus, as far as its latches go.
 pub spec fn Mapper.has_next_latches(self, earlier: Mapper, bus: Bus, is_beginning: Bool) -> Bool {
   every id: ModuleId {
-    is_next_latch(@layout(), bus, earlier.seen, is_beginning, id, earlier.latch(id), @latch(id))
+    is_next_latch(
+      @layout(),
+      bus,
+      earlier.last_history,
+      is_beginning,
+      id,
+      earlier.latch(id),
+      @latch(id),
+    )
   }
 }
 
@@ -99,7 +107,7 @@ fn describe(shape: Shape) -> Text {
 
 pub fn Mapper.new(take plan: Plan) -> Mapper {
   claim result.layout() == plan.layout and result.next_layout() == plan.layout
-  claim not result.is_in_cycle and result.seen is none
+  claim not result.is_in_cycle and result.last_history is none
   claim every value in result.forced_values() { value is none }
 
   shape = plan.layout.shape
@@ -145,7 +153,7 @@ pub fn Mapper.begin_cycle(edit self, bus: Bus, edit image: Image) {
   claim @is_fooled_by(bus) or shows_inputs(@layout(), @forced_values(), bus, image)
   claim image.has_outputs_of(old image)
   claim @is_fooled_by(bus) or @has_next_latches(old self, bus, true)
-  claim @seen == bus.history
+  claim @last_history == bus.history
   claim @is_in_cycle
   claim @is_fooled_by(bus) or @seen_modules() == bus.modules
   claim never panics
@@ -161,10 +169,10 @@ pub fn Mapper.begin_cycle(edit self, bus: Bus, edit image: Image) {
     @is_marked = false
   }
 
-  @follow(bus)
-  @active.update_latches(bus, @seen, is_beginning: true)
+  @relink_if_changed(bus)
+  @active.update_latches(bus, @last_history, is_beginning: true)
   @active.read_inputs(bus, @valid_inputs, @forces, edit image)
-  @seen = bus.history
+  @last_history = bus.history
   @is_in_cycle = true
 }
 
@@ -179,7 +187,7 @@ pub fn Mapper.end_cycle(edit self, image: Image, edit bus: Bus) {
   claim @is_fooled_by(bus) or holds_outputs((old self).layout(), @held(), old bus, bus)
   claim @is_fooled_by(bus) or restarts_timers((old self).layout(), bus)
   claim @is_fooled_by(bus) or @has_next_latches(old self, old bus, false)
-  claim @seen == bus.history and bus.history.stamp is not none
+  claim @last_history == bus.history and bus.history.stamp is not none
   claim bus.differs_only_in_outputs(old bus) and bus.number() == (old bus).number()
   claim old @is_in_cycle and not @is_in_cycle
   claim @is_fooled_by(bus) or @seen_modules() == bus.modules
@@ -188,17 +196,17 @@ pub fn Mapper.end_cycle(edit self, image: Image, edit bus: Bus) {
   claim never frees
   claim terminates
 
-  @follow(bus)
-  @active.update_latches(bus, @seen, is_beginning: false)
+  @relink_if_changed(bus)
+  @active.update_latches(bus, @last_history, is_beginning: false)
   @active.write_outputs(image, @forces, edit @scratch, edit bus)
   @active.restart_timers(edit bus)
   bus.take_stamp(edit @stamp)
-  @seen = bus.history
+  @last_history = bus.history
   @is_in_cycle = false
 }
 
 // Brings the steps and the valid inputs up to date, if the plan or the bus has changed.
-inline fn Mapper.follow(edit self, bus: Bus) {
+inline fn Mapper.relink_if_changed(edit self, bus: Bus) {
   // A steady cycle's speed depends on this, and its bits wouldn't show the difference.
   claim if old @is_marked and (old @active).is_linked_to(bus) {
     Plan.mark_valid_inputs never called
@@ -227,7 +235,7 @@ pub fn Mapper.acknowledge(edit self, id: ModuleId) -> ignorable Size {
   claim terminates
 
   // A status that only `plan.link` gave can't be checked for interruptions since.
-  if @seen is none { return 0 }
+  if @last_history is none { return 0 }
   count = @active.acknowledge(id)
   @stamp.count_acknowledgments(count)
   count
@@ -246,7 +254,7 @@ pub fn Mapper.acknowledge_all(edit self) -> ignorable Size {
   claim never frees
   claim terminates
 
-  if @seen is none { return 0 }
+  if @last_history is none { return 0 }
   count = @active.acknowledge_all()
   @stamp.count_acknowledgments(count)
   count

@@ -46,7 +46,7 @@ pub type Plan {
   // The bus that the remaining fields were built for, or none before and while they're built.
   linked_to: Fingerprint?,
   // That bus's modules, which only the proofs keep.
-  seen: ProofOnly<List<Module>>,
+  linked_modules: ProofOnly<List<Module>>,
   placements: List<Placement>,
   inputs: Transfer,
   outputs: Transfer,
@@ -74,14 +74,14 @@ pub type Plan {
     and are_widths_of(@outputs.widths, @layout.outputs)
   claim are_guards(@is_guarded, @layout.modules, @layout.guarded)
   // What `link` made is right for the bus that it saw.
-  claim are_placements(@placements, @layout.modules, @seen)
+  claim are_placements(@placements, @layout.modules, @linked_modules)
   claim if @linked_to is some(fingerprint) {
-    fingerprint.hash == hash_of(@seen)
+    fingerprint.hash == hash_of(@linked_modules)
       and @inputs.stays_inside(fingerprint.input_words, @layout.shape.input_words)
       and @outputs.stays_inside(word_count(@layout), fingerprint.output_words)
   }
-  claim if @linked_to is not none { are_inputs_linked(@layout, @seen, @inputs) }
-  claim if @linked_to is not none { are_outputs_linked(@layout, @seen, @outputs) }
+  claim if @linked_to is not none { are_inputs_linked(@layout, @linked_modules, @inputs) }
+  claim if @linked_to is not none { are_outputs_linked(@layout, @linked_modules, @outputs) }
   // The flags are true of the latches.
   claim @latches.size == @layout.modules.size
   claim if @is_blank {
@@ -92,7 +92,7 @@ pub type Plan {
   }
 
 // The modules that were on the bus when the plan was last linked. At first it's empty.
-pub spec fn Plan.seen_modules(self) -> [Module] { @seen }
+pub spec fn Plan.seen_modules(self) -> [Module] { @linked_modules }
 
 internal spec fn Plan.is_linked(self) -> Bool { @linked_to is not none }
 
@@ -141,7 +141,7 @@ pub fn Plan.compile(layout: Layout) -> Plan fails Refusal {
     output_ranges,
     is_guarded,
     linked_to: none,
-    seen: proof_only([]),
+    linked_modules: proof_only([]),
     placements: set_aside(checked.modules.size, :absent(:missing)),
     inputs: Transfer.new(checked.inputs.map(assignment => Size(assignment.width))),
     outputs: Transfer.new(checked.outputs.map(assignment => Size(assignment.width))),
@@ -155,7 +155,7 @@ internal fn Plan.is_linked_to(self, bus: Bus) -> Bool {
     @seen_modules() == bus.modules or is_hash_collision(@seen_modules(), bus.modules)
   }
 
-  proof different_modules_hash_different_bytes(@seen, bus.modules)
+  proof different_modules_hash_different_bytes(@linked_modules, bus.modules)
   @linked_to == bus.fingerprint
 }
 
@@ -217,15 +217,16 @@ internal fn Plan.write_outputs(
 }
 
 fn Plan.hold_waiting_modules(self, edit bus: Bus) {
-  claim if @seen == bus.modules {
+  claim if @linked_modules == bus.modules {
     every at, module in bus.modules {
       every bit in 0..module.output_bits {
         bus.output_at(at, bit)
-          == if is_recognized_at(@layout, @seen, module.id, at) and @held().has(module.id) {
-            bus.safe_at(at, bit)
-          } else {
-            (old bus).output_at(at, bit)
-          }
+          == if is_recognized_at(@layout, @linked_modules, module.id, at)
+              and @held().has(module.id) {
+                bus.safe_at(at, bit)
+              } else {
+                (old bus).output_at(at, bit)
+              }
       }
     }
   }
@@ -233,11 +234,11 @@ fn Plan.hold_waiting_modules(self, edit bus: Bus) {
   claim never panics
 
   for index in 0..@layout.modules.size {
-    invariant if @seen == bus.modules {
+    invariant if @linked_modules == bus.modules {
       every at, module in bus.modules {
         every bit in 0..module.output_bits {
           bus.output_at(at, bit)
-            == if is_recognized_at(@layout, @seen, module.id, at)
+            == if is_recognized_at(@layout, @linked_modules, module.id, at)
                 and @held().has(module.id)
                 and @layout.modules[..index].has(module) {
                   bus.safe_at(at, bit)
@@ -255,8 +256,8 @@ fn Plan.hold_waiting_modules(self, edit bus: Bus) {
 }
 
 fn Plan.is_any_waiting(self) -> Bool {
-  claim result or every position, module in @seen {
-    not (is_recognized_at(@layout, @seen, module.id, position) and @held().has(module.id))
+  claim result or every position, module in @linked_modules {
+    not (is_recognized_at(@layout, @linked_modules, module.id, position) and @held().has(module.id))
   }
 
   if @layout.guarded.is_empty() { return false }
@@ -283,10 +284,10 @@ internal fn Plan.restart_timers(self, edit bus: Bus) {
   @load_safe_states(edit bus)
   bus.restart_timers(limit_ms)
   for index in 0..@layout.modules.size {
-    invariant if @seen == bus.modules {
+    invariant if @linked_modules == bus.modules {
       every at, module in bus.modules {
         bus.is_watched[at]
-          == (is_recognized_at(@layout, @seen, module.id, at)
+          == (is_recognized_at(@layout, @linked_modules, module.id, at)
             and @layout.modules[..index].has(module))
       }
     }
@@ -296,12 +297,12 @@ internal fn Plan.restart_timers(self, edit bus: Bus) {
 }
 
 fn Plan.load_safe_states(self, edit bus: Bus) {
-  claim if @seen == bus.modules { gives_safe_states(@layout, bus) }
+  claim if @linked_modules == bus.modules { gives_safe_states(@layout, bus) }
   claim never panics
 
   bus.clear_safe_states()
   for index, (start, end) in @output_ranges {
-    invariant if @seen == bus.modules { has_safe_states_up_to(@layout, bus, index) }
+    invariant if @linked_modules == bus.modules { has_safe_states_up_to(@layout, bus, index) }
 
     position = @position_on(bus, index) else continue
     add_safe_states(edit bus, position, @layout.outputs, start, end)
@@ -352,9 +353,9 @@ inline fn Plan.position_on(self, bus: Bus, index: Size) -> Size? {
     bus.modules.get(position) == @layout.modules[index] and @placements[index] is :at(_)
   }
 
-  claim if @seen == bus.modules {
+  claim if @linked_modules == bus.modules {
     every position in 0..bus.modules.size {
-      is_recognized_at(@layout, @seen, @layout.modules[index].id, position)
+      is_recognized_at(@layout, @linked_modules, @layout.modules[index].id, position)
         == (result is some(at) and at == position)
     }
   }
@@ -385,7 +386,7 @@ pub fn Plan.link(edit self, bus: Bus) {
 
 fn Plan.place_modules(edit self, bus: Bus) {
   proved require @linked_to is none, not @is_settled
-  claim @seen == bus.modules
+  claim @linked_modules == bus.modules
 
   @placements.fill(:absent(:missing))
   for position, module in bus.modules {
@@ -398,7 +399,7 @@ fn Plan.place_modules(edit self, bus: Bus) {
     proof placements_with_one_more(before, @placements, @layout.modules, bus.modules, position)
   }
 
-  @seen = proof_only(bus.modules)
+  @linked_modules = proof_only(bus.modules)
 }
 
 // Takes account of one more module with the right id.
@@ -411,13 +412,13 @@ fn Placement.after_finding(self, position: Size, has_right_sizes: Bool) -> Place
 }
 
 fn Plan.link_inputs(edit self, bus: Bus) {
-  proved require @linked_to is none, @seen == bus.modules
-  claim are_inputs_linked(@layout, @seen, @inputs)
+  proved require @linked_to is none, @linked_modules == bus.modules
+  claim are_inputs_linked(@layout, @linked_modules, @inputs)
   claim @inputs.stays_inside(bus.input_frame.size, @layout.shape.input_words)
 
   @inputs.clear()
   for i, assignment in @layout.inputs {
-    invariant has_inputs_up_to(@layout, @seen, @inputs, i)
+    invariant has_inputs_up_to(@layout, @linked_modules, @inputs, i)
     invariant @inputs.widths == old @inputs.widths and @inputs.unused.size == @layout.inputs.size
     invariant every later in i..@layout.inputs.size {
       @inputs.unused[later] == @layout.inputs[later].width
@@ -425,12 +426,12 @@ fn Plan.link_inputs(edit self, bus: Bus) {
 
     proof placement_is_recognition(
       @layout,
-      @seen,
+      @linked_modules,
       @input_modules[i],
       @placements[@input_modules[i]],
     )
     :at(position) = @placements[@input_modules[i]] else {
-      proof inputs_with_one_skipped(@layout, @seen, @inputs, i)
+      proof inputs_with_one_skipped(@layout, @linked_modules, @inputs, i)
       continue
     }
 
@@ -447,22 +448,23 @@ fn Plan.link_inputs(edit self, bus: Bus) {
 
 // This follows the order of the bus, since a transfer takes its spans in order of destination.
 fn Plan.link_outputs(edit self, bus: Bus) {
-  proved require @linked_to is none, @seen == bus.modules
-  claim are_outputs_linked(@layout, @seen, @outputs)
+  proved require @linked_to is none, @linked_modules == bus.modules
+  claim are_outputs_linked(@layout, @linked_modules, @outputs)
   claim @outputs.stays_inside(word_count(@layout), bus.output_frame.size)
 
   @outputs.clear()
   for position, module in bus.modules {
-    invariant has_outputs_up_to(@layout, @seen, @outputs, position)
-    invariant @outputs.end() <= output_start(@seen, position)
+    invariant has_outputs_up_to(@layout, @linked_modules, @outputs, position)
+    invariant @outputs.end() <= output_start(@linked_modules, position)
     invariant @outputs.widths == old @outputs.widths
       and @outputs.unused.size == @layout.outputs.size
     invariant every i, a in @layout.outputs {
-      @outputs.unused[i] == a.width or any earlier in 0..position { @seen[earlier].id == a.module }
+      @outputs.unused[i] == a.width
+        or any earlier in 0..position { @linked_modules[earlier].id == a.module }
     }
 
     index = @indexes.get(module.id) else continue
-    proof placement_is_recognition(@layout, @seen, index, @placements[index])
+    proof placement_is_recognition(@layout, @linked_modules, index, @placements[index])
     if @placements[index] is not :at(_) { continue }
     (start, end) = @output_ranges[index]
     spec before = @outputs
@@ -515,7 +517,7 @@ fn Plan.status_at(self, index: Size) -> Status {
   proved require index < @layout.modules.size
 
   match @placements[index] {
-    :at(_) if @latches[index] is :tripped | :overran | :reported => :timed_out
+    :at(_) if @latches[index] is :trip_reported | :trip_unreported | :trip_over => :timed_out
     :at(_) if @is_waiting(index) => :waiting
     :at(_) => :present
     :absent(why) => why

@@ -113,26 +113,27 @@ pub spec fn gives_safe_states(layout: Layout, bus: Bus) -> Bool {
 }
 
 // What a transfer makes of a module's latch. It's lost if the transfer doesn't recognize the
-// module, or if that has tripped or been plugged in since the last transfer, which saw the history
-// `seen`. But while a trip lasts, the latch may still say that a beginning has reported it.
+// module, or if that has tripped or been plugged in since the last transfer, which left
+// `last_history`. But while a trip lasts, the latch may still say that a beginning has reported it.
 pub spec fn is_next_latch(
   layout: Layout,
   bus: Bus,
-  seen: History?,
+  last_history: History?,
   is_beginning: Bool,
   id: ModuleId,
   before: Latch,
   after: Latch,
 ) -> Bool {
-  is_same_trip = before == :tripped and seen is some(history) and bus.continues(history)
+  is_same_trip =
+    before == :trip_reported and last_history is some(history) and bus.continues(history)
   (after == :unacknowledged
-      or (after == :tripped and is_same_trip)
+      or (after == :trip_reported and is_same_trip)
       or any position in 0..bus.modules.size {
         is_recognized_at(layout, bus.modules, id, position)
       })
     and every position in 0..bus.modules.size {
       if is_recognized_at(layout, bus.modules, id, position) {
-        after == latch_at(bus, position, seen, is_beginning, before)
+        after == latch_at(bus, position, last_history, is_beginning, before)
       }
     }
 }
@@ -140,16 +141,16 @@ pub spec fn is_next_latch(
 pub spec fn latch_at(
   bus: Bus,
   position: Int,
-  seen: History?,
+  last_history: History?,
   is_beginning: Bool,
   before: Latch,
 ) -> Latch {
-  has_stayed = seen is some(history) and bus.has_stayed_at(position, history)
+  has_stayed = last_history is some(history) and bus.has_stayed_at(position, history)
   if bus.timer_at(position) == :tripped {
-    if is_beginning { return :tripped }
-    if before == :tripped and has_stayed { :reported } else { :overran }
-  } else if before == :overran and has_stayed and is_beginning {
-    :reported
+    if is_beginning { return :trip_reported }
+    if before == :trip_reported and has_stayed { :trip_over } else { :trip_unreported }
+  } else if before == :trip_unreported and has_stayed and is_beginning {
+    :trip_over
   } else if is_timed_out(before) or not has_stayed {
     :unacknowledged
   } else if before == :pending and is_beginning {
@@ -159,7 +160,9 @@ pub spec fn latch_at(
   }
 }
 
-spec fn is_timed_out(latch: Latch) -> Bool { latch is :tripped | :overran | :reported }
+spec fn is_timed_out(latch: Latch) -> Bool {
+  latch is :trip_reported | :trip_unreported | :trip_over
+}
 
 // The module at this position is recognized, and the layout gives this output of it an address.
 pub spec fn is_driven(layout: Layout, modules: [Module], position: Int, bit: Int) -> Bool {
