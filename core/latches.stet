@@ -17,8 +17,35 @@ pub type Latch =
   | pending
   | acknowledged
 
-// What a transfer does to the latch of a module that it recognizes.
-table next_latch(latch: Latch, is_tripped: Bool, has_stayed: Bool, is_beginning: Bool) -> Latch {
+// What a transfer does to a module's latch. `position` is none if it doesn't recognize the module.
+// `is_next_latch` and `latch_at` give this rule for claims, and are written apart so that one slip
+// can't change both.
+inline fn next_latch(
+  latch: Latch,
+  bus: Bus,
+  position: Size?,
+  last_history: History?,
+  is_beginning: Bool,
+) -> Latch {
+  if position is some(at) {
+    has_stayed = last_history is some(history) and bus.has_stayed(at, history)
+    next_latch_if_recognized(latch, bus.timer(at) == :tripped, has_stayed, is_beginning)
+  } else if latch == :trip_reported
+      and last_history is some(history)
+      and bus.is_continuation_of(history) {
+    // It may be recognized again before its trip is over, which mustn't be reported twice.
+    :trip_reported
+  } else {
+    :unacknowledged
+  }
+}
+
+table next_latch_if_recognized(
+  latch: Latch,
+  is_tripped: Bool,
+  has_stayed: Bool,
+  is_beginning: Bool,
+) -> Latch {
   _                | true  | _    | true  => :trip_reported
   :trip_reported   | true  | true | false => :trip_over
   _                | true  | _    | false => :trip_unreported
@@ -74,17 +101,8 @@ fn Plan.update_each_latch(edit self, bus: Bus, last_history: History?, is_beginn
       }
     }
 
-    @latches[index] = if @position_on(bus, index) is some(position) {
-      has_stayed = last_history is some(history) and bus.has_stayed(position, history)
-      next_latch(@latches[index], bus.timer(position) == :tripped, has_stayed, is_beginning)
-    } else if @latches[index] == :trip_reported
-        and last_history is some(history)
-        and bus.is_continuation_of(history) {
-      // It may be recognized again before its trip is over, which mustn't be reported twice.
-      :trip_reported
-    } else {
-      :unacknowledged
-    }
+    position = @position_on(bus, index)
+    @latches[index] = next_latch(@latches[index], bus, position, last_history, is_beginning)
   }
 
   @is_blank = @latches.all(latch => latch == :unacknowledged)
