@@ -6,8 +6,8 @@
 //
 // The modules also have a watchdog, which needs no help from the mapper once a cycle has ended.
 
-import sha256
 import ./bits { Width, bit_at }
+import ./fingerprint { Fingerprint, hash_of }
 import ./memory { set_aside }
 import ./transfer { Transfer }
 
@@ -27,10 +27,6 @@ pub type Timer = stopped | running(u64) | tripped
 
 // Where a module's bits start in each frame.
 pub data Offsets { input: Size, output: Size }
-
-// A hash of a bus's modules, and the sizes of its frames in words. The sizes are here so that steps
-// stay inside the frames even if two buses' hashes were to collide.
-pub data Fingerprint { hash: [u8; 32], input_words: Size, output_words: Size }
 
 // What a mapper leaves on a bus when it ends a cycle. `ends` is higher each time, for that mapper
 // and for that bus. `acknowledgments` tells apart two mappers that run in step on different buses.
@@ -56,8 +52,6 @@ pub type Bus {
   // In their order along the bus. An index into this list is a module's position.
   pub readonly modules: List<Module>,
   internal readonly offsets: List<Offsets>,
-  // It lets a mapper notice a change in constant time, and unlike a counter,
-  // it also works if the mapper is given another Bus.
   internal readonly fingerprint: Fingerprint,
   internal readonly input_frame: List<u64>,
   internal readonly output_frame: List<u64>,
@@ -105,7 +99,7 @@ pub fn Bus.new(take modules: List<Module>, number: BusNumber = 0) -> Bus {
   claim every at in 0..modules.size { result.is_off(at) and not result.is_watched[at] }
   claim result.history.stamp is none
 
-  var offsets = List<Offsets>(), end = Offsets { input: 0, output: 0 }, hash = sha256.Sha256.new()
+  var offsets = List<Offsets>(), end = Offsets { input: 0, output: 0 }
   for position, module in modules {
     invariant end.input == input_start(modules, position)
       and end.output == output_start(modules, position)
@@ -118,16 +112,10 @@ pub fn Bus.new(take modules: List<Module>, number: BusNumber = 0) -> Bus {
     offsets.push(end)
     end.input += module.input_bits
     end.output += module.output_bits
-    add_to_hash(edit hash, module, proof_only(encoding(modules[..position])))
   }
 
   (input_frame, output_frame) = (bits.zeros(end.input), bits.zeros(end.output))
-  fingerprint = Fingerprint {
-    hash: hash.digest(),
-    input_words: input_frame.size,
-    output_words: output_frame.size,
-  }
-
+  fingerprint = Fingerprint.new(modules, input_frame.size, output_frame.size)
   Bus {
     offsets,
     fingerprint,
@@ -139,15 +127,6 @@ pub fn Bus.new(take modules: List<Module>, number: BusNumber = 0) -> Bus {
     plug_numbers: set_aside(modules.size, 0),
     modules,
   }
-}
-
-fn add_to_hash(edit hash: sha256.Sha256, module: Module, so_far: ProofOnly<List<u8>>) {
-  proved require hash.has_input(so_far), so_far.size < 1 << 59
-  claim hash.has_input(so_far + module_bytes(module))
-
-  hash.add(module.id.le_bytes())
-  hash.add(u64(module.input_bits).le_bytes())
-  hash.add(u64(module.output_bits).le_bytes())
 }
 
 // The number that the bus was made with.
@@ -554,41 +533,4 @@ pub spec fn output_start(modules: [Module], position: Int) -> Int {
   } else {
     0
   }
-}
-
-pub spec fn hash_of(modules: [Module]) -> [u8] {
-  opaque
-  sha256.sha256_of(encoding(modules))
-}
-
-spec fn encoding(modules: [Module]) -> [u8] {
-  claim result.size == modules.size * 20
-
-  last = modules.last() else return []
-  encoding(modules[..modules.size - 1]) + module_bytes(last)
-}
-
-spec fn module_bytes(module: Module) -> [u8] {
-  claim result.size == 20
-
-  module.id.le_bytes() + u64(module.input_bits).le_bytes() + u64(module.output_bits).le_bytes()
-}
-
-// So two buses with different modules only share a fingerprint if SHA-256 has a collision.
-pub proof fn different_modules_hash_different_bytes(a: [Module], b: [Module]) {
-  claim a == b or encoding(a) != encoding(b)
-
-  if a.size > 0 and encoding(a) == encoding(b) {
-    last = a.size - 1
-    prove encoding(a)[..last * 20] == encoding(a[..last])
-    prove encoding(b)[..last * 20] == encoding(b[..last])
-    prove encoding(a)[last * 20..] == module_bytes(a[last])
-    prove encoding(b)[last * 20..] == module_bytes(b[last])
-    different_modules_hash_different_bytes(a[..last], b[..last])
-  }
-}
-
-// Two different lists of modules have the same SHA-256. Nobody has ever found such a pair.
-pub spec fn is_hash_collision(a: [Module], b: [Module]) -> Bool {
-  encoding(a) != encoding(b) and hash_of(a) == hash_of(b)
 }

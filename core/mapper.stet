@@ -1,7 +1,8 @@
 // Runs a plan in every cycle, and changes plans only between cycles.
 
 import ./bits
-import ./bus { Bus, History, Module, ModuleId, Stamp, is_hash_collision }
+import ./bus { Bus, History, Module, ModuleId, Stamp }
+import ./fingerprint { is_hash_collision }
 import ./forces { Forces }
 import ./image { Image, Shape }
 import ./layout { Layout }

@@ -7,9 +7,9 @@
 part latches, proofs/plan
 
 import ./bits { bit_at }
-import ./bus {
-  Bus, Fingerprint, History, Module, ModuleId, different_modules_hash_different_bytes, hash_of,
-  input_start, output_start, is_hash_collision, safe_value,
+import ./bus { Bus, History, Module, ModuleId, input_start, output_start, safe_value }
+import ./fingerprint {
+  Fingerprint, different_modules_hash_different_bytes, hash_of, is_hash_collision,
 }
 import ./forces { Forces }
 import ./image { Image }
