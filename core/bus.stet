@@ -6,6 +6,8 @@
 //
 // The modules also have a watchdog, which needs no help from the mapper once a cycle has ended.
 
+part history
+
 import ./bits { Width, bit_at }
 import ./fingerprint { Fingerprint, hash_of }
 import ./memory { set_aside }
@@ -13,9 +15,6 @@ import ./transfer { Transfer }
 
 // The number that's set on a module, like a station address. It doesn't depend on its position.
 pub type ModuleId = u32
-
-// Tells a bus from others, which may be exactly like it.
-pub type BusNumber = u32
 
 pub data Module { id: ModuleId, input_bits: Size = 0, output_bits: Size = 0 }
 
@@ -27,26 +26,6 @@ pub type Timer = stopped | running(u64) | tripped
 
 // Where a module's bits start in each frame.
 pub data Offsets { input: Size, output: Size }
-
-// What a mapper leaves on a bus when it ends a cycle. `ends` is higher each time, for that mapper
-// and for that bus. `acknowledgments` tells apart two mappers that run in step on different buses.
-// The counts wrap, since it would take centuries for a stamp to come around again.
-pub data Stamp { ends: u64 = 0, acknowledgments: u64 = 0 }
-
-pub fn Stamp.count_acknowledgments(edit self, count: Size) {
-  @acknowledgments = @acknowledgments +% u64(count)
-}
-
-// What has happened to a bus. A mapper keeps the one that its last transfer saw, to notice what the
-// fingerprint can't: a module that was pulled and put back, or another bus with the same modules.
-// Only the number is sure to tell two buses apart, since they may have had the same past.
-pub data History {
-  number: BusNumber,
-  // The hash of the modules that the bus was made with.
-  origin: [u8; 32],
-  stamp: Stamp? = none,
-  plug_count: Size = 0,
-}
 
 pub type Bus {
   // In their order along the bus. An index into this list is a module's position.
@@ -128,9 +107,6 @@ pub fn Bus.new(take modules: List<Module>, number: BusNumber = 0) -> Bus {
     modules,
   }
 }
-
-// The number that the bus was made with.
-pub fn Bus.number(self) -> BusNumber { @history.number }
 
 // Returns the position of the first module that has this id.
 pub fn Bus.find(self, id: ModuleId) -> Size? { @modules.find_where(module => module.id == id) }
@@ -344,33 +320,6 @@ internal fn Bus.timer(self, position: Size) -> Timer {
   if @is_watched[position] { @watchdog } else { :stopped }
 }
 
-// Whether this seems to be the bus that had this history, with no cycle ended on it since.
-// `continues` says the same for claims, and is written apart so that one slip can't change both.
-internal fn Bus.is_continuation_of(self, earlier: History) -> Bool {
-  claim result == @continues(earlier)
-
-  earlier.plug_count <= @history.plug_count
-    and earlier.number == @history.number
-    and earlier.stamp == @history.stamp
-    and earlier.origin == @history.origin
-}
-
-// Whether the module at a position has been here since a transfer saw this history. It hasn't if
-// that was another bus, and it may not have if another mapper has left its stamp since.
-internal fn Bus.has_stayed(self, position: Size, earlier: History) -> Bool {
-  require position < @modules.size
-  claim result == @has_stayed_at(position, earlier)
-
-  @plug_numbers[position] <= earlier.plug_count and @is_continuation_of(earlier)
-}
-
-// Advances a mapper's stamp, and leaves it on the bus.
-internal fn Bus.take_stamp(edit self, edit stamp: Stamp) {
-  if @history.stamp is some(last) { stamp.ends = max(stamp.ends, last.ends) }
-  stamp.ends = stamp.ends +% 1
-  @history.stamp = stamp
-}
-
 // Takes away every module's timer, even one that has tripped.
 internal fn Bus.stop_timers(edit self) { @watchdog = :stopped }
 
@@ -458,24 +407,6 @@ pub spec fn safe_value(state: SafeState, is_on: Bool) -> Bool {
 
 internal spec fn Bus.timer_at(self, position: Int) -> Timer {
   if @is_watched.get(position) == true { @watchdog } else { :stopped }
-}
-
-// The bus has this history, but for any modules that have been plugged in since.
-internal spec fn Bus.continues(self, earlier: History) -> Bool {
-  earlier.plug_count <= @history.plug_count
-    and History { ..earlier, plug_count: @history.plug_count } == @history
-}
-
-// The module at a position was already plugged in when the bus had this history, and no cycle has
-// ended on the bus since.
-internal spec fn Bus.has_stayed_at(self, position: Int, earlier: History) -> Bool {
-  @plug_numbers.get(position) is some(plug_number)
-    and plug_number <= earlier.plug_count
-    and @continues(earlier)
-}
-
-pub spec fn Bus.has_history_of(self, other: Bus) -> Bool {
-  @history == other.history and @plug_numbers == other.plug_numbers
 }
 
 // The module at a position has the timer of one on another bus, with the safe states that go with
