@@ -3,10 +3,8 @@
 // As on a real backplane, the modules' bits travel in two frames, packed in the order of the
 // modules with no gaps. So plugging or unplugging one moves the bits of every module after it.
 // Hiding that from programs is the mapper's job.
-//
-// The modules also have a watchdog, which needs no help from the mapper once a cycle has ended.
 
-part history
+part history, watchdog
 
 import ./bits { Width, bit_at }
 import ./fingerprint { Fingerprint, hash_of }
@@ -17,12 +15,6 @@ import ./transfer { Transfer }
 pub type ModuleId = u32
 
 pub data Module { id: ModuleId, input_bits: Size = 0, output_bits: Size = 0 }
-
-// What an output does when it can't follow the program. `keep` leaves it as it is on the module.
-pub type SafeState = off | on | keep
-
-// A timer that's running has this many milliseconds left.
-pub type Timer = stopped | running(u64) | tripped
 
 // Where a module's bits start in each frame.
 pub data Offsets { input: Size, output: Size }
@@ -260,130 +252,6 @@ internal fn Bus.load_outputs(edit self, transfer: Transfer, words: [u64]) {
   transfer.run(words, edit @output_frame)
 }
 
-// Lets time pass. If a module's timer reaches its limit, its outputs take their safe states.
-pub fn Bus.pass_time(edit self, milliseconds: u64) {
-  claim @differs_only_in_outputs(old self) and @has_history_of(old self)
-  claim @safe_frame == old @safe_frame
-  claim every at in 0..@modules.size {
-    match (old self).timer_at(at) {
-      :running(left) if milliseconds < left =>
-        @timer_at(at) is :running(rest) and rest == left - milliseconds
-      :running(_) => @timer_at(at) == :tripped
-      :stopped | :tripped => @timer_at(at) == (old self).timer_at(at)
-    }
-  }
-
-  // Just the modules that trip take their safe states.
-  claim every at, module in @modules {
-    every bit in 0..module.output_bits {
-      @output_at(at, bit)
-        == if (old self).timer_at(at) is :running(left) and milliseconds >= left {
-          (old self).safe_at(at, bit)
-        } else {
-          (old self).output_at(at, bit)
-        }
-    }
-  }
-
-  claim never panics
-  claim never allocates
-  claim never frees
-  claim terminates
-
-  :running(left) = @watchdog else return
-  if milliseconds < left {
-    @watchdog = :running(left - milliseconds)
-    return
-  }
-
-  @watchdog = :tripped
-  for position in 0..@modules.size {
-    invariant every at, module in @modules {
-      every bit in 0..module.output_bits {
-        @output_at(at, bit)
-          == if at < position and @is_watched[at] {
-            @safe_at(at, bit)
-          } else {
-            (old self).output_at(at, bit)
-          }
-      }
-    }
-
-    if @is_watched[position] { @take_safe_states(position) }
-  }
-}
-
-internal fn Bus.timer(self, position: Size) -> Timer {
-  require position < @modules.size
-  claim result == @timer_at(position)
-
-  if @is_watched[position] { @watchdog } else { :stopped }
-}
-
-// Takes away every module's timer, even one that has tripped.
-internal fn Bus.stop_timers(edit self) { @watchdog = :stopped }
-
-// Sets the limit for the modules that are then passed to `watch`. The others have no timer.
-internal fn Bus.restart_timers(edit self, limit_ms: u64) {
-  @watchdog = :running(limit_ms)
-  @is_watched.fill(false)
-}
-
-internal fn Bus.watch(edit self, position: Size) {
-  proved require position < @modules.size
-
-  @is_watched[position] = true
-}
-
-// Makes every output's safe state off.
-internal fn Bus.clear_safe_states(edit self) { @safe_frame.fill(0) }
-
-// Gives a safe state to some outputs whose safe state was off. `keep` stands for the values that
-// they have now, so it has to be given again when they change.
-internal fn Bus.set_safe_state(
-  edit self,
-  position: Size,
-  bit: Size,
-  width: Size,
-  state: SafeState,
-) {
-  proved require position < @modules.size, bit + width <= @modules[position].output_bits
-  claim every at, module in @modules {
-    every n in 0..module.output_bits {
-      @safe_at(at, n)
-        == if at == position and bit <= n < bit + width and state != :off {
-          safe_value(state, @output_at(at, n))
-        } else {
-          (old self).safe_at(at, n)
-        }
-    }
-  }
-
-  claim never panics
-
-  start = @offsets[position].output + bit
-  match state {
-    :off => {}
-    :on => bits.set_range(edit @safe_frame, start, width)
-    :keep => bits.copy_range(@output_frame, start, edit @safe_frame, start, width)
-  }
-}
-
-internal fn Bus.take_safe_states(edit self, position: Size) {
-  proved require position < @modules.size
-  claim every at, module in @modules {
-    every bit in 0..module.output_bits {
-      @output_at(at, bit)
-        == if at == position { @safe_at(at, bit) } else { (old self).output_at(at, bit) }
-    }
-  }
-
-  claim never panics
-
-  start = @offsets[position].output
-  bits.copy_range(@safe_frame, start, edit @output_frame, start, @modules[position].output_bits)
-}
-
 // The claims are written in terms of these definitions, which are never compiled.
 
 // Whether an input of the module at a position is on.
@@ -393,20 +261,6 @@ pub spec fn Bus.input_at(self, position: Int, bit: Int) -> Bool {
 
 pub spec fn Bus.output_at(self, position: Int, bit: Int) -> Bool {
   bit_at(@output_frame, output_start(@modules, position) + bit)
-}
-
-// Whether an output will be on once its module has taken its safe states.
-pub spec fn Bus.safe_at(self, position: Int, bit: Int) -> Bool {
-  bit_at(@safe_frame, output_start(@modules, position) + bit)
-}
-
-// What a safe state makes of an output.
-pub spec fn safe_value(state: SafeState, is_on: Bool) -> Bool {
-  state == :on or (state == :keep and is_on)
-}
-
-internal spec fn Bus.timer_at(self, position: Int) -> Timer {
-  if @is_watched.get(position) == true { @watchdog } else { :stopped }
 }
 
 // The module at a position has the timer of one on another bus, with the safe states that go with

@@ -280,9 +280,10 @@ internal fn Plan.restart_timers(self, edit bus: Bus) {
   claim if @seen_modules() == bus.modules { restarts_timers(@layout, bus) }
   claim never panics
 
-  limit_ms = @layout.time_limit_ms else return bus.stop_timers()
+  limit_ms = @layout.time_limit_ms else return bus.stop_watchdog()
   @load_safe_states(edit bus)
-  bus.restart_timers(limit_ms)
+  bus.start_watchdog(limit_ms)
+  bus.unwatch_all()
   for index in 0..@layout.modules.size {
     invariant if @linked_modules == bus.modules {
       every at, module in bus.modules {
