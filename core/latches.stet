@@ -1,6 +1,8 @@
-// What a mapper remembers of each module from one transfer to the next. It's kept in the plan, so
-// that `compile` can set its memory aside. A module has a latch even if it has no guard, since a
-// replacement may give it one.
+// Latches, and the guards that go by them.
+//
+// A latch is what a mapper remembers of a module from one transfer to the next. It's kept in the
+// plan, so that `compile` can set its memory aside. A module has a latch even if it has no guard,
+// since a replacement may give it one.
 
 part of plan
 
@@ -120,6 +122,72 @@ internal fn Plan.inherit_latches(edit self, earlier: Plan) {
   for index in 0..@latches.size { @latches[index] = earlier.latch(@layout.modules[index].id) }
 }
 
+// Makes the next transfer look at each latch.
+inline fn Plan.unsettle(edit self) {
+  @is_blank = false
+  @is_settled = false
+}
+
+// Guards. A guarded module that's recognized waits in its safe states until it's acknowledged.
+
+inline fn Plan.is_waiting(self, index: Size) -> Bool {
+  proved require index < @layout.modules.size
+
+  @is_guarded[index] and @latches[index] != :acknowledged and @placements[index] is :at(_)
+}
+
+fn Plan.is_any_waiting(self) -> Bool {
+  claim result or every position, module in @linked_modules {
+    not (is_recognized_at(@layout, @linked_modules, module.id, position) and @held().has(module.id))
+  }
+
+  if @layout.guarded.is_empty() { return false }
+  for index in 0..@layout.modules.size {
+    if @is_waiting(index) { return true }
+  }
+
+  false
+}
+
+fn Plan.hold_waiting_modules(self, edit bus: Bus) {
+  claim if @linked_modules == bus.modules {
+    every at, module in bus.modules {
+      every bit in 0..module.output_bits {
+        bus.output_at(at, bit)
+          == if is_recognized_at(@layout, @linked_modules, module.id, at)
+              and @held().has(module.id) {
+                bus.safe_at(at, bit)
+              } else {
+                (old bus).output_at(at, bit)
+              }
+      }
+    }
+  }
+
+  claim never panics
+
+  for index in 0..@layout.modules.size {
+    invariant if @linked_modules == bus.modules {
+      every at, module in bus.modules {
+        every bit in 0..module.output_bits {
+          bus.output_at(at, bit)
+            == if is_recognized_at(@layout, @linked_modules, module.id, at)
+                and @held().has(module.id)
+                and @layout.modules[..index].has(module) {
+                  bus.safe_at(at, bit)
+                } else {
+                  (old bus).output_at(at, bit)
+                }
+        }
+      }
+    }
+
+    if @is_waiting(index) and @position_on(bus, index) is some(position) {
+      bus.take_safe_states(position)
+    }
+  }
+}
+
 internal fn Plan.acknowledge(edit self, id: ModuleId) -> Size {
   claim result == if (old self).status(id) == :waiting { 1 } else { 0 }
   claim every other: ModuleId {
@@ -168,12 +236,6 @@ fn Plan.acknowledge_at(edit self, index: Size) -> Size {
   @unsettle()
   @latches[index] = :pending
   1
-}
-
-// Makes the next transfer look at each latch.
-inline fn Plan.unsettle(edit self) {
-  @is_blank = false
-  @is_settled = false
 }
 
 // The claims are written in terms of these definitions, which are never compiled.

@@ -3,8 +3,11 @@
 // The transfers depend on where the modules are on the bus, which can change at any time. So
 // `compile` does all that can fail or allocate, and `link` builds the transfers in the room that it
 // set aside, whenever the bus isn't the one that they were built for.
+//
+// A layout's protection is in the parts: latches.stet has the guards and the reporting of trips,
+// and safe_states.stet sets the bus's watchdog.
 
-part latches, proofs/plan
+part latches, safe_states, proofs/plan
 
 import ./bits { bit_at }
 import ./bus { Bus, History, Module, ModuleId, input_start, output_start, safe_value }
@@ -103,6 +106,8 @@ internal spec fn Plan.has_valid_inputs(self, valid: [u64]) -> Bool {
   }
 }
 
+// Compiling.
+
 // Checks a layout, and sets aside all the memory that it can need on any bus. This needs no mapper,
 // so it can run on another core while the cycles go on. The memory depends on how many modules and
 // assignments there are, and not on any size in the layout, which may yet be refused.
@@ -150,6 +155,8 @@ pub fn Plan.compile(layout: Layout) -> Plan fails Refusal {
   }
 }
 
+// Linking.
+
 internal fn Plan.is_linked_to(self, bus: Bus) -> Bool {
   claim if result {
     @seen_modules() == bus.modules or is_hash_collision(@seen_modules(), bus.modules)
@@ -157,212 +164,6 @@ internal fn Plan.is_linked_to(self, bus: Bus) -> Bool {
 
   proof different_modules_hash_different_bytes(@linked_modules, bus.modules)
   @linked_to == bus.fingerprint
-}
-
-// Gives `valid` a 1 for each input address that a module supplies, and a 0 for the others.
-internal fn Plan.mark_valid_inputs(self, edit valid: [u64]) {
-  proved require @is_linked(), valid.size == @layout.shape.input_words
-  claim @has_valid_inputs(valid)
-  claim never panics
-
-  @inputs.mark_destinations(edit valid)
-}
-
-internal fn Plan.read_inputs(self, bus: Bus, valid: [u64], forces: Forces, edit image: Image) {
-  proved require @is_linked_to(bus), @has_valid_inputs(valid), image.shape == @layout.shape
-  proved require forces.shape == @layout.shape
-  claim image.has_outputs_of(old image)
-  claim if @seen_modules() == bus.modules { shows_inputs(@layout, forces.by_address, bus, image) }
-  claim never panics
-
-  image.load_inputs(@inputs, bus.input_frame, valid, forces)
-}
-
-// If anything is forced, the outputs are put together in `scratch`, since the image has to keep
-// what the program wrote.
-internal fn Plan.write_outputs(
-  self,
-  image: Image,
-  forces: Forces,
-  edit scratch: [u64],
-  edit bus: Bus,
-) {
-  proved require @is_linked_to(bus), image.shape == @layout.shape
-  proved require forces.shape == @layout.shape, scratch.size == image.words.size
-  claim bus.differs_only_in_outputs(old bus)
-  claim if @seen_modules() == bus.modules {
-    drives_outputs(@layout, forces.by_address, @held(), image, bus)
-  }
-
-  claim if @seen_modules() == bus.modules { holds_outputs(@layout, @held(), old bus, bus) }
-  claim never panics
-
-  words = if forces.count == 0 {
-    image.words[..]
-  } else {
-    forces.override_outputs(image.words, edit scratch)
-    scratch[..]
-  }
-
-  prove every address in @layout.shape.first_output()..@layout.shape.bit_count() {
-    value_to_send(forces.by_address, image, address) == bit_at(words, address)
-  }
-
-  if not @is_any_waiting() { return bus.load_outputs(@outputs, words) }
-
-  // The steps overwrite every output, so the ones to keep have to be saved first.
-  @load_safe_states(edit bus)
-  bus.load_outputs(@outputs, words)
-  @hold_waiting_modules(edit bus)
-}
-
-fn Plan.hold_waiting_modules(self, edit bus: Bus) {
-  claim if @linked_modules == bus.modules {
-    every at, module in bus.modules {
-      every bit in 0..module.output_bits {
-        bus.output_at(at, bit)
-          == if is_recognized_at(@layout, @linked_modules, module.id, at)
-              and @held().has(module.id) {
-                bus.safe_at(at, bit)
-              } else {
-                (old bus).output_at(at, bit)
-              }
-      }
-    }
-  }
-
-  claim never panics
-
-  for index in 0..@layout.modules.size {
-    invariant if @linked_modules == bus.modules {
-      every at, module in bus.modules {
-        every bit in 0..module.output_bits {
-          bus.output_at(at, bit)
-            == if is_recognized_at(@layout, @linked_modules, module.id, at)
-                and @held().has(module.id)
-                and @layout.modules[..index].has(module) {
-                  bus.safe_at(at, bit)
-                } else {
-                  (old bus).output_at(at, bit)
-                }
-        }
-      }
-    }
-
-    if @is_waiting(index) and @position_on(bus, index) is some(position) {
-      bus.take_safe_states(position)
-    }
-  }
-}
-
-fn Plan.is_any_waiting(self) -> Bool {
-  claim result or every position, module in @linked_modules {
-    not (is_recognized_at(@layout, @linked_modules, module.id, position) and @held().has(module.id))
-  }
-
-  if @layout.guarded.is_empty() { return false }
-  for index in 0..@layout.modules.size {
-    if @is_waiting(index) { return true }
-  }
-
-  false
-}
-
-inline fn Plan.is_waiting(self, index: Size) -> Bool {
-  proved require index < @layout.modules.size
-
-  @is_guarded[index] and @latches[index] != :acknowledged and @placements[index] is :at(_)
-}
-
-// Gives each recognized module the layout's safe states and time limit, and takes away the others'
-// timers. It has to follow `write_outputs`, since `keep` stands for what was written.
-internal fn Plan.restart_timers(self, edit bus: Bus) {
-  claim if @seen_modules() == bus.modules { restarts_timers(@layout, bus) }
-  claim never panics
-
-  limit_ms = @layout.time_limit_ms else return bus.stop_watchdog()
-  @load_safe_states(edit bus)
-  bus.start_watchdog(limit_ms)
-  bus.unwatch_all()
-  for index in 0..@layout.modules.size {
-    invariant if @linked_modules == bus.modules {
-      every at, module in bus.modules {
-        bus.is_watched[at]
-          == (is_recognized_at(@layout, @linked_modules, module.id, at)
-            and @layout.modules[..index].has(module))
-      }
-    }
-
-    if @position_on(bus, index) is some(position) { bus.watch(position) }
-  }
-}
-
-fn Plan.load_safe_states(self, edit bus: Bus) {
-  claim if @linked_modules == bus.modules { gives_safe_states(@layout, bus) }
-  claim never panics
-
-  bus.clear_safe_states()
-  for index, (start, end) in @output_ranges {
-    invariant if @linked_modules == bus.modules { has_safe_states_up_to(@layout, bus, index) }
-
-    position = @position_on(bus, index) else continue
-    add_safe_states(edit bus, position, @layout.outputs, start, end)
-  }
-}
-
-// Gives the module at a position the safe states of its assignments, from `start` to `end`.
-inline fn add_safe_states(
-  edit bus: Bus,
-  position: Size,
-  outputs: [Assignment],
-  start: Size,
-  end: Size,
-) {
-  proved require position < bus.modules.size,
-    start <= end <= outputs.size,
-    are_in_bit_order(outputs)
-  proved require every i in start..end {
-    outputs[i].module == outputs[start].module
-      and outputs[i].bit + outputs[i].width <= bus.modules[position].output_bits
-  }
-
-  claim if every bit in 0..bus.modules[position].output_bits {
-    not (old bus).safe_at(position, bit)
-  } {
-    adds_safe_states(old bus, bus, position, outputs, start, end)
-  }
-
-  claim never panics
-
-  for i in start..end {
-    invariant if every bit in 0..bus.modules[position].output_bits {
-      not (old bus).safe_at(position, bit)
-    } {
-      adds_safe_states(old bus, bus, position, outputs, start, i)
-    }
-
-    a = outputs[i]
-    bus.set_safe_state(position, a.bit, a.width, a.safe_state)
-  }
-}
-
-// Returns the position of a listed module, if it's recognized. It looks at the bus too, so that a
-// transfer stays inside the module even if two buses' hashes were to collide.
-inline fn Plan.position_on(self, bus: Bus, index: Size) -> Size? {
-  proved require index < @layout.modules.size
-  claim if result is some(position) {
-    bus.modules.get(position) == @layout.modules[index] and @placements[index] is :at(_)
-  }
-
-  claim if @linked_modules == bus.modules {
-    every position in 0..bus.modules.size {
-      is_recognized_at(@layout, @linked_modules, @layout.modules[index].id, position)
-        == (result is some(at) and at == position)
-    }
-  }
-
-  :at(position) = @placements[index] else return none
-  if bus.modules.get(position) == @layout.modules[index] { position } else { none }
 }
 
 // Builds the transfers for a bus, unless that's been done. A cycle does this itself when it has to,
@@ -410,6 +211,25 @@ fn Placement.after_finding(self, position: Size, has_right_sizes: Bool) -> Place
     :absent(:missing) => :absent(:mismatched)
     else => :absent(:duplicated)
   }
+}
+
+// Returns the position of a listed module, if it's recognized. It looks at the bus too, so that a
+// transfer stays inside the module even if two buses' hashes were to collide.
+inline fn Plan.position_on(self, bus: Bus, index: Size) -> Size? {
+  proved require index < @layout.modules.size
+  claim if result is some(position) {
+    bus.modules.get(position) == @layout.modules[index] and @placements[index] is :at(_)
+  }
+
+  claim if @linked_modules == bus.modules {
+    every position in 0..bus.modules.size {
+      is_recognized_at(@layout, @linked_modules, @layout.modules[index].id, position)
+        == (result is some(at) and at == position)
+    }
+  }
+
+  :at(position) = @placements[index] else return none
+  if bus.modules.get(position) == @layout.modules[index] { position } else { none }
 }
 
 fn Plan.link_inputs(edit self, bus: Bus) {
@@ -506,6 +326,67 @@ inline fn add_outputs(
     transfer.add(assignment.address, offset + assignment.bit, assignment.width, proof_only(i))
   }
 }
+
+// Running.
+
+// Gives `valid` a 1 for each input address that a module supplies, and a 0 for the others.
+internal fn Plan.mark_valid_inputs(self, edit valid: [u64]) {
+  proved require @is_linked(), valid.size == @layout.shape.input_words
+  claim @has_valid_inputs(valid)
+  claim never panics
+
+  @inputs.mark_destinations(edit valid)
+}
+
+internal fn Plan.read_inputs(self, bus: Bus, valid: [u64], forces: Forces, edit image: Image) {
+  proved require @is_linked_to(bus), @has_valid_inputs(valid), image.shape == @layout.shape
+  proved require forces.shape == @layout.shape
+  claim image.has_outputs_of(old image)
+  claim if @seen_modules() == bus.modules { shows_inputs(@layout, forces.by_address, bus, image) }
+  claim never panics
+
+  image.load_inputs(@inputs, bus.input_frame, valid, forces)
+}
+
+// If anything is forced, the outputs are put together in `scratch`, since the image has to keep
+// what the program wrote.
+internal fn Plan.write_outputs(
+  self,
+  image: Image,
+  forces: Forces,
+  edit scratch: [u64],
+  edit bus: Bus,
+) {
+  proved require @is_linked_to(bus), image.shape == @layout.shape
+  proved require forces.shape == @layout.shape, scratch.size == image.words.size
+  claim bus.differs_only_in_outputs(old bus)
+  claim if @seen_modules() == bus.modules {
+    drives_outputs(@layout, forces.by_address, @held(), image, bus)
+  }
+
+  claim if @seen_modules() == bus.modules { holds_outputs(@layout, @held(), old bus, bus) }
+  claim never panics
+
+  words = if forces.count == 0 {
+    image.words[..]
+  } else {
+    forces.override_outputs(image.words, edit scratch)
+    scratch[..]
+  }
+
+  prove every address in @layout.shape.first_output()..@layout.shape.bit_count() {
+    value_to_send(forces.by_address, image, address) == bit_at(words, address)
+  }
+
+  if not @is_any_waiting() { return bus.load_outputs(@outputs, words) }
+
+  // The steps overwrite every output, so the ones to keep have to be saved first.
+  @load_safe_states(edit bus)
+  bus.load_outputs(@outputs, words)
+  @hold_waiting_modules(edit bus)
+}
+
+// Reporting.
 
 internal fn Plan.status(self, id: ModuleId) -> Status? {
   claim is_status(@layout, @seen_modules(), id, result)
