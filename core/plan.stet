@@ -33,7 +33,8 @@ import ./transfer { Transfer }
 // another module on the bus.
 pub type Status = present | missing | mismatched | duplicated | waiting | timed_out
 
-type Placement = at(Size) | absent(Status)
+// A listed module's position on the bus, or why it isn't recognized.
+type Placement = at(Size) | missing | mismatched | duplicated
 
 pub type Plan {
   // Its inputs are sorted by address, and its outputs by module and bit.
@@ -147,7 +148,7 @@ pub fn Plan.compile(layout: Layout) -> Plan fails Refusal {
     is_guarded,
     linked_to: none,
     linked_modules: proof_only([]),
-    placements: set_aside(checked.modules.size, :absent(:missing)),
+    placements: set_aside(checked.modules.size, :missing),
     inputs: Transfer.new(checked.inputs.map(assignment => Size(assignment.width))),
     outputs: Transfer.new(checked.outputs.map(assignment => Size(assignment.width))),
     latches: set_aside(checked.modules.size, :unacknowledged),
@@ -190,7 +191,7 @@ fn Plan.place_modules(edit self, bus: Bus) {
   proved require @linked_to is none, not @is_settled
   claim @linked_modules == bus.modules
 
-  @placements.fill(:absent(:missing))
+  @placements.fill(:missing)
   for position, module in bus.modules {
     spec before = @placements
     if @indexes.get(module.id) is some(index) {
@@ -207,9 +208,9 @@ fn Plan.place_modules(edit self, bus: Bus) {
 // Takes account of one more module with the right id.
 fn Placement.after_finding(self, position: Size, has_right_sizes: Bool) -> Placement {
   match self {
-    :absent(:missing) if has_right_sizes => :at(position)
-    :absent(:missing) => :absent(:mismatched)
-    else => :absent(:duplicated)
+    :missing if has_right_sizes => :at(position)
+    :missing => :mismatched
+    else => :duplicated
   }
 }
 
@@ -402,7 +403,9 @@ fn Plan.status_at(self, index: Size) -> Status {
     :at(_) if @latches[index] is :trip_reported | :trip_unreported | :trip_over => :timed_out
     :at(_) if @is_waiting(index) => :waiting
     :at(_) => :present
-    :absent(why) => why
+    :missing => :missing
+    :mismatched => :mismatched
+    :duplicated => :duplicated
   }
 }
 

@@ -10,8 +10,9 @@ spec fn is_index_of(indexes: Map<ModuleId, Size>, listed: [Module]) -> Bool {
 spec fn is_placement(placement: Placement, listed: Module, modules: [Module]) -> Bool {
   match placement {
     :at(position) => is_alone(modules, position) and modules[position] == listed
-    :absent(why) =>
-      why is :missing | :mismatched | :duplicated and is_status_of(listed, modules, why)
+    :missing => is_status_of(listed, modules, :missing)
+    :mismatched => is_status_of(listed, modules, :mismatched)
+    :duplicated => is_status_of(listed, modules, :duplicated)
   }
 }
 
