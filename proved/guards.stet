@@ -100,6 +100,9 @@ pub fn a_module_that_trips_waits(
   spec was_fooled = mapper.is_fooled_by(bus)
   bus.pass_time(hang_ms)
   mapper.acknowledge_all()
+  prove was_fooled
+    or not mapper.has_acknowledgment(id)
+    or any at in 0..bus.modules.size { is_recognized_at(mapper.layout(), bus.modules, id, at) }
   is_safe = stays_safe(edit mapper, edit image, edit bus, id)
   proof_only(was_fooled or is_safe)
 }
@@ -120,7 +123,9 @@ pub fn a_module_that_goes_unrecognized_waits(
     is_recognized_at(mapper.layout(), bus.modules, id, at)
   }
 
+  prove was_fooled or was_recognized or not (mapper.has_acknowledgment(id) or mapper.accepts(id))
   mapper.acknowledge_all()
+  prove was_fooled or was_recognized or not mapper.has_acknowledgment(id)
   is_safe = stays_safe(edit mapper, edit image, edit later_bus, id)
   proof_only(was_fooled or was_recognized or is_safe)
 }
