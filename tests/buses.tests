@@ -1,7 +1,8 @@
 // A mapper that moves between buses.
 
 import imagemap { Bus, BusNumber, Layout }
-import ./motor { lamps, motor, rig_with, shows, unprotected }
+import ./motor { lamps, motor, motor_program, unprotected }
+import ./rig { Rig }
 
 const guarded = Layout { ..unprotected, guarded: [motor.id, lamps.id] }
 
@@ -17,7 +18,8 @@ test "a bus keeps its number whatever is plugged or pulled, and so does a copy" 
 }
 
 test "an acknowledgment doesn't carry over between buses that were made empty" {
-  var rig = rig_with(guarded, Bus.new([], number: 1)), other_bus = Bus.new([], number: 2)
+  var rig = Rig.new(guarded, motor_program, Bus.new([], number: 1))
+  var other_bus = Bus.new([], number: 2)
   rig.bus.plug(0, motor)
   other_bus.plug(0, motor)
   other_bus.plug(1, lamps)
@@ -26,10 +28,10 @@ test "an acknowledgment doesn't carry over between buses that were made empty" {
 
   rig.bus = other_bus
   rig.cycle()
-  expect shows(rig, motor.id) == (:waiting, false)
+  expect rig.shows(motor.id) == (:waiting, "0")
   expect rig.mapper.acknowledge(motor.id) == 1
   rig.cycle()
-  expect shows(rig, motor.id) == (:present, true)
+  expect rig.shows(motor.id) == (:present, "1")
 }
 
 test "an acknowledgment doesn't carry over between buses that have run in step" {
@@ -38,7 +40,7 @@ test "an acknowledgment doesn't carry over between buses that have run in step" 
     (Bus.new([motor, lamps]), Bus.new([motor, lamps], number: 4_294_967_295)),
   )
 
-  var rig = rig_with(guarded, bus), other = rig_with(guarded, other_bus)
+  var rig = Rig.new(guarded, motor_program, bus), other = Rig.new(guarded, motor_program, other_bus)
   for _ in 0..100 {
     rig.cycle()
     other.cycle()
@@ -48,21 +50,21 @@ test "an acknowledgment doesn't carry over between buses that have run in step" 
   rig.bus = other.bus
   for _ in 0..51 {
     rig.cycle()
-    expect shows(rig, motor.id) == (:waiting, false)
+    expect rig.shows(motor.id) == (:waiting, "0")
   }
 }
 
 test "rewiring a numbered bus doesn't interrupt a module, but one transfer on another does" {
-  var rig = rig_with(guarded, Bus.new([motor, lamps], number: 1))
+  var rig = Rig.new(guarded, motor_program, Bus.new([motor, lamps], number: 1))
   rig.cycle()
   rig.mapper.acknowledge_all()
   rig.cycle()
   rig.pull(lamps.id)
   rig.bus.plug(0, lamps)
   rig.cycle()
-  expect shows(rig, motor.id) == (:present, true)
+  expect rig.shows(motor.id) == (:present, "1")
 
   rig.mapper.begin_cycle(Bus.new([motor, lamps], number: 2), edit rig.image)
   rig.end()
-  expect shows(rig, motor.id) == (:waiting, false)
+  expect rig.shows(motor.id) == (:waiting, "0")
 }

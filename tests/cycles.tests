@@ -1,8 +1,7 @@
-import imagemap {
-  Assignment, Bus, Image, Layout, Mapper, Module, ModuleId, Plan, Shape, WrongShape,
-}
+import imagemap { Assignment, Bus, Layout, Module, Plan, Shape, WrongShape }
 import sim
 import tasks
+import ./rig { Rig }
 
 const shape = Shape { input_words: 1, output_words: 1 }
 const left = Module { id: 1, input_bits: 8, output_bits: 8 }
@@ -22,34 +21,23 @@ const layout = Layout {
   ],
 }
 
-type Rig { mapper: Mapper, bus: Bus, image: Image }
-
 // Each module's inputs read 0x11 times its id, and the program asks for 0xaa and 0xbb.
-fn Rig.new(modules: [Module]) -> Rig {
-  var bus = Bus.new(modules), image = Image.new(shape)
-  for position, module in modules { bus.set_inputs(position, 0, 8, 0x11 * u64(module.id)) }
-  image.set_field(64, 16, 0xbbaa)
-  Rig { mapper: Mapper.new(Plan.compile(layout)), bus, image }
-}
-
-fn Rig.begin(edit self) { @mapper.begin_cycle(@bus, edit @image) }
-
-fn Rig.end(edit self) { @mapper.end_cycle(@image, edit @bus) }
-
-fn Rig.cycle(edit self) {
-  @begin()
-  @end()
+fn wired(modules: [Module]) -> Rig {
+  var rig = Rig.new(layout, bus: Bus.new(modules))
+  for position, module in modules { rig.bus.set_inputs(position, 0, 8, 0x11 * u64(module.id)) }
+  rig.image.set_field(64, 16, 0xbbaa)
+  rig
 }
 
 // The first byte of each module's outputs, along the bus.
-fn Rig.outputs(self) -> List<u64> {
-  List.filled_by(@bus.modules.size, at => @bus.outputs(at, 0, 8))
+fn output_bytes(rig: Rig) -> List<u64> {
+  List.filled_by(rig.bus.modules.size, at => rig.bus.outputs(at, 0, 8))
 }
 
 test "modules in the order of their addresses take one step each way" {
-  var rig = Rig.new([left, right])
+  var rig = wired([left, right])
   rig.cycle()
-  expect rig.image.get_field(0, 16) == 0x2211 and rig.outputs() == [0xaa, 0xbb]
+  expect rig.image.get_field(0, 16) == 0x2211 and output_bytes(rig) == [0xaa, 0xbb]
   expect rig.mapper.step_count() == 2
   expect rig.mapper.listing() == """
     image[0] |= input frame[0] rotated left 0, mask 0x000000000000ffff
@@ -59,9 +47,9 @@ test "modules in the order of their addresses take one step each way" {
 }
 
 test "addresses stay the same when the modules are rearranged around a stranger" {
-  var rig = Rig.new([right, Module { id: 3, input_bits: 53, output_bits: 51 }, left])
+  var rig = wired([right, Module { id: 3, input_bits: 53, output_bits: 51 }, left])
   rig.cycle()
-  expect rig.image.get_field(0, 16) == 0x2211 and rig.outputs() == [0xbb, 0, 0xaa]
+  expect rig.image.get_field(0, 16) == 0x2211 and output_bytes(rig) == [0xbb, 0, 0xaa]
   expect rig.image.get(16) is none and rig.mapper.status(3) is none
 }
 
@@ -73,8 +61,7 @@ test "whole words behind a stranger take one shifted copy" {
     inputs: [Assignment { address: 0, module: wide.id, width: 128 }],
   }
 
-  bus = Bus.new([stranger, wide, Module { id: stranger.id }])
-  var rig = Rig { mapper: Mapper.new(Plan.compile(whole)), bus, image: Image.new(whole.shape) }
+  var rig = Rig.new(whole, bus: Bus.new([stranger, wide, Module { id: stranger.id }]))
   rig.begin()
   expect rig.mapper.step_count() == 1
   expect rig.mapper.listing() == "image[0..2] = input frame[0..] shifted right 5\n"
@@ -82,70 +69,70 @@ test "whole words behind a stranger take one shifted copy" {
 }
 
 test "a missing module's inputs are invalid until it's back, and the others don't shift" {
-  var rig = Rig.new([left, right])
+  var rig = wired([left, right])
   rig.cycle()
   rig.bus.unplug(0)
   rig.cycle()
   for address in 0..8 { expect rig.image.get(address) is none }
   expect rig.image.words[0] == 0x2200 and rig.image.get_field(8, 8) == 0x22
-  expect rig.outputs() == [0xbb]
+  expect output_bytes(rig) == [0xbb]
   expect rig.mapper.status(1) == :missing and rig.mapper.status(2) == :present
 
   rig.bus.plug(1, left)
   rig.bus.set_inputs(1, 0, 8, 0x77)
   rig.cycle()
-  expect rig.image.get_field(0, 16) == 0x2277 and rig.outputs() == [0xbb, 0xaa]
+  expect rig.image.get_field(0, 16) == 0x2277 and output_bytes(rig) == [0xbb, 0xaa]
 }
 
 test "a module that's pulled in mid-cycle doesn't hand its outputs to its neighbor" {
-  var rig = Rig.new([left, right])
+  var rig = wired([left, right])
   rig.begin()
   rig.bus.unplug(0)
   rig.end()
-  expect rig.outputs() == [0xbb] and rig.image.get_field(0, 16) == 0x2211
+  expect output_bytes(rig) == [0xbb] and rig.image.get_field(0, 16) == 0x2211
 }
 
 test "a module with the right id but other sizes is neither read nor driven" {
   impostor = each(Module { ..left, input_bits: 16 }, Module { ..left, output_bits: 16 })
-  var rig = Rig.new([impostor, right])
+  var rig = wired([impostor, right])
   rig.cycle()
   expect rig.mapper.status(1) == :mismatched and rig.image.get(0) is none
-  expect rig.image.get_field(8, 8) == 0x22 and rig.outputs() == [0, 0xbb]
+  expect rig.image.get_field(8, 8) == 0x22 and output_bytes(rig) == [0, 0xbb]
 }
 
 test "two modules with one id are neither read nor driven" {
-  var rig = Rig.new([left, right])
+  var rig = wired([left, right])
   rig.cycle()
   rig.bus.plug(2, left)
   rig.cycle()
   expect rig.mapper.status(1) == :duplicated and rig.image.get(0) is none
-  expect rig.image.get_field(8, 8) == 0x22 and rig.outputs() == [0, 0xbb, 0]
+  expect rig.image.get_field(8, 8) == 0x22 and output_bytes(rig) == [0, 0xbb, 0]
 }
 
 test "an id that's shared is duplicated, whichever of its modules have the right sizes" {
   impostor = Module { ..left, input_bits: 16 }
-  var rig = Rig.new([each(left, impostor), right, each(left, impostor)])
+  var rig = wired([each(left, impostor), right, each(left, impostor)])
   if each(false, true) { rig.bus.plug(3, left) }
   rig.cycle()
   expect rig.mapper.status(1) == :duplicated and rig.image.get(0) is none
-  expect rig.image.get_field(8, 8) == 0x22 and rig.outputs()[..3] == [0, 0xbb, 0]
+  expect rig.image.get_field(8, 8) == 0x22 and output_bytes(rig)[..3] == [0, 0xbb, 0]
 }
 
 test "a module that's swapped for one with a similar id is missed at once" {
-  var rig = Rig.new([left, right])
+  var rig = wired([left, right])
   rig.cycle()
   rig.bus.unplug(0)
   rig.bus.plug(0, Module { ..left, id: each(0x101, 0x1_0001, 0x100_0001) })
   rig.cycle()
   expect rig.mapper.status(1) == :missing and rig.image.get(0) is none
-  expect rig.outputs() == [0, 0xbb]
+  expect output_bytes(rig) == [0, 0xbb]
 }
 
 test "a mapper is in a cycle from its beginning to its end" {
-  var rig = Rig.new([left, right])
+  var rig = wired([left, right])
   expect not rig.mapper.is_in_cycle and rig.mapper.status(1) == :missing
   rig.begin()
-  rig.mapper.stage(Plan.compile(layout))
+  rig.stage(layout)
   expect rig.mapper.is_in_cycle
   rig.end()
   expect not rig.mapper.is_in_cycle
@@ -153,11 +140,9 @@ test "a mapper is in a cycle from its beginning to its end" {
 
 test "an empty layout runs on an empty bus" {
   nothing = Shape { input_words: 0, output_words: 0 }
-  var mapper = Mapper.new(Plan.compile(Layout { shape: nothing, modules: [] }))
-  var bus = Bus.new([]), image = Image.new(nothing)
-  mapper.begin_cycle(bus, edit image)
-  mapper.end_cycle(image, edit bus)
-  expect mapper.step_count() == 0
+  var rig = Rig.new(Layout { shape: nothing, modules: [] })
+  rig.cycle()
+  expect rig.mapper.step_count() == 0
 }
 
 // The same addresses, with the two modules' jobs exchanged.
@@ -172,55 +157,50 @@ fn exchanged(assignments: [Assignment]) -> List<Assignment> {
 }
 
 test "a layout that's staged in mid-cycle waits for the next cycle, even if the bus changes" {
-  var rig = Rig.new([left, right])
+  var rig = wired([left, right])
   rig.begin()
-  rig.mapper.stage(Plan.compile(crossed))
+  rig.stage(crossed)
   if each(false, true) { rig.bus.plug(2, Module { id: 3, output_bits: 8 }) }
   rig.end()
-  expect rig.image.get_field(0, 16) == 0x2211 and rig.outputs()[..2] == [0xaa, 0xbb]
+  expect rig.image.get_field(0, 16) == 0x2211 and output_bytes(rig)[..2] == [0xaa, 0xbb]
   expect rig.mapper.has_staged and rig.mapper.layout() == layout
   expect rig.mapper.next_layout() == Plan.compile(crossed).layout
 
   // The second of these would notice if the old plan came back.
   for _ in 0..2 {
     rig.cycle()
-    expect rig.image.get_field(0, 16) == 0x1122 and rig.outputs()[..2] == [0xbb, 0xaa]
+    expect rig.image.get_field(0, 16) == 0x1122 and output_bytes(rig)[..2] == [0xbb, 0xaa]
     expect not rig.mapper.has_staged and rig.mapper.next_layout() == rig.mapper.layout()
   }
 }
 
 test "what a replacement leaves out becomes invalid, or is turned off" {
-  var rig = Rig.new([left, right])
+  var rig = wired([left, right])
   rig.cycle()
-  rig.mapper.stage(Plan.compile(crossed))
-  rig.mapper.stage(Plan.compile(Layout {
-    ..layout,
-    inputs: [layout.inputs[1]],
-    outputs: [layout.outputs[1]],
-  }))
-
+  rig.stage(crossed)
+  rig.stage(Layout { ..layout, inputs: [layout.inputs[1]], outputs: [layout.outputs[1]] })
   rig.cycle()
   expect rig.image.get(0) is none and rig.image.words == [0x2200, 0xbbaa]
-  expect rig.outputs() == [0, 0xbb]
+  expect output_bytes(rig) == [0, 0xbb]
 }
 
 test "a replacement can't resize the image, and doesn't displace one that's waiting" {
-  var rig = Rig.new([left, right])
-  rig.mapper.stage(Plan.compile(crossed))
+  var rig = wired([left, right])
+  rig.stage(crossed)
   offered = Shape { input_words: 1, output_words: 2 }
-  expect rig.mapper.stage(Plan.compile(Layout { ..layout, shape: offered })) fails WrongShape { .. }
+  expect rig.stage(Layout { ..layout, shape: offered }) fails WrongShape { .. }
   rig.cycle()
-  expect rig.outputs() == [0xbb, 0xaa]
+  expect output_bytes(rig) == [0xbb, 0xaa]
   expect WrongShape { running: shape, offered }.text()
     == "the new layout's image has 1 input and 2 output words, but the running one has 1 input and 1 output words"
 }
 
 test "a cycle that's abandoned sends nothing" {
-  var rig = Rig.new([left, right])
+  var rig = wired([left, right])
   rig.begin()
-  rig.mapper.stage(Plan.compile(crossed))
+  rig.stage(crossed)
   rig.begin()
-  expect rig.outputs() == [0, 0] and rig.image.get_field(0, 16) == 0x1122
+  expect output_bytes(rig) == [0, 0] and rig.image.get_field(0, 16) == 0x1122
 }
 
 shared type Cabinet { rig: Rig }
@@ -234,7 +214,7 @@ fn Cabinet.begin(edit self) -> u64? {
 
 fn Cabinet.end(edit self) -> List<u64> {
   @rig.end()
-  @rig.outputs()
+  output_bytes(@rig)
 }
 
 fn Cabinet.stage(edit self, take plan: Plan) fails WrongShape { @rig.mapper.stage(plan) }
@@ -261,16 +241,16 @@ fn keep_staging(replacement: Layout) {
 
 test "no cycle mixes two layouts while other tasks stage them" {
   simulate(only: [], () => {
-    with Controller = Cabinet { rig: Rig.new([left, right]) } {
+    with Controller = Cabinet { rig: wired([left, right]) } {
       _ = tasks.all(() => run_cycles(), () => keep_staging(layout), () => keep_staging(crossed))
     }
   })
 }
 
 test "a plan that was linked ahead of time still follows the bus that it's run on" {
-  var rig = Rig.new([left, right]), plan = Plan.compile(crossed)
+  var rig = wired([left, right]), plan = Plan.compile(crossed)
   plan.link(Bus.new(if each(true, false) { [left, right] } else { [right, left] }))
   rig.mapper.stage(plan)
   rig.cycle()
-  expect rig.image.get_field(0, 16) == 0x1122 and rig.outputs() == [0xbb, 0xaa]
+  expect rig.image.get_field(0, 16) == 0x1122 and output_bytes(rig) == [0xbb, 0xaa]
 }

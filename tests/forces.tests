@@ -1,6 +1,7 @@
-import imagemap { Assignment, Bus, Image, Layout, Mapper, Module, Plan, Shape }
-import ./cabinet { Rig }
+import imagemap { Assignment, Layout, Mapper, Module, Plan, Shape }
+import ./cabinet
 import ./motor { guarded_motor, motor, started_motor }
+import ./rig { Rig }
 
 // Address 65 drives an output of module 2, and module 3's too.
 const layout = Layout {
@@ -14,20 +15,12 @@ const layout = Layout {
   outputs: [Assignment { address: 64, module: 2, width: 4 }, Assignment { address: 65, module: 3 }],
 }
 
-fn blank_rig(first_layout: Layout) -> Rig {
-  Rig {
-    mapper: Mapper.new(Plan.compile(first_layout)),
-    bus: Bus.new(first_layout.modules),
-    image: Image.new(first_layout.shape),
-  }
-}
-
 fn field(rig: Rig) -> u64? { rig.image.get_field(0, 8) }
 
 fn outputs(rig: Rig) -> (Text, Text) { (rig.outputs(2), rig.outputs(3)) }
 
 fn started() -> Rig {
-  var rig = blank_rig(layout)
+  var rig = Rig.new(layout)
   rig.bus.set_inputs(0, 0, 8, 5)
   rig.image.set(64, true)
   rig.cycle()
@@ -174,7 +167,7 @@ test "a force stays with its address when modules move and the layout is replace
 }
 
 test "the last input and the last output can be forced" {
-  var rig = blank_rig(Layout {
+  var rig = Rig.new(Layout {
     shape: layout.shape,
     modules: [Module { id: 1, input_bits: 64, output_bits: 64 }],
     inputs: [Assignment { address: 0, module: 1, width: 64 }],
@@ -215,7 +208,7 @@ test "a forced output drives nothing that the layout doesn't assign or recognize
 // Forces each of the relays' outputs to the opposite of its safe state, or if that's keep, of what
 // the program wrote.
 fn with_forced_relays(guarded: List<u32>) -> Rig {
-  var rig = Rig.new(Layout { ..cabinet.layout, guarded })
+  var rig = Rig.new(Layout { ..cabinet.layout, guarded }, cabinet.program)
   for at, is_on in [true, false, false, true] { rig.mapper.force(64 + at, is_on) }
   rig
 }
@@ -224,15 +217,15 @@ test "a module that waits has its safe states whatever is forced, but its inputs
   var rig = with_forced_relays(guarded: [2])
   rig.mapper.force(8, true)
   rig.cycle()
-  expect rig.mapper.status(2) == :waiting and rig.outputs(2) == "01000" and rig.image.get(8) == true
+  expect rig.shows(2) == (:waiting, "01000") and rig.image.get(8) == true
 
   rig.mapper.acknowledge(2)
   rig.cycle()
-  expect rig.mapper.status(2) == :present and rig.outputs(2) == "10010"
+  expect rig.shows(2) == (:present, "10010")
 
   rig.reseat(2)
   rig.cycle()
-  expect rig.mapper.status(2) == :waiting and rig.outputs(2) == "01000"
+  expect rig.shows(2) == (:waiting, "01000")
 }
 
 test "a trip overrides the forces until a cycle ends, and forcing doesn't put it off" {
@@ -255,7 +248,7 @@ test "keep holds a forced value after its release, for as long as the module wai
   rig.bus.pass_time(100)
   rig.mapper.release_all()
   for _ in 0..2 { rig.cycle() }
-  expect rig.mapper.status(2) == :waiting and rig.outputs(2) == "01010"
+  expect rig.shows(2) == (:waiting, "01010")
 
   rig.mapper.acknowledge(2)
   rig.cycle()
@@ -268,18 +261,18 @@ test "keep holds an output on that's forced off, for as long as the module waits
   rig.bus.pass_time(100)
   rig.mapper.force(0, false)
   for _ in 0..10 { rig.cycle() }
-  expect rig.mapper.status(motor.id) == :waiting and rig.outputs(motor.id) == "1"
+  expect rig.shows(motor.id) == (:waiting, "1")
   expect rig.mapper.forced_count() == 1
 
   expect rig.mapper.acknowledge(motor.id) == 1
   rig.cycle()
-  expect rig.mapper.status(motor.id) == :present and rig.outputs(motor.id) == "0"
+  expect rig.shows(motor.id) == (:present, "0")
 }
 
 test "an image with only inputs, or only outputs, can be forced" {
   (input_words, output_words) = each((2, 0), (0, 2))
   whole = [Assignment { address: 0, module: 1, width: 128 }]
-  var rig = blank_rig(Layout {
+  var rig = Rig.new(Layout {
     shape: Shape { input_words, output_words },
     modules: [Module { id: 1, input_bits: 128, output_bits: 128 }],
     inputs: if input_words > 0 { whole } else { [] },

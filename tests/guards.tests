@@ -1,13 +1,14 @@
-import imagemap { Assignment, Bus, Layout, Mapper, ModuleId, Plan, Status }
+import imagemap { Assignment, Bus, Layout, Mapper, Plan }
 import sim
 import tasks
-import ./cabinet { Rig, layout, relays, sensors, without_relays }
+import ./cabinet { layout, program, relays, sensors, without_relays }
 import ./motor { guarded_motor, motor, started_motor }
+import ./rig { Rig }
 
 const guarded = Layout { ..layout, guarded: [2] }
 
 test "a guarded module waits in its safe states, and the image is as it would be without a guard" {
-  var rig = Rig.new(guarded)
+  var rig = Rig.new(guarded, program)
   rig.bus.set_inputs(1, 0, 2, 0b10)
   rig.cycle()
   expect rig.mapper.status(2) == :waiting and rig.outputs(2) == "01000"
@@ -16,7 +17,7 @@ test "a guarded module waits in its safe states, and the image is as it would be
 }
 
 test "a module that gains a guard keeps what it had, and one that loses its guard runs" {
-  var rig = Rig.new(layout)
+  var rig = Rig.new(layout, program)
   rig.cycle()
   rig.stage(guarded)
   expect rig.mapper.status(2) == :present
@@ -30,28 +31,26 @@ test "a module that gains a guard keeps what it had, and one that loses its guar
 }
 
 test "a guard needs no time limit" {
-  var rig = Rig.new(Layout { ..guarded, time_limit_ms: none })
+  var rig = Rig.new(Layout { ..guarded, time_limit_ms: none }, program)
   rig.cycle()
   rig.bus.pass_time(u64.max_value())
   expect rig.outputs(2) == "01000" and rig.outputs(3) == "10"
 }
 
-fn shows(rig: Rig, id: ModuleId) -> (Status?, Text) { (rig.mapper.status(id), rig.outputs(id)) }
-
 // The relays have been acknowledged, and are running.
 fn started() -> Rig {
-  var rig = Rig.new(guarded)
+  var rig = Rig.new(guarded, program)
   expect rig.mapper.acknowledge(2) == 0
   rig.cycle()
-  expect shows(rig, 2) == (:waiting, "01000") and rig.image.get(8) is not none
-  expect shows(rig, 3) == (:present, "10")
+  expect rig.shows(2) == (:waiting, "01000") and rig.image.get(8) is not none
+  expect rig.shows(3) == (:present, "10")
 
   rig.begin()
   expect rig.mapper.acknowledge(2) == 1
   rig.end()
-  expect shows(rig, 2) == (:waiting, "01000")
+  expect rig.shows(2) == (:waiting, "01000")
   rig.cycle()
-  expect shows(rig, 2) == (:present, "10100")
+  expect rig.shows(2) == (:present, "10100")
   rig
 }
 
@@ -62,13 +61,13 @@ test "a module that's pulled and pushed back waits, and an earlier acknowledgmen
   rig.reseat(2)
   expect rig.outputs(2) == "00000"
   rig.cycle()
-  expect shows(rig, 2) == (:waiting, "01000") and rig.outputs(3) == "10"
+  expect rig.shows(2) == (:waiting, "01000") and rig.outputs(3) == "10"
 
   expect rig.mapper.acknowledge(2) == 1
   rig.reseat(2)
   for _ in 0..2 {
     rig.cycle()
-    expect shows(rig, 2) == (:waiting, "01000")
+    expect rig.shows(2) == (:waiting, "01000")
   }
 
   expect rig.mapper.acknowledge_all() == 1
@@ -85,11 +84,11 @@ test "after a hang, a guarded module is timed out, and then waits" {
   rig.bus.pass_time(1)
   expect rig.outputs(2) == "01100" and rig.outputs(3) == "01"
   rig.end()
-  expect shows(rig, 2) == (:timed_out, "01100") and shows(rig, 3) == (:timed_out, "10")
+  expect rig.shows(2) == (:timed_out, "01100") and rig.shows(3) == (:timed_out, "10")
   expect rig.mapper.acknowledge_all() == 0
 
   rig.cycle()
-  expect shows(rig, 2) == (:waiting, "01100") and rig.mapper.status(3) == :present
+  expect rig.shows(2) == (:waiting, "01100") and rig.mapper.status(3) == :present
   expect rig.mapper.acknowledge(2) == 1
   rig.cycle()
   expect rig.outputs(2) == "10100"
@@ -99,25 +98,25 @@ test "a neighbor's move interrupts nothing, and a module with no guard restarts 
   var rig = started()
   rig.pull(1)
   rig.cycle()
-  expect shows(rig, 2) == (:present, "10100")
+  expect rig.shows(2) == (:present, "10100")
   rig.bus.plug(2, sensors)
   rig.cycle()
-  expect shows(rig, 2) == (:present, "10100")
+  expect rig.shows(2) == (:present, "10100")
 
   rig.reseat(3)
   rig.cycle()
-  expect shows(rig, 3) == (:present, "10") and shows(rig, 2) == (:present, "10100")
+  expect rig.shows(3) == (:present, "10") and rig.shows(2) == (:present, "10100")
 }
 
 test "a twin interrupts a module" {
   var rig = started()
   rig.bus.plug(3, relays)
   rig.cycle()
-  expect shows(rig, 2) == (:duplicated, "00000") and rig.outputs_at(3) == "00000"
+  expect rig.shows(2) == (:duplicated, "00000") and rig.outputs_at(3) == "00000"
   expect rig.mapper.acknowledge(2) == 0
   rig.bus.unplug(3)
   rig.cycle()
-  expect shows(rig, 2) == (:waiting, "01000")
+  expect rig.shows(2) == (:waiting, "01000")
 }
 
 test "a staged layout's limit and safe states don't count until its first cycle ends" {
@@ -139,14 +138,14 @@ test "a replacement interrupts only the modules that it doesn't recognize" {
   var rig = started()
   rig.stage(Layout { ..layout, guarded: [2, 3] })
   rig.cycle()
-  expect shows(rig, 2) == (:present, "10100") and shows(rig, 3) == (:waiting, "01")
+  expect rig.shows(2) == (:present, "10100") and rig.shows(3) == (:waiting, "01")
 
   rig.stage(without_relays)
   rig.cycle()
   expect rig.outputs(2) == "00000" and rig.outputs(3) == "10"
   rig.stage(guarded)
   rig.cycle()
-  expect shows(rig, 2) == (:waiting, "01000")
+  expect rig.shows(2) == (:waiting, "01000")
 }
 
 test "a replacement can drive a running module from another address, with no new acknowledgment" {
@@ -154,12 +153,12 @@ test "a replacement can drive a running module from another address, with no new
   rig.image.set(0, false)
   rig.image.set(5, true)
   rig.cycle()
-  expect shows(rig, motor.id) == (:present, "0")
+  expect rig.shows(motor.id) == (:present, "0")
 
   moved = Assignment { address: 5, module: motor.id }
   rig.stage(Layout { ..guarded_motor, outputs: [moved, guarded_motor.outputs[1]] })
   rig.cycle()
-  expect shows(rig, motor.id) == (:present, "1")
+  expect rig.shows(motor.id) == (:present, "1")
 }
 
 test "nothing trips with no limit, and every module of a new bus has just been plugged in" {
@@ -171,7 +170,7 @@ test "nothing trips with no limit, and every module of a new bus has just been p
 
   rig.bus = Bus.new(layout.modules)
   rig.cycle()
-  expect shows(rig, 2) == (:waiting, "01000") and shows(rig, 3) == (:present, "10")
+  expect rig.shows(2) == (:waiting, "01000") and rig.shows(3) == (:present, "10")
 }
 
 type Interruption = reseat | trip | twin | left_out | other_bus
@@ -197,7 +196,7 @@ fn interrupt(edit rig: Rig, interruption: Interruption) {
 }
 
 test "any interruption voids an acknowledgment, before or after it takes effect" {
-  var rig = Rig.new(guarded)
+  var rig = Rig.new(guarded, program)
   rig.cycle()
   rig.begin()
   expect rig.mapper.acknowledge(2) == 1
@@ -206,20 +205,20 @@ test "any interruption voids an acknowledgment, before or after it takes effect"
   rig.end()
   expect rig.outputs(2) == "01000"
   rig.cycle()
-  expect shows(rig, 2) == (:waiting, "01000")
+  expect rig.shows(2) == (:waiting, "01000")
 }
 
 test "an acknowledgment is void if the status that it answers is out of date" {
-  var rig = Rig.new(guarded)
+  var rig = Rig.new(guarded, program)
   rig.cycle()
   interrupt(edit rig, each(:reseat, :trip))
   expect rig.mapper.acknowledge(2) == 1
   for _ in 0..2 { rig.cycle() }
-  expect shows(rig, 2) == (:waiting, "01000")
+  expect rig.shows(2) == (:waiting, "01000")
 }
 
 test "a module can be acknowledged in the very first cycle, unless it's then reseated" {
-  var rig = Rig.new(guarded)
+  var rig = Rig.new(guarded, program)
   rig.begin()
   expect rig.mapper.acknowledge_all() == 1 and rig.mapper.acknowledge(2) == 1
   is_reseated = each(false, true)
@@ -230,22 +229,22 @@ test "a module can be acknowledged in the very first cycle, unless it's then res
 }
 
 test "nothing is remembered for a module that isn't waiting" {
-  var rig = Rig.new(Layout { ..layout, guarded: [1, 3] })
+  var rig = Rig.new(Layout { ..layout, guarded: [1, 3] }, program)
   rig.cycle()
   rig.stage(guarded)
   expect rig.mapper.acknowledge(2) == 0 and rig.mapper.acknowledge(9) == 0
   expect rig.mapper.acknowledge_all() == 2
   rig.cycle()
-  expect shows(rig, 2) == (:waiting, "01100")
+  expect rig.shows(2) == (:waiting, "01100")
 }
 
 test "a plan that was linked ahead of time can't be acknowledged before a transfer" {
-  var rig = Rig.new(guarded), plan = Plan.compile(guarded)
+  var rig = Rig.new(guarded, program), plan = Plan.compile(guarded)
   plan.link(rig.bus)
   rig.mapper = Mapper.new(plan)
   expect rig.mapper.acknowledge(2) == 0 and rig.mapper.acknowledge_all() == 0
   rig.cycle()
-  expect shows(rig, 2) == (:waiting, "01000")
+  expect rig.shows(2) == (:waiting, "01000")
 }
 
 test "acknowledgments and interruptions both outlast a layout that has no guard" {
@@ -257,14 +256,14 @@ test "acknowledgments and interruptions both outlast a layout that has no guard"
   for _ in 0..2 { rig.cycle() }
   rig.stage(guarded)
   rig.cycle()
-  expect shows(rig, 2) == if is_reseated { (:waiting, "01100") } else { (:present, "10100") }
+  expect rig.shows(2) == if is_reseated { (:waiting, "01100") } else { (:present, "10100") }
 }
 
 test "a new mapper doesn't inherit an acknowledgment" {
   var rig = started()
   rig.mapper = Mapper.new(Plan.compile(guarded))
   rig.cycle()
-  expect shows(rig, 2) == (:waiting, "01100")
+  expect rig.shows(2) == (:waiting, "01100")
 }
 
 test "a module waits when its mapper comes back from another bus" {
@@ -275,15 +274,15 @@ test "a module waits when its mapper comes back from another bus" {
   rig.cycle()
   rig.bus = first_bus
   rig.cycle()
-  expect shows(rig, 2) == (:waiting, "01100")
+  expect rig.shows(2) == (:waiting, "01100")
 }
 
 test "an acknowledgment doesn't start the twin on a bus that has run for just as long" {
-  var rig = started(), other = Rig.new(guarded)
+  var rig = started(), other = Rig.new(guarded, program)
   for _ in 0..3 { other.cycle() }
   rig.bus = other.bus
   rig.cycle()
-  expect shows(rig, 2) == (:waiting, "01000")
+  expect rig.shows(2) == (:waiting, "01000")
 }
 
 test "another mapper's cycle interrupts a module" {
@@ -292,7 +291,7 @@ test "another mapper's cycle interrupts a module" {
   for _ in 0..each(1..5) { rig.cycle() }
   rig.mapper = ours
   rig.cycle()
-  expect shows(rig, 2) == (:waiting, "01000")
+  expect rig.shows(2) == (:waiting, "01000")
 }
 
 shared type Plant { rig: Rig, is_acknowledged: Bool = false }
@@ -325,7 +324,7 @@ fn now_and_then(action: fn()) {
 
 test "nothing restarts by itself while other tasks reseat a module and press reset" {
   simulate(only: [], () => {
-    with Machine = Plant { rig: Rig.new(guarded) } {
+    with Machine = Plant { rig: Rig.new(guarded, program) } {
       _ = tasks.all(
         () => now_and_then(() => {
           Machine.begin()

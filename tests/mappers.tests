@@ -1,7 +1,8 @@
 // More than one mapper on a bus.
 
 import imagemap { Assignment, Bus, Layout, Mapper, Plan }
-import ./motor { guarded_motor, lamps, motor, rig_with, started_motor, unprotected }
+import ./motor { guarded_motor, lamps, motor, motor_program, started_motor, unprotected }
+import ./rig { Rig }
 
 test "two mappers turn off each other's outputs and timers, even with separate modules" {
   timed = Layout { ..unprotected, time_limit_ms: 100 }
@@ -9,7 +10,7 @@ test "two mappers turn off each other's outputs and timers, even with separate m
   only_motor = Layout { ..timed, modules: [motor], outputs: [drives_motor] }
   only_lamps = Layout { ..timed, modules: [lamps], outputs: [timed.outputs[1]] }
 
-  var rig = rig_with(only_motor, Bus.new([motor, lamps], number: 1))
+  var rig = Rig.new(only_motor, motor_program, Bus.new([motor, lamps], number: 1))
   rig.cycle()
   expect rig.outputs(motor.id) == "1" and rig.outputs(lamps.id) == "00000000"
 
@@ -29,7 +30,7 @@ test "a mapper that only begins a cycle interrupts nothing" {
   onlooker.begin_cycle(rig.bus, edit rig.image)
   expect onlooker.status(motor.id) == :waiting
   rig.cycle()
-  expect rig.mapper.status(motor.id) == :present and rig.outputs(motor.id) == "1"
+  expect rig.shows(motor.id) == (:present, "1")
 }
 
 test "a copy takes over with its own forces and acknowledgments, and interrupts the original" {
@@ -38,11 +39,11 @@ test "a copy takes over with its own forces and acknowledgments, and interrupts 
   var original = copy rig.mapper
   original.release_all()
   rig.cycle()
-  expect rig.mapper.status(motor.id) == :present and rig.outputs(motor.id) == "1"
+  expect rig.shows(motor.id) == (:present, "1")
   expect rig.outputs(lamps.id) == "00000000" and rig.mapper.forced_count() == 1
 
   rig.mapper = original
   rig.cycle()
-  expect rig.mapper.status(motor.id) == :waiting and rig.outputs(motor.id) == "0"
+  expect rig.shows(motor.id) == (:waiting, "0")
   expect rig.outputs(lamps.id) == "10000000"
 }

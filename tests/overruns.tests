@@ -1,17 +1,17 @@
 // A program that runs past its time limit, and what the beginnings of its cycles tell it.
 
 import imagemap { Bus, Layout }
-import ./cabinet { Rig }
-import ./motor { lamps, motor, rig_with, shows, unprotected }
+import ./motor { lamps, motor, motor_program, unprotected }
+import ./rig { Rig }
 
 const layout = Layout { ..unprotected, guarded: [lamps.id], time_limit_ms: 100 }
 
 fn running() -> Rig {
-  var rig = rig_with(layout, Bus.new([motor, lamps]))
+  var rig = Rig.new(layout, motor_program, Bus.new([motor, lamps]))
   rig.cycle()
   rig.mapper.acknowledge(lamps.id)
   rig.cycle()
-  expect shows(rig, motor.id) == (:present, true) and shows(rig, lamps.id) == (:present, true)
+  expect rig.shows(motor.id) == (:present, "1") and rig.shows(lamps.id) == (:present, "10000000")
   rig
 }
 
@@ -31,17 +31,19 @@ test "the cycle after an overrun begins with its modules timed out" {
   rig.bus.pass_time(100)
   expect rig.outputs(motor.id) == "0" and rig.outputs(lamps.id) == "00000000"
   rig.end()
-  expect shows(rig, motor.id) == (:timed_out, true) and shows(rig, lamps.id) == (:timed_out, false)
+  expect rig.shows(motor.id) == (:timed_out, "1")
+    and rig.shows(lamps.id) == (:timed_out, "00000000")
 
   rig.begin()
-  expect shows(rig, motor.id) == (:timed_out, true) and shows(rig, lamps.id) == (:timed_out, false)
+  expect rig.shows(motor.id) == (:timed_out, "1")
+    and rig.shows(lamps.id) == (:timed_out, "00000000")
   expect rig.mapper.acknowledge_all() == 0 and rig.mapper.acknowledge(lamps.id) == 0
   rig.end()
-  expect shows(rig, motor.id) == (:present, true) and shows(rig, lamps.id) == (:waiting, false)
+  expect rig.shows(motor.id) == (:present, "1") and rig.shows(lamps.id) == (:waiting, "00000000")
 
   expect rig.mapper.acknowledge_all() == 1
   rig.cycle()
-  expect shows(rig, motor.id) == (:present, true) and shows(rig, lamps.id) == (:present, true)
+  expect rig.shows(motor.id) == (:present, "1") and rig.shows(lamps.id) == (:present, "10000000")
 }
 
 test "a hang between cycles is reported by just one cycle" {
@@ -77,7 +79,7 @@ test "an overrun is reported under a replacement, but not for a module that's be
   rig.begin()
   expect rig.mapper.status(motor.id) == :present and rig.mapper.status(lamps.id) == :timed_out
   rig.end()
-  expect shows(rig, motor.id) == (:present, true) and shows(rig, lamps.id) == (:waiting, false)
+  expect rig.shows(motor.id) == (:present, "1") and rig.shows(lamps.id) == (:waiting, "00000000")
 }
 
 test "an overrun's report is dropped by a beginning that doesn't recognize the module" {
@@ -92,7 +94,7 @@ test "an overrun's report is dropped by a beginning that doesn't recognize the m
 }
 
 test "an overrun's report is dropped by a beginning on another bus" {
-  var rig = running(), other = rig_with(layout, Bus.new([motor, lamps], number: 1))
+  var rig = running(), other = Rig.new(layout, motor_program, Bus.new([motor, lamps], number: 1))
   overrun(edit rig)
   overrun(edit other)
   for bus in [other.bus, rig.bus] {
@@ -107,9 +109,9 @@ test "a beginning that reports an overrun leaves the timers running" {
   rig.bus.pass_time(60)
   rig.begin()
   rig.bus.pass_time(39)
-  expect shows(rig, motor.id) == (:timed_out, true)
+  expect rig.shows(motor.id) == (:timed_out, "1")
   rig.bus.pass_time(1)
-  expect shows(rig, motor.id) == (:timed_out, false)
+  expect rig.shows(motor.id) == (:timed_out, "0")
 }
 
 test "a trip that a twin hid from a cycle's beginning is reported next, unless it already was" {
@@ -127,7 +129,8 @@ test "a trip that a twin hid from a cycle's beginning is reported next, unless i
 }
 
 test "a trip is reported once more if a beginning on another bus made the mapper forget it" {
-  var rig = rig_with(Layout { ..layout, guarded: [] }, Bus.new([motor, lamps], number: 1))
+  var rig =
+    Rig.new(Layout { ..layout, guarded: [] }, motor_program, Bus.new([motor, lamps], number: 1))
   rig.cycle()
   rig.bus.pass_time(100)
   rig.begin()
@@ -135,7 +138,7 @@ test "a trip is reported once more if a beginning on another bus made the mapper
   rig.mapper.begin_cycle(Bus.new([motor, lamps], number: 2), edit rig.image)
   expect rig.mapper.status(motor.id) == :present
   rig.end()
-  expect shows(rig, motor.id) == (:timed_out, true)
+  expect rig.shows(motor.id) == (:timed_out, "1")
   rig.begin()
   expect rig.mapper.status(motor.id) == :timed_out
   rig.end()

@@ -1,8 +1,9 @@
 import imagemap { Layout, Module }
-import ./cabinet { Rig, layout, relays, without_relays }
+import ./cabinet { layout, program, relays, without_relays }
+import ./rig { Rig }
 
 fn running() -> Rig {
-  var rig = Rig.new(layout)
+  var rig = Rig.new(layout, program)
   rig.cycle()
   rig
 }
@@ -41,7 +42,7 @@ test "keep holds what was last sent, and not what the program has written since"
 }
 
 test "no timer runs before a cycle has ended" {
-  var rig = Rig.new(layout)
+  var rig = Rig.new(layout, program)
   rig.begin()
   rig.bus.pass_time(100)
   expect rig.outputs(2) == "00000" and rig.outputs(3) == "00"
@@ -68,7 +69,7 @@ test "a module that the last end didn't recognize stays off" {
 }
 
 test "the largest limit is reached exactly" {
-  var rig = Rig.new(Layout { ..layout, time_limit_ms: u64.max_value() })
+  var rig = Rig.new(Layout { ..layout, time_limit_ms: u64.max_value() }, program)
   rig.cycle()
   rig.bus.pass_time(u64.max_value() - 1)
   expect rig.outputs(3) == "10"
