@@ -1,10 +1,10 @@
 // A mapper that moves between buses.
 
 import imagemap { Bus, BusNumber, Layout }
-import ./motor { lamps, motor, motor_program, unprotected }
+import ./motor_cabinet { lamps, motor, motor_layout, motor_program }
 import ./rig { Rig }
 
-const guarded = Layout { ..unprotected, guarded: [motor.id, lamps.id] }
+const guarded = Layout { ..motor_layout, guarded: [motor.id, lamps.id] }
 
 test "a bus that's given no number has 0" { expect Bus.new([motor]).number() == 0 }
 

@@ -12,12 +12,12 @@ const layout = Layout {
   shape,
   modules: [left, right],
   inputs: [
-    Assignment { address: 0, module: 1, width: 8 },
-    Assignment { address: 8, module: 2, width: 8 },
+    Assignment { address: 0, module: left.id, width: 8 },
+    Assignment { address: 8, module: right.id, width: 8 },
   ],
   outputs: [
-    Assignment { address: 64, module: 1, width: 8 },
-    Assignment { address: 72, module: 2, width: 8 },
+    Assignment { address: 64, module: left.id, width: 8 },
+    Assignment { address: 72, module: right.id, width: 8 },
   ],
 }
 
@@ -47,10 +47,11 @@ test "modules in the order of their addresses take one step each way" {
 }
 
 test "addresses stay the same when the modules are rearranged around a stranger" {
-  var rig = wired([right, Module { id: 3, input_bits: 53, output_bits: 51 }, left])
+  stranger = Module { id: 3, input_bits: 53, output_bits: 51 }
+  var rig = wired([right, stranger, left])
   rig.cycle()
   expect rig.image.get_field(0, 16) == 0x2211 and output_bytes(rig) == [0xbb, 0, 0xaa]
-  expect rig.image.get(16) is none and rig.mapper.status(3) is none
+  expect rig.image.get(16) is none and rig.mapper.status(stranger.id) is none
 }
 
 test "whole words behind a stranger take one shifted copy" {
@@ -76,7 +77,7 @@ test "a missing module's inputs are invalid until it's back, and the others don'
   for address in 0..8 { expect rig.image.get(address) is none }
   expect rig.image.words[0] == 0x2200 and rig.image.get_field(8, 8) == 0x22
   expect output_bytes(rig) == [0xbb]
-  expect rig.mapper.status(1) == :missing and rig.mapper.status(2) == :present
+  expect rig.mapper.status(left.id) == :missing and rig.mapper.status(right.id) == :present
 
   rig.bus.plug(1, left)
   rig.bus.set_inputs(1, 0, 8, 0x77)
@@ -96,7 +97,7 @@ test "a module with the right id but other sizes is neither read nor driven" {
   impostor = each(Module { ..left, input_bits: 16 }, Module { ..left, output_bits: 16 })
   var rig = wired([impostor, right])
   rig.cycle()
-  expect rig.mapper.status(1) == :mismatched and rig.image.get(0) is none
+  expect rig.mapper.status(left.id) == :mismatched and rig.image.get(0) is none
   expect rig.image.get_field(8, 8) == 0x22 and output_bytes(rig) == [0, 0xbb]
 }
 
@@ -105,7 +106,7 @@ test "two modules with one id are neither read nor driven" {
   rig.cycle()
   rig.bus.plug(2, left)
   rig.cycle()
-  expect rig.mapper.status(1) == :duplicated and rig.image.get(0) is none
+  expect rig.mapper.status(left.id) == :duplicated and rig.image.get(0) is none
   expect rig.image.get_field(8, 8) == 0x22 and output_bytes(rig) == [0, 0xbb, 0]
 }
 
@@ -114,7 +115,7 @@ test "an id that's shared is duplicated, whichever of its modules have the right
   var rig = wired([each(left, impostor), right, each(left, impostor)])
   if each(false, true) { rig.bus.plug(3, left) }
   rig.cycle()
-  expect rig.mapper.status(1) == :duplicated and rig.image.get(0) is none
+  expect rig.mapper.status(left.id) == :duplicated and rig.image.get(0) is none
   expect rig.image.get_field(8, 8) == 0x22 and output_bytes(rig)[..3] == [0, 0xbb, 0]
 }
 
@@ -124,13 +125,13 @@ test "a module that's swapped for one with a similar id is missed at once" {
   rig.bus.unplug(0)
   rig.bus.plug(0, Module { ..left, id: each(0x101, 0x1_0001, 0x100_0001) })
   rig.cycle()
-  expect rig.mapper.status(1) == :missing and rig.image.get(0) is none
+  expect rig.mapper.status(left.id) == :missing and rig.image.get(0) is none
   expect output_bytes(rig) == [0, 0xbb]
 }
 
 test "a mapper is in a cycle from its beginning to its end" {
   var rig = wired([left, right])
-  expect not rig.mapper.is_in_cycle and rig.mapper.status(1) == :missing
+  expect not rig.mapper.is_in_cycle and rig.mapper.status(left.id) == :missing
   rig.begin()
   rig.stage(layout)
   expect rig.mapper.is_in_cycle
@@ -153,7 +154,10 @@ const crossed = Layout {
 }
 
 fn exchanged(assignments: [Assignment]) -> List<Assignment> {
-  assignments.map(assignment => Assignment { ..assignment, module: 3 - assignment.module })
+  assignments.map(assignment => Assignment {
+    ..assignment,
+    module: if assignment.module == left.id { right.id } else { left.id },
+  })
 }
 
 test "a layout that's staged in mid-cycle waits for the next cycle, even if the bus changes" {

@@ -1,23 +1,26 @@
 import imagemap { Assignment, Layout, Mapper, Module, Plan, Shape }
-import ./cabinet
-import ./motor { guarded_motor, motor, started_motor }
+import ./motor_cabinet { guarded_motor, motor, started_motor }
+import ./relay_cabinet { relay_layout, relay_program, relays }
 import ./rig { Rig }
 
-// Address 65 drives an output of module 2, and module 3's too.
+const switches = Module { id: 1, input_bits: 8 }
+const valves = Module { id: 2, output_bits: 4 }
+const horn = Module { id: 3, output_bits: 1 }
+
+// Address 65 drives one of the valves, and the horn too.
 const layout = Layout {
   shape: Shape { input_words: 1, output_words: 1 },
-  modules: [
-    Module { id: 1, input_bits: 8 },
-    Module { id: 2, output_bits: 4 },
-    Module { id: 3, output_bits: 1 },
+  modules: [switches, valves, horn],
+  inputs: [Assignment { address: 0, module: switches.id, width: 8 }],
+  outputs: [
+    Assignment { address: 64, module: valves.id, width: 4 },
+    Assignment { address: 65, module: horn.id },
   ],
-  inputs: [Assignment { address: 0, module: 1, width: 8 }],
-  outputs: [Assignment { address: 64, module: 2, width: 4 }, Assignment { address: 65, module: 3 }],
 }
 
 fn field(rig: Rig) -> u64? { rig.image.get_field(0, 8) }
 
-fn outputs(rig: Rig) -> (Text, Text) { (rig.outputs(2), rig.outputs(3)) }
+fn outputs(rig: Rig) -> (Text, Text) { (rig.outputs(valves.id), rig.outputs(horn.id)) }
 
 fn started() -> Rig {
   var rig = Rig.new(layout)
@@ -72,16 +75,16 @@ test "a forced input is invalid while its module isn't recognized, and stays for
   rig.mapper.force(1, is_on)
   rig.cycle()
 
-  rig.pull(1)
-  mismatched = Module { id: 1, input_bits: 9 }
-  stand_ins: List<Module> = each([], [mismatched], [layout.modules[0], layout.modules[0]])
+  rig.pull(switches.id)
+  mismatched = Module { ..switches, input_bits: 9 }
+  stand_ins: List<Module> = each([], [mismatched], [switches, switches])
   for module in stand_ins { rig.bus.plug(0, module) }
   rig.cycle()
   expect rig.image.get(1) is none and rig.image.words[0] == 0
   expect rig.mapper.forced_value(1) == is_on and rig.mapper.forced_count() == 1
 
-  for _ in stand_ins { rig.pull(1) }
-  rig.bus.plug(2, layout.modules[0])
+  for _ in stand_ins { rig.pull(switches.id) }
+  rig.bus.plug(2, switches)
   rig.cycle()
   expect field(rig) == if is_on { 2 } else { 0 }
 }
@@ -93,7 +96,7 @@ test "a forced input is invalid until a layout assigns it, and then its twin isn
   expect rig.image.get(8) is none and rig.image.words[0] == 5
 
   // Addresses 1 and 8 now have the same sensor.
-  twin = Assignment { address: 8, module: 1, bit: 1 }
+  twin = Assignment { address: 8, module: switches.id, bit: 1 }
   rig.stage(Layout { ..layout, inputs: layout.inputs + [twin] })
   rig.cycle()
   expect rig.image.get(8) == true and field(rig) == 5
@@ -120,13 +123,13 @@ test "in mid-cycle, an output's force counts at that end, and an input's at the 
   rig.mapper.force(67, true)
   expect field(rig) == 5
   rig.end()
-  expect rig.outputs(2) == "1001"
+  expect rig.outputs(valves.id) == "1001"
 
   rig.begin()
   expect field(rig) == 4
   rig.mapper.release_all()
   rig.end()
-  expect field(rig) == 4 and rig.outputs(2) == "1000"
+  expect field(rig) == 4 and rig.outputs(valves.id) == "1000"
 }
 
 test "forcing again replaces the value, and releasing another address does nothing" {
@@ -137,33 +140,33 @@ test "forcing again replaces the value, and releasing another address does nothi
   expect rig.mapper.forced_count() == 1
   expect rig.mapper.forced_value(66) == false and rig.mapper.forced_value(67) is none
   rig.cycle()
-  expect rig.outputs(2) == "1000"
+  expect rig.outputs(valves.id) == "1000"
 
   rig.mapper.release(67)
   expect rig.mapper.forced_count() == 1
   rig.mapper.release(66)
   rig.cycle()
-  expect rig.outputs(2) == "1010"
+  expect rig.outputs(valves.id) == "1010"
 }
 
 test "a force stays with its address when modules move and the layout is replaced" {
   var rig = started()
   rig.mapper.force(1, true)
   rig.mapper.force(66, true)
-  rig.pull(2)
-  rig.bus.plug(0, layout.modules[1])
+  rig.pull(valves.id)
+  rig.bus.plug(0, valves)
   rig.stage(Layout {
     ..layout,
     outputs: [
-      Assignment { address: 64, module: 2, width: 2 },
-      Assignment { address: 66, module: 2, bit: 3 },
-      Assignment { address: 67, module: 2, bit: 2 },
-      Assignment { address: 65, module: 3 },
+      Assignment { address: 64, module: valves.id, width: 2 },
+      Assignment { address: 66, module: valves.id, bit: 3 },
+      Assignment { address: 67, module: valves.id, bit: 2 },
+      Assignment { address: 65, module: horn.id },
     ],
   })
 
   rig.cycle()
-  expect field(rig) == 7 and rig.outputs(2) == "1001" and rig.mapper.forced_count() == 2
+  expect field(rig) == 7 and rig.outputs(valves.id) == "1001" and rig.mapper.forced_count() == 2
 }
 
 test "the last input and the last output can be forced" {
@@ -196,11 +199,11 @@ test "a forced output drives nothing that the layout doesn't assign or recognize
   for address in 64..128 { rig.mapper.force(address, true) }
   rig.stage(Layout {
     ..layout,
-    outputs: [Assignment { address: 64, module: 2 }, layout.outputs[1]],
+    outputs: [Assignment { address: 64, module: valves.id }, layout.outputs[1]],
   })
 
-  rig.pull(3)
-  rig.bus.plug(0, Module { id: 3, output_bits: 2 })
+  rig.pull(horn.id)
+  rig.bus.plug(0, Module { ..horn, output_bits: 2 })
   rig.cycle()
   expect outputs(rig) == ("1000", "00") and rig.mapper.forced_count() == 64
 }
@@ -208,24 +211,24 @@ test "a forced output drives nothing that the layout doesn't assign or recognize
 // Forces each of the relays' outputs to the opposite of its safe state, or if that's keep, of what
 // the program wrote.
 fn with_forced_relays(guarded: List<u32>) -> Rig {
-  var rig = Rig.new(Layout { ..cabinet.layout, guarded }, cabinet.program)
+  var rig = Rig.new(Layout { ..relay_layout, guarded }, relay_program)
   for at, is_on in [true, false, false, true] { rig.mapper.force(64 + at, is_on) }
   rig
 }
 
 test "a module that waits has its safe states whatever is forced, but its inputs can be forced" {
-  var rig = with_forced_relays(guarded: [2])
+  var rig = with_forced_relays(guarded: [relays.id])
   rig.mapper.force(8, true)
   rig.cycle()
-  expect rig.shows(2) == (:waiting, "01000") and rig.image.get(8) == true
+  expect rig.shows(relays.id) == (:waiting, "01000") and rig.image.get(8) == true
 
-  rig.mapper.acknowledge(2)
+  rig.mapper.acknowledge(relays.id)
   rig.cycle()
-  expect rig.shows(2) == (:present, "10010")
+  expect rig.shows(relays.id) == (:present, "10010")
 
-  rig.reseat(2)
+  rig.reseat(relays.id)
   rig.cycle()
-  expect rig.shows(2) == (:waiting, "01000")
+  expect rig.shows(relays.id) == (:waiting, "01000")
 }
 
 test "a trip overrides the forces until a cycle ends, and forcing doesn't put it off" {
@@ -233,26 +236,26 @@ test "a trip overrides the forces until a cycle ends, and forcing doesn't put it
   rig.cycle()
   rig.bus.pass_time(99)
   rig.mapper.force(64, true)
-  expect rig.outputs(2) == "10010"
+  expect rig.outputs(relays.id) == "10010"
   rig.bus.pass_time(1)
-  expect rig.outputs(2) == "01010" and rig.mapper.forced_count() == 4
+  expect rig.outputs(relays.id) == "01010" and rig.mapper.forced_count() == 4
   rig.cycle()
-  expect rig.outputs(2) == "10010"
+  expect rig.outputs(relays.id) == "10010"
 }
 
 test "keep holds a forced value after its release, for as long as the module waits" {
-  var rig = with_forced_relays(guarded: [2])
+  var rig = with_forced_relays(guarded: [relays.id])
   rig.cycle()
-  rig.mapper.acknowledge(2)
+  rig.mapper.acknowledge(relays.id)
   rig.cycle()
   rig.bus.pass_time(100)
   rig.mapper.release_all()
   for _ in 0..2 { rig.cycle() }
-  expect rig.shows(2) == (:waiting, "01010")
+  expect rig.shows(relays.id) == (:waiting, "01010")
 
-  rig.mapper.acknowledge(2)
+  rig.mapper.acknowledge(relays.id)
   rig.cycle()
-  expect rig.outputs(2) == "10100"
+  expect rig.outputs(relays.id) == "10100"
 }
 
 test "keep holds an output on that's forced off, for as long as the module waits" {

@@ -1,151 +1,152 @@
 import imagemap { Assignment, Bus, Layout, Mapper, Plan }
 import sim
 import tasks
-import ./cabinet { layout, program, relays, sensors, without_relays }
-import ./motor { guarded_motor, motor, started_motor }
+import ./motor_cabinet { guarded_motor, motor, started_motor }
+import ./relay_cabinet { beacons, relay_layout, relay_program, relays, sensors, without_relays }
 import ./rig { Rig }
 
-const guarded = Layout { ..layout, guarded: [2] }
+const guarded_relays = Layout { ..relay_layout, guarded: [relays.id] }
 
 test "a guarded module waits in its safe states, and the image is as it would be without a guard" {
-  var rig = Rig.new(guarded, program)
+  var rig = Rig.new(guarded_relays, relay_program)
   rig.bus.set_inputs(1, 0, 2, 0b10)
   rig.cycle()
-  expect rig.mapper.status(2) == :waiting and rig.outputs(2) == "01000"
-  expect rig.mapper.status(3) == :present and rig.outputs(3) == "10"
+  expect rig.mapper.status(relays.id) == :waiting and rig.outputs(relays.id) == "01000"
+  expect rig.mapper.status(beacons.id) == :present and rig.outputs(beacons.id) == "10"
   expect rig.image.get_field(8, 2) == 0b10 and rig.image.get_field(64, 4) == 0b0101
 }
 
 test "a module that gains a guard keeps what it had, and one that loses its guard runs" {
-  var rig = Rig.new(layout, program)
+  var rig = Rig.new(relay_layout, relay_program)
   rig.cycle()
-  rig.stage(guarded)
-  expect rig.mapper.status(2) == :present
+  rig.stage(guarded_relays)
+  expect rig.mapper.status(relays.id) == :present
   rig.image.set_field(66, 2, 0b10)
   rig.cycle()
-  expect rig.mapper.status(2) == :waiting and rig.outputs(2) == "01100"
+  expect rig.mapper.status(relays.id) == :waiting and rig.outputs(relays.id) == "01100"
 
-  rig.stage(layout)
+  rig.stage(relay_layout)
   rig.cycle()
-  expect rig.mapper.status(2) == :present and rig.outputs(2) == "10010"
+  expect rig.mapper.status(relays.id) == :present and rig.outputs(relays.id) == "10010"
 }
 
 test "a guard needs no time limit" {
-  var rig = Rig.new(Layout { ..guarded, time_limit_ms: none }, program)
+  var rig = Rig.new(Layout { ..guarded_relays, time_limit_ms: none }, relay_program)
   rig.cycle()
   rig.bus.pass_time(u64.max_value())
-  expect rig.outputs(2) == "01000" and rig.outputs(3) == "10"
+  expect rig.outputs(relays.id) == "01000" and rig.outputs(beacons.id) == "10"
 }
 
 // The relays have been acknowledged, and are running.
-fn started() -> Rig {
-  var rig = Rig.new(guarded, program)
-  expect rig.mapper.acknowledge(2) == 0
+fn started_relays() -> Rig {
+  var rig = Rig.new(guarded_relays, relay_program)
+  expect rig.mapper.acknowledge(relays.id) == 0
   rig.cycle()
-  expect rig.shows(2) == (:waiting, "01000") and rig.image.get(8) is not none
-  expect rig.shows(3) == (:present, "10")
+  expect rig.shows(relays.id) == (:waiting, "01000") and rig.image.get(8) is not none
+  expect rig.shows(beacons.id) == (:present, "10")
 
   rig.begin()
-  expect rig.mapper.acknowledge(2) == 1
+  expect rig.mapper.acknowledge(relays.id) == 1
   rig.end()
-  expect rig.shows(2) == (:waiting, "01000")
+  expect rig.shows(relays.id) == (:waiting, "01000")
   rig.cycle()
-  expect rig.shows(2) == (:present, "10100")
+  expect rig.shows(relays.id) == (:present, "10100")
   rig
 }
 
-test "an acknowledgment takes effect when the next cycle begins" { _ = started() }
+test "an acknowledgment takes effect when the next cycle begins" { _ = started_relays() }
 
 test "a module that's pulled and pushed back waits, and an earlier acknowledgment is void" {
-  var rig = started()
-  rig.reseat(2)
-  expect rig.outputs(2) == "00000"
+  var rig = started_relays()
+  rig.reseat(relays.id)
+  expect rig.outputs(relays.id) == "00000"
   rig.cycle()
-  expect rig.shows(2) == (:waiting, "01000") and rig.outputs(3) == "10"
+  expect rig.shows(relays.id) == (:waiting, "01000") and rig.outputs(beacons.id) == "10"
 
-  expect rig.mapper.acknowledge(2) == 1
-  rig.reseat(2)
+  expect rig.mapper.acknowledge(relays.id) == 1
+  rig.reseat(relays.id)
   for _ in 0..2 {
     rig.cycle()
-    expect rig.shows(2) == (:waiting, "01000")
+    expect rig.shows(relays.id) == (:waiting, "01000")
   }
 
   expect rig.mapper.acknowledge_all() == 1
   rig.cycle()
-  expect rig.outputs(2) == "10100"
+  expect rig.outputs(relays.id) == "10100"
 }
 
 test "after a hang, a guarded module is timed out, and then waits" {
-  var rig = started()
+  var rig = started_relays()
   rig.bus.pass_time(60)
   rig.begin()
   rig.bus.pass_time(39)
-  expect rig.outputs(2) == "10100" and rig.outputs(3) == "10"
+  expect rig.outputs(relays.id) == "10100" and rig.outputs(beacons.id) == "10"
   rig.bus.pass_time(1)
-  expect rig.outputs(2) == "01100" and rig.outputs(3) == "01"
+  expect rig.outputs(relays.id) == "01100" and rig.outputs(beacons.id) == "01"
   rig.end()
-  expect rig.shows(2) == (:timed_out, "01100") and rig.shows(3) == (:timed_out, "10")
+  expect rig.shows(relays.id) == (:timed_out, "01100")
+    and rig.shows(beacons.id) == (:timed_out, "10")
   expect rig.mapper.acknowledge_all() == 0
 
   rig.cycle()
-  expect rig.shows(2) == (:waiting, "01100") and rig.mapper.status(3) == :present
-  expect rig.mapper.acknowledge(2) == 1
+  expect rig.shows(relays.id) == (:waiting, "01100") and rig.mapper.status(beacons.id) == :present
+  expect rig.mapper.acknowledge(relays.id) == 1
   rig.cycle()
-  expect rig.outputs(2) == "10100"
+  expect rig.outputs(relays.id) == "10100"
 }
 
 test "a neighbor's move interrupts nothing, and a module with no guard restarts by itself" {
-  var rig = started()
-  rig.pull(1)
+  var rig = started_relays()
+  rig.pull(sensors.id)
   rig.cycle()
-  expect rig.shows(2) == (:present, "10100")
+  expect rig.shows(relays.id) == (:present, "10100")
   rig.bus.plug(2, sensors)
   rig.cycle()
-  expect rig.shows(2) == (:present, "10100")
+  expect rig.shows(relays.id) == (:present, "10100")
 
-  rig.reseat(3)
+  rig.reseat(beacons.id)
   rig.cycle()
-  expect rig.shows(3) == (:present, "10") and rig.shows(2) == (:present, "10100")
+  expect rig.shows(beacons.id) == (:present, "10") and rig.shows(relays.id) == (:present, "10100")
 }
 
 test "a twin interrupts a module" {
-  var rig = started()
+  var rig = started_relays()
   rig.bus.plug(3, relays)
   rig.cycle()
-  expect rig.shows(2) == (:duplicated, "00000") and rig.outputs_at(3) == "00000"
-  expect rig.mapper.acknowledge(2) == 0
+  expect rig.shows(relays.id) == (:duplicated, "00000") and rig.outputs_at(3) == "00000"
+  expect rig.mapper.acknowledge(relays.id) == 0
   rig.bus.unplug(3)
   rig.cycle()
-  expect rig.shows(2) == (:waiting, "01000")
+  expect rig.shows(relays.id) == (:waiting, "01000")
 }
 
 test "a staged layout's limit and safe states don't count until its first cycle ends" {
-  var rig = started()
-  outputs = layout.outputs.map(a => Assignment { ..a, safe_state: :off })
-  rig.stage(Layout { ..guarded, outputs, time_limit_ms: 500 })
+  var rig = started_relays()
+  outputs = relay_layout.outputs.map(a => Assignment { ..a, safe_state: :off })
+  rig.stage(Layout { ..guarded_relays, outputs, time_limit_ms: 500 })
   rig.begin()
   rig.bus.pass_time(100)
-  expect rig.outputs(2) == "01100" and rig.outputs(3) == "01"
+  expect rig.outputs(relays.id) == "01100" and rig.outputs(beacons.id) == "01"
   rig.end()
-  expect rig.outputs(2) == "00000" and rig.outputs(3) == "10"
+  expect rig.outputs(relays.id) == "00000" and rig.outputs(beacons.id) == "10"
   rig.bus.pass_time(499)
-  expect rig.outputs(3) == "10"
+  expect rig.outputs(beacons.id) == "10"
   rig.bus.pass_time(1)
-  expect rig.outputs(3) == "00"
+  expect rig.outputs(beacons.id) == "00"
 }
 
 test "a replacement interrupts only the modules that it doesn't recognize" {
-  var rig = started()
-  rig.stage(Layout { ..layout, guarded: [2, 3] })
+  var rig = started_relays()
+  rig.stage(Layout { ..relay_layout, guarded: [relays.id, beacons.id] })
   rig.cycle()
-  expect rig.shows(2) == (:present, "10100") and rig.shows(3) == (:waiting, "01")
+  expect rig.shows(relays.id) == (:present, "10100") and rig.shows(beacons.id) == (:waiting, "01")
 
   rig.stage(without_relays)
   rig.cycle()
-  expect rig.outputs(2) == "00000" and rig.outputs(3) == "10"
-  rig.stage(guarded)
+  expect rig.outputs(relays.id) == "00000" and rig.outputs(beacons.id) == "10"
+  rig.stage(guarded_relays)
   rig.cycle()
-  expect rig.shows(2) == (:waiting, "01000")
+  expect rig.shows(relays.id) == (:waiting, "01000")
 }
 
 test "a replacement can drive a running module from another address, with no new acknowledgment" {
@@ -162,15 +163,15 @@ test "a replacement can drive a running module from another address, with no new
 }
 
 test "nothing trips with no limit, and every module of a new bus has just been plugged in" {
-  var rig = started()
-  rig.stage(Layout { ..guarded, time_limit_ms: none })
+  var rig = started_relays()
+  rig.stage(Layout { ..guarded_relays, time_limit_ms: none })
   rig.cycle()
   for _ in 0..2 { rig.bus.pass_time(u64.max_value()) }
-  expect rig.outputs(2) == "10100" and rig.outputs(3) == "10"
+  expect rig.outputs(relays.id) == "10100" and rig.outputs(beacons.id) == "10"
 
-  rig.bus = Bus.new(layout.modules)
+  rig.bus = Bus.new(relay_layout.modules)
   rig.cycle()
-  expect rig.shows(2) == (:waiting, "01000") and rig.shows(3) == (:present, "10")
+  expect rig.shows(relays.id) == (:waiting, "01000") and rig.shows(beacons.id) == (:present, "10")
 }
 
 type Interruption = reseat | trip | twin | left_out | other_bus
@@ -178,7 +179,7 @@ type Interruption = reseat | trip | twin | left_out | other_bus
 // None of these ends a cycle, so none can leave a mark on the bus.
 fn interrupt(edit rig: Rig, interruption: Interruption) {
   match interruption {
-    :reseat => rig.reseat(2)
+    :reseat => rig.reseat(relays.id)
     :trip => rig.bus.pass_time(100)
     :twin => {
       rig.bus.plug(0, relays)
@@ -188,110 +189,115 @@ fn interrupt(edit rig: Rig, interruption: Interruption) {
     :left_out => {
       rig.stage(without_relays)
       rig.begin()
-      rig.stage(guarded)
+      rig.stage(guarded_relays)
       rig.begin()
     }
-    :other_bus => rig.mapper.begin_cycle(Bus.new(layout.modules), edit rig.image)
+    :other_bus => rig.mapper.begin_cycle(Bus.new(relay_layout.modules), edit rig.image)
   }
 }
 
 test "any interruption voids an acknowledgment, before or after it takes effect" {
-  var rig = Rig.new(guarded, program)
+  var rig = Rig.new(guarded_relays, relay_program)
   rig.cycle()
   rig.begin()
-  expect rig.mapper.acknowledge(2) == 1
+  expect rig.mapper.acknowledge(relays.id) == 1
   if each(false, true) { rig.begin() }
   interrupt(edit rig, each(Interruption.all))
   rig.end()
-  expect rig.outputs(2) == "01000"
+  expect rig.outputs(relays.id) == "01000"
   rig.cycle()
-  expect rig.shows(2) == (:waiting, "01000")
+  expect rig.shows(relays.id) == (:waiting, "01000")
 }
 
 test "an acknowledgment is void if the status that it answers is out of date" {
-  var rig = Rig.new(guarded, program)
+  var rig = Rig.new(guarded_relays, relay_program)
   rig.cycle()
   interrupt(edit rig, each(:reseat, :trip))
-  expect rig.mapper.acknowledge(2) == 1
+  expect rig.mapper.acknowledge(relays.id) == 1
   for _ in 0..2 { rig.cycle() }
-  expect rig.shows(2) == (:waiting, "01000")
+  expect rig.shows(relays.id) == (:waiting, "01000")
 }
 
 test "a module can be acknowledged in the very first cycle, unless it's then reseated" {
-  var rig = Rig.new(guarded, program)
+  var rig = Rig.new(guarded_relays, relay_program)
   rig.begin()
-  expect rig.mapper.acknowledge_all() == 1 and rig.mapper.acknowledge(2) == 1
+  expect rig.mapper.acknowledge_all() == 1 and rig.mapper.acknowledge(relays.id) == 1
   is_reseated = each(false, true)
-  if is_reseated { rig.reseat(2) }
+  if is_reseated { rig.reseat(relays.id) }
   rig.end()
   rig.cycle()
-  expect rig.outputs(2) == if is_reseated { "01000" } else { "10100" }
+  expect rig.outputs(relays.id) == if is_reseated { "01000" } else { "10100" }
 }
 
 test "nothing is remembered for a module that isn't waiting" {
-  var rig = Rig.new(Layout { ..layout, guarded: [1, 3] }, program)
+  var rig = Rig.new(Layout { ..relay_layout, guarded: [sensors.id, beacons.id] }, relay_program)
   rig.cycle()
-  rig.stage(guarded)
-  expect rig.mapper.acknowledge(2) == 0 and rig.mapper.acknowledge(9) == 0
+  rig.stage(guarded_relays)
+  expect rig.mapper.acknowledge(relays.id) == 0 and rig.mapper.acknowledge(9) == 0
   expect rig.mapper.acknowledge_all() == 2
   rig.cycle()
-  expect rig.shows(2) == (:waiting, "01100")
+  expect rig.shows(relays.id) == (:waiting, "01100")
 }
 
 test "a plan that was linked ahead of time can't be acknowledged before a transfer" {
-  var rig = Rig.new(guarded, program), plan = Plan.compile(guarded)
+  var rig = Rig.new(guarded_relays, relay_program), plan = Plan.compile(guarded_relays)
   plan.link(rig.bus)
   rig.mapper = Mapper.new(plan)
-  expect rig.mapper.acknowledge(2) == 0 and rig.mapper.acknowledge_all() == 0
+  expect rig.mapper.acknowledge(relays.id) == 0 and rig.mapper.acknowledge_all() == 0
   rig.cycle()
-  expect rig.shows(2) == (:waiting, "01000")
+  expect rig.shows(relays.id) == (:waiting, "01000")
 }
 
 test "acknowledgments and interruptions both outlast a layout that has no guard" {
-  var rig = started()
-  rig.stage(Layout { ..layout, modules: layout.modules.reversed(), time_limit_ms: none })
+  var rig = started_relays()
+  rig.stage(Layout {
+    ..relay_layout,
+    modules: relay_layout.modules.reversed(),
+    time_limit_ms: none,
+  })
+
   rig.cycle()
   is_reseated = each(false, true)
-  if is_reseated { rig.reseat(2) }
+  if is_reseated { rig.reseat(relays.id) }
   for _ in 0..2 { rig.cycle() }
-  rig.stage(guarded)
+  rig.stage(guarded_relays)
   rig.cycle()
-  expect rig.shows(2) == if is_reseated { (:waiting, "01100") } else { (:present, "10100") }
+  expect rig.shows(relays.id) == if is_reseated { (:waiting, "01100") } else { (:present, "10100") }
 }
 
 test "a new mapper doesn't inherit an acknowledgment" {
-  var rig = started()
-  rig.mapper = Mapper.new(Plan.compile(guarded))
+  var rig = started_relays()
+  rig.mapper = Mapper.new(Plan.compile(guarded_relays))
   rig.cycle()
-  expect rig.shows(2) == (:waiting, "01100")
+  expect rig.shows(relays.id) == (:waiting, "01100")
 }
 
 test "a module waits when its mapper comes back from another bus" {
-  var rig = started()
-  first_bus = replace(edit rig.bus, Bus.new(layout.modules))
+  var rig = started_relays()
+  first_bus = replace(edit rig.bus, Bus.new(relay_layout.modules))
   rig.cycle()
-  expect rig.mapper.acknowledge(2) == 1
+  expect rig.mapper.acknowledge(relays.id) == 1
   rig.cycle()
   rig.bus = first_bus
   rig.cycle()
-  expect rig.shows(2) == (:waiting, "01100")
+  expect rig.shows(relays.id) == (:waiting, "01100")
 }
 
 test "an acknowledgment doesn't start the twin on a bus that has run for just as long" {
-  var rig = started(), other = Rig.new(guarded, program)
+  var rig = started_relays(), other = Rig.new(guarded_relays, relay_program)
   for _ in 0..3 { other.cycle() }
   rig.bus = other.bus
   rig.cycle()
-  expect rig.shows(2) == (:waiting, "01000")
+  expect rig.shows(relays.id) == (:waiting, "01000")
 }
 
 test "another mapper's cycle interrupts a module" {
-  var rig = started()
+  var rig = started_relays()
   ours = replace(edit rig.mapper, Mapper.new(Plan.compile(without_relays)))
   for _ in 0..each(1..5) { rig.cycle() }
   rig.mapper = ours
   rig.cycle()
-  expect rig.shows(2) == (:waiting, "01000")
+  expect rig.shows(relays.id) == (:waiting, "01000")
 }
 
 shared type Plant { rig: Rig, is_acknowledged: Bool = false }
@@ -302,11 +308,11 @@ fn Plant.begin(edit self) { @rig.begin() }
 
 fn Plant.end(edit self) {
   @rig.end()
-  expect @is_acknowledged or @rig.outputs(2) == "01000"
+  expect @is_acknowledged or @rig.outputs(relays.id) == "01000"
 }
 
 fn Plant.reseat(edit self) {
-  @rig.reseat(2)
+  @rig.reseat(relays.id)
   @is_acknowledged = false
 }
 
@@ -324,7 +330,7 @@ fn now_and_then(action: fn()) {
 
 test "nothing restarts by itself while other tasks reseat a module and press reset" {
   simulate(only: [], () => {
-    with Machine = Plant { rig: Rig.new(guarded, program) } {
+    with Machine = Plant { rig: Rig.new(guarded_relays, relay_program) } {
       _ = tasks.all(
         () => now_and_then(() => {
           Machine.begin()

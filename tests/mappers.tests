@@ -1,11 +1,11 @@
 // More than one mapper on a bus.
 
 import imagemap { Assignment, Bus, Layout, Mapper, Plan }
-import ./motor { guarded_motor, lamps, motor, motor_program, started_motor, unprotected }
+import ./motor_cabinet { guarded_motor, lamps, motor, motor_layout, motor_program, started_motor }
 import ./rig { Rig }
 
 test "two mappers turn off each other's outputs and timers, even with separate modules" {
-  timed = Layout { ..unprotected, time_limit_ms: 100 }
+  timed = Layout { ..motor_layout, time_limit_ms: 100 }
   drives_motor = Assignment { address: 0, module: motor.id, safe_state: :on }
   only_motor = Layout { ..timed, modules: [motor], outputs: [drives_motor] }
   only_lamps = Layout { ..timed, modules: [lamps], outputs: [timed.outputs[1]] }

@@ -1,10 +1,10 @@
 // A program that runs past its time limit, and what the beginnings of its cycles tell it.
 
 import imagemap { Bus, Layout }
-import ./motor { lamps, motor, motor_program, unprotected }
+import ./motor_cabinet { lamps, motor, motor_layout, motor_program }
 import ./rig { Rig }
 
-const layout = Layout { ..unprotected, guarded: [lamps.id], time_limit_ms: 100 }
+const layout = Layout { ..motor_layout, guarded: [lamps.id], time_limit_ms: 100 }
 
 fn running() -> Rig {
   var rig = Rig.new(layout, motor_program, Bus.new([motor, lamps]))

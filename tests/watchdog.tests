@@ -1,9 +1,9 @@
 import imagemap { Layout, Module }
-import ./cabinet { layout, program, relays, without_relays }
+import ./relay_cabinet { beacons, relay_layout, relay_program, relays, sensors, without_relays }
 import ./rig { Rig }
 
 fn running() -> Rig {
-  var rig = Rig.new(layout, program)
+  var rig = Rig.new(relay_layout, relay_program)
   rig.cycle()
   rig
 }
@@ -13,21 +13,21 @@ test "outputs take their safe states just as the limit is reached, until a cycle
   rig.bus.pass_time(60)
   rig.begin()
   rig.bus.pass_time(39)
-  expect rig.outputs(2) == "10100" and rig.outputs(3) == "10"
+  expect rig.outputs(relays.id) == "10100" and rig.outputs(beacons.id) == "10"
   rig.bus.pass_time(1)
-  expect rig.outputs(2) == "01100" and rig.outputs(3) == "01"
+  expect rig.outputs(relays.id) == "01100" and rig.outputs(beacons.id) == "01"
   rig.begin()
   rig.bus.pass_time(u64.max_value())
-  expect rig.outputs(2) == "01100" and rig.outputs(3) == "01"
+  expect rig.outputs(relays.id) == "01100" and rig.outputs(beacons.id) == "01"
   rig.end()
-  expect rig.outputs(2) == "10100" and rig.outputs(3) == "10"
+  expect rig.outputs(relays.id) == "10100" and rig.outputs(beacons.id) == "10"
 }
 
 test "each end of a cycle restarts the timers" {
   var rig = running()
   for _ in 0..3 {
     rig.bus.pass_time(99)
-    expect rig.outputs(2) == "10100"
+    expect rig.outputs(relays.id) == "10100"
     rig.cycle()
   }
 }
@@ -38,26 +38,28 @@ test "keep holds what was last sent, and not what the program has written since"
   rig.cycle()
   rig.image.set_field(66, 2, 0b01)
   rig.bus.pass_time(100)
-  expect rig.outputs(2) == "01010"
+  expect rig.outputs(relays.id) == "01010"
 }
 
 test "no timer runs before a cycle has ended" {
-  var rig = Rig.new(layout, program)
+  var rig = Rig.new(relay_layout, relay_program)
   rig.begin()
   rig.bus.pass_time(100)
-  expect rig.outputs(2) == "00000" and rig.outputs(3) == "00"
+  expect rig.outputs(relays.id) == "00000" and rig.outputs(beacons.id) == "00"
 }
 
 test "a module that's plugged in has no timer, and those that it shifts keep theirs" {
   var rig = running()
   rig.bus.pass_time(60)
-  rig.reseat(3)
+  rig.reseat(beacons.id)
   rig.bus.plug(0, Module { id: 9, output_bits: 62 })
-  rig.pull(1)
+  rig.pull(sensors.id)
   rig.bus.pass_time(39)
-  expect rig.outputs(2) == "10100"
+  expect rig.outputs(relays.id) == "10100"
   rig.bus.pass_time(1)
-  expect rig.outputs(2) == "01100" and rig.outputs(3) == "00" and rig.bus.outputs(0, 0, 62) == 0
+  expect rig.outputs(relays.id) == "01100"
+    and rig.outputs(beacons.id) == "00"
+    and rig.bus.outputs(0, 0, 62) == 0
 }
 
 test "a module that the last end didn't recognize stays off" {
@@ -65,52 +67,53 @@ test "a module that the last end didn't recognize stays off" {
   if each(false, true) { rig.stage(without_relays) } else { rig.bus.plug(3, relays) }
   rig.cycle()
   rig.bus.pass_time(100)
-  expect rig.outputs(2) == "00000" and rig.outputs(3) == "01"
+  expect rig.outputs(relays.id) == "00000" and rig.outputs(beacons.id) == "01"
 }
 
 test "the largest limit is reached exactly" {
-  var rig = Rig.new(Layout { ..layout, time_limit_ms: u64.max_value() }, program)
+  var rig = Rig.new(Layout { ..relay_layout, time_limit_ms: u64.max_value() }, relay_program)
   rig.cycle()
   rig.bus.pass_time(u64.max_value() - 1)
-  expect rig.outputs(3) == "10"
+  expect rig.outputs(beacons.id) == "10"
   rig.bus.pass_time(each(1, u64.max_value()))
-  expect rig.outputs(3) == "01"
+  expect rig.outputs(beacons.id) == "01"
 }
 
 test "each transfer that finds a module tripped says so, and its inputs stay valid" {
   var rig = running()
   rig.bus.set_inputs(1, 0, 2, 0b11)
   rig.bus.pass_time(100)
-  expect rig.mapper.status(2) == :present
+  expect rig.mapper.status(relays.id) == :present
   for _ in 0..2 {
     rig.begin()
-    expect rig.mapper.status(1) == :timed_out and rig.mapper.status(2) == :timed_out
+    expect rig.mapper.status(sensors.id) == :timed_out
+      and rig.mapper.status(relays.id) == :timed_out
     expect rig.image.get_field(8, 2) == 0b11
   }
 
   rig.end()
-  expect rig.mapper.status(2) == :timed_out and rig.outputs(2) == "10100"
+  expect rig.mapper.status(relays.id) == :timed_out and rig.outputs(relays.id) == "10100"
   rig.begin()
-  expect rig.mapper.status(2) == :present
+  expect rig.mapper.status(relays.id) == :present
 }
 
 test "a module isn't timed out if it has been plugged in since, or isn't recognized" {
   var rig = running()
   rig.bus.pass_time(100)
-  rig.reseat(3)
+  rig.reseat(beacons.id)
   rig.bus.plug(0, relays)
   rig.begin()
-  expect rig.mapper.status(1) == :timed_out
-  expect rig.mapper.status(2) == :duplicated and rig.mapper.status(3) == :present
+  expect rig.mapper.status(sensors.id) == :timed_out
+  expect rig.mapper.status(relays.id) == :duplicated and rig.mapper.status(beacons.id) == :present
 }
 
 test "a trip is reported under a replacement that has no limit, whose first end clears it" {
   var rig = running()
   rig.bus.pass_time(100)
-  rig.stage(Layout { ..layout, time_limit_ms: none })
+  rig.stage(Layout { ..relay_layout, time_limit_ms: none })
   rig.cycle()
-  expect rig.mapper.status(3) == :timed_out and rig.outputs(3) == "10"
+  expect rig.mapper.status(beacons.id) == :timed_out and rig.outputs(beacons.id) == "10"
   rig.bus.pass_time(100)
   rig.cycle()
-  expect rig.mapper.status(3) == :present
+  expect rig.mapper.status(beacons.id) == :present
 }

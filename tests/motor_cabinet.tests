@@ -1,4 +1,4 @@
-// A cabinet with a motor and some lamps, for the tests of buses and overruns.
+// A cabinet with a motor and some lamps, and no inputs. Its safe states are all off.
 
 import imagemap { Assignment, Bus, Layout, Module, Shape }
 import ./rig { Rig }
@@ -6,7 +6,7 @@ import ./rig { Rig }
 pub const motor = Module { id: 1, output_bits: 1 }
 pub const lamps = Module { id: 2, output_bits: 8 }
 
-pub const unprotected = Layout {
+pub const motor_layout = Layout {
   shape: Shape { input_words: 0, output_words: 1 },
   modules: [motor, lamps],
   outputs: [
@@ -18,7 +18,7 @@ pub const unprotected = Layout {
 // The program asks for the motor and the first lamp.
 pub const motor_program: List<Size> = [0, 1]
 
-pub const guarded_motor = Layout { ..unprotected, guarded: [motor.id], time_limit_ms: 100 }
+pub const guarded_motor = Layout { ..motor_layout, guarded: [motor.id], time_limit_ms: 100 }
 
 // The motor has been acknowledged, and is running.
 pub fn started_motor(layout: Layout = guarded_motor) -> Rig {
