@@ -2,6 +2,9 @@
 
 import imagemap { Bus, BusNumber, Layout }
 import ./motor_cabinet { lamps, motor, motor_layout, motor_program }
+import ./relay_cabinet {
+  beacons, guarded_relays, relay_layout, relay_program, relays, started_relays,
+}
 import ./rig { Rig }
 
 const guarded = Layout { ..motor_layout, guarded: [motor.id, lamps.id] }
@@ -67,4 +70,34 @@ test "rewiring a numbered bus doesn't interrupt a module, but one transfer on an
   rig.mapper.begin_cycle(Bus.new([motor, lamps], number: 2), edit rig.image)
   rig.end()
   expect rig.shows(motor.id) == (:waiting, "0")
+}
+
+// The rest are on buses that share a number, which a mapper can only tell apart by their pasts.
+
+test "every module of a new bus has just been plugged in" {
+  var rig = started_relays()
+  rig.stage(Layout { ..guarded_relays, time_limit_ms: each(none, 100) })
+  rig.cycle()
+  rig.bus = Bus.new(relay_layout.modules)
+  rig.cycle()
+  expect rig.shows(relays.id) == (:waiting, "01000") and rig.shows(beacons.id) == (:present, "10")
+}
+
+test "a module waits when its mapper comes back from another bus" {
+  var rig = started_relays()
+  first_bus = replace(edit rig.bus, Bus.new(relay_layout.modules))
+  rig.cycle()
+  expect rig.mapper.acknowledge(relays.id) == 1
+  rig.cycle()
+  rig.bus = first_bus
+  rig.cycle()
+  expect rig.shows(relays.id) == (:waiting, "01100")
+}
+
+test "an acknowledgment doesn't start the twin on a bus that has run for just as long" {
+  var rig = started_relays(), other = Rig.new(guarded_relays, relay_program)
+  for _ in 0..3 { other.cycle() }
+  rig.bus = other.bus
+  rig.cycle()
+  expect rig.shows(relays.id) == (:waiting, "01000")
 }

@@ -1,3 +1,5 @@
+// Cycles with no protection, as modules move and layouts are replaced.
+
 import imagemap { Assignment, Bus, Layout, Module, Plan, Shape, WrongShape }
 import sim
 import tasks

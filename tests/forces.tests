@@ -1,3 +1,5 @@
+// Forcing and releasing addresses.
+
 import imagemap { Assignment, Layout, Mapper, Module, Plan, Shape }
 import ./motor_cabinet { guarded_motor, motor, started_motor }
 import ./relay_cabinet { relay_layout, relay_program, relays }

@@ -1,11 +1,14 @@
+// Guarded modules, what interrupts them, and acknowledgments.
+
 import imagemap { Assignment, Bus, Layout, Mapper, Plan }
 import sim
 import tasks
 import ./motor_cabinet { guarded_motor, motor, started_motor }
-import ./relay_cabinet { beacons, relay_layout, relay_program, relays, sensors, without_relays }
+import ./relay_cabinet {
+  beacons, guarded_relays, relay_layout, relay_program, relays, sensors, started_relays,
+  without_relays,
+}
 import ./rig { Rig }
-
-const guarded_relays = Layout { ..relay_layout, guarded: [relays.id] }
 
 test "a guarded module waits in its safe states, and the image is as it would be without a guard" {
   var rig = Rig.new(guarded_relays, relay_program)
@@ -35,23 +38,6 @@ test "a guard needs no time limit" {
   rig.cycle()
   rig.bus.pass_time(u64.max_value())
   expect rig.outputs(relays.id) == "01000" and rig.outputs(beacons.id) == "10"
-}
-
-// The relays have been acknowledged, and are running.
-fn started_relays() -> Rig {
-  var rig = Rig.new(guarded_relays, relay_program)
-  expect rig.mapper.acknowledge(relays.id) == 0
-  rig.cycle()
-  expect rig.shows(relays.id) == (:waiting, "01000") and rig.image.get(8) is not none
-  expect rig.shows(beacons.id) == (:present, "10")
-
-  rig.begin()
-  expect rig.mapper.acknowledge(relays.id) == 1
-  rig.end()
-  expect rig.shows(relays.id) == (:waiting, "01000")
-  rig.cycle()
-  expect rig.shows(relays.id) == (:present, "10100")
-  rig
 }
 
 test "an acknowledgment takes effect when the next cycle begins" { _ = started_relays() }
@@ -162,18 +148,6 @@ test "a replacement can drive a running module from another address, with no new
   expect rig.shows(motor.id) == (:present, "1")
 }
 
-test "nothing trips with no limit, and every module of a new bus has just been plugged in" {
-  var rig = started_relays()
-  rig.stage(Layout { ..guarded_relays, time_limit_ms: none })
-  rig.cycle()
-  for _ in 0..2 { rig.bus.pass_time(u64.max_value()) }
-  expect rig.outputs(relays.id) == "10100" and rig.outputs(beacons.id) == "10"
-
-  rig.bus = Bus.new(relay_layout.modules)
-  rig.cycle()
-  expect rig.shows(relays.id) == (:waiting, "01000") and rig.shows(beacons.id) == (:present, "10")
-}
-
 type Interruption = reseat | trip | twin | left_out | other_bus
 
 // None of these ends a cycle, so none can leave a mark on the bus.
@@ -263,41 +237,6 @@ test "acknowledgments and interruptions both outlast a layout that has no guard"
   rig.stage(guarded_relays)
   rig.cycle()
   expect rig.shows(relays.id) == if is_reseated { (:waiting, "01100") } else { (:present, "10100") }
-}
-
-test "a new mapper doesn't inherit an acknowledgment" {
-  var rig = started_relays()
-  rig.mapper = Mapper.new(Plan.compile(guarded_relays))
-  rig.cycle()
-  expect rig.shows(relays.id) == (:waiting, "01100")
-}
-
-test "a module waits when its mapper comes back from another bus" {
-  var rig = started_relays()
-  first_bus = replace(edit rig.bus, Bus.new(relay_layout.modules))
-  rig.cycle()
-  expect rig.mapper.acknowledge(relays.id) == 1
-  rig.cycle()
-  rig.bus = first_bus
-  rig.cycle()
-  expect rig.shows(relays.id) == (:waiting, "01100")
-}
-
-test "an acknowledgment doesn't start the twin on a bus that has run for just as long" {
-  var rig = started_relays(), other = Rig.new(guarded_relays, relay_program)
-  for _ in 0..3 { other.cycle() }
-  rig.bus = other.bus
-  rig.cycle()
-  expect rig.shows(relays.id) == (:waiting, "01000")
-}
-
-test "another mapper's cycle interrupts a module" {
-  var rig = started_relays()
-  ours = replace(edit rig.mapper, Mapper.new(Plan.compile(without_relays)))
-  for _ in 0..each(1..5) { rig.cycle() }
-  rig.mapper = ours
-  rig.cycle()
-  expect rig.shows(relays.id) == (:waiting, "01000")
 }
 
 shared type Plant { rig: Rig, is_acknowledged: Bool = false }

@@ -2,7 +2,24 @@
 
 import imagemap { Assignment, Bus, Layout, Mapper, Plan }
 import ./motor_cabinet { guarded_motor, lamps, motor, motor_layout, motor_program, started_motor }
+import ./relay_cabinet { guarded_relays, relays, started_relays, without_relays }
 import ./rig { Rig }
+
+test "a new mapper doesn't inherit an acknowledgment" {
+  var rig = started_relays()
+  rig.mapper = Mapper.new(Plan.compile(guarded_relays))
+  rig.cycle()
+  expect rig.shows(relays.id) == (:waiting, "01100")
+}
+
+test "another mapper's cycle interrupts a module" {
+  var rig = started_relays()
+  ours = replace(edit rig.mapper, Mapper.new(Plan.compile(without_relays)))
+  for _ in 0..each(1..5) { rig.cycle() }
+  rig.mapper = ours
+  rig.cycle()
+  expect rig.shows(relays.id) == (:waiting, "01000")
+}
 
 test "two mappers turn off each other's outputs and timers, even with separate modules" {
   timed = Layout { ..motor_layout, time_limit_ms: 100 }

@@ -1,6 +1,7 @@
 // A cabinet whose outputs have every kind of safe state.
 
 import imagemap { Assignment, Layout, Module, Shape }
+import ./rig { Rig }
 
 pub const sensors = Module { id: 1, input_bits: 8 }
 pub const relays = Module { id: 2, input_bits: 2, output_bits: 5 }
@@ -35,3 +36,29 @@ pub const without_relays = Layout {
 
 // The program asks for 10100 from the relays, and 10 from the beacons.
 pub const relay_program: List<Size> = [64, 66, 72]
+
+// Nothing is guarded, and one cycle has started the timers.
+pub fn running_relays() -> Rig {
+  var rig = Rig.new(relay_layout, relay_program)
+  rig.cycle()
+  rig
+}
+
+pub const guarded_relays = Layout { ..relay_layout, guarded: [relays.id] }
+
+// The relays have been acknowledged, and are running.
+pub fn started_relays() -> Rig {
+  var rig = Rig.new(guarded_relays, relay_program)
+  expect rig.mapper.acknowledge(relays.id) == 0
+  rig.cycle()
+  expect rig.shows(relays.id) == (:waiting, "01000") and rig.image.get(8) is not none
+  expect rig.shows(beacons.id) == (:present, "10")
+
+  rig.begin()
+  expect rig.mapper.acknowledge(relays.id) == 1
+  rig.end()
+  expect rig.shows(relays.id) == (:waiting, "01000")
+  rig.cycle()
+  expect rig.shows(relays.id) == (:present, "10100")
+  rig
+}

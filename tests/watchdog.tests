@@ -1,15 +1,14 @@
+// Timers and safe states. trip_reports.tests has what a program is told of a trip.
+
 import imagemap { Layout, Module }
-import ./relay_cabinet { beacons, relay_layout, relay_program, relays, sensors, without_relays }
+import ./relay_cabinet {
+  beacons, guarded_relays, relay_layout, relay_program, relays, running_relays, sensors,
+  started_relays, without_relays,
+}
 import ./rig { Rig }
 
-fn running() -> Rig {
-  var rig = Rig.new(relay_layout, relay_program)
-  rig.cycle()
-  rig
-}
-
 test "outputs take their safe states just as the limit is reached, until a cycle ends" {
-  var rig = running()
+  var rig = running_relays()
   rig.bus.pass_time(60)
   rig.begin()
   rig.bus.pass_time(39)
@@ -24,7 +23,7 @@ test "outputs take their safe states just as the limit is reached, until a cycle
 }
 
 test "each end of a cycle restarts the timers" {
-  var rig = running()
+  var rig = running_relays()
   for _ in 0..3 {
     rig.bus.pass_time(99)
     expect rig.outputs(relays.id) == "10100"
@@ -33,7 +32,7 @@ test "each end of a cycle restarts the timers" {
 }
 
 test "keep holds what was last sent, and not what the program has written since" {
-  var rig = running()
+  var rig = running_relays()
   rig.image.set_field(66, 2, 0b10)
   rig.cycle()
   rig.image.set_field(66, 2, 0b01)
@@ -49,7 +48,7 @@ test "no timer runs before a cycle has ended" {
 }
 
 test "a module that's plugged in has no timer, and those that it shifts keep theirs" {
-  var rig = running()
+  var rig = running_relays()
   rig.bus.pass_time(60)
   rig.reseat(beacons.id)
   rig.bus.plug(0, Module { id: 9, output_bits: 62 })
@@ -63,7 +62,7 @@ test "a module that's plugged in has no timer, and those that it shifts keep the
 }
 
 test "a module that the last end didn't recognize stays off" {
-  var rig = running()
+  var rig = running_relays()
   if each(false, true) { rig.stage(without_relays) } else { rig.bus.plug(3, relays) }
   rig.cycle()
   rig.bus.pass_time(100)
@@ -79,41 +78,10 @@ test "the largest limit is reached exactly" {
   expect rig.outputs(beacons.id) == "01"
 }
 
-test "each transfer that finds a module tripped says so, and its inputs stay valid" {
-  var rig = running()
-  rig.bus.set_inputs(1, 0, 2, 0b11)
-  rig.bus.pass_time(100)
-  expect rig.mapper.status(relays.id) == :present
-  for _ in 0..2 {
-    rig.begin()
-    expect rig.mapper.status(sensors.id) == :timed_out
-      and rig.mapper.status(relays.id) == :timed_out
-    expect rig.image.get_field(8, 2) == 0b11
-  }
-
-  rig.end()
-  expect rig.mapper.status(relays.id) == :timed_out and rig.outputs(relays.id) == "10100"
-  rig.begin()
-  expect rig.mapper.status(relays.id) == :present
-}
-
-test "a module isn't timed out if it has been plugged in since, or isn't recognized" {
-  var rig = running()
-  rig.bus.pass_time(100)
-  rig.reseat(beacons.id)
-  rig.bus.plug(0, relays)
-  rig.begin()
-  expect rig.mapper.status(sensors.id) == :timed_out
-  expect rig.mapper.status(relays.id) == :duplicated and rig.mapper.status(beacons.id) == :present
-}
-
-test "a trip is reported under a replacement that has no limit, whose first end clears it" {
-  var rig = running()
-  rig.bus.pass_time(100)
-  rig.stage(Layout { ..relay_layout, time_limit_ms: none })
+test "nothing trips with no limit" {
+  var rig = started_relays()
+  rig.stage(Layout { ..guarded_relays, time_limit_ms: none })
   rig.cycle()
-  expect rig.mapper.status(beacons.id) == :timed_out and rig.outputs(beacons.id) == "10"
-  rig.bus.pass_time(100)
-  rig.cycle()
-  expect rig.mapper.status(beacons.id) == :present
+  for _ in 0..2 { rig.bus.pass_time(u64.max_value()) }
+  expect rig.outputs(relays.id) == "10100" and rig.outputs(beacons.id) == "10"
 }
