@@ -50,6 +50,17 @@ pub data Model {
   forces: Map<Int, Bool> = Map(),
 }
 
+// It has no devices yet, and has made no transfer.
+pub fn Model.new(layout: Layout) -> Model {
+  Model {
+    running: layout,
+    next: layout,
+    devices: [],
+    image: List.filled_by(bit_count, address => if address < first_output { none } else { false }),
+    statuses: Map.of(layout.modules, module => (module.id, Status.missing)),
+  }
+}
+
 fn Model.find(self, listed: Module) -> Status {
   match @devices.filter(device => device.module.id == listed.id) {
     [] => :missing

@@ -30,7 +30,7 @@ fn any_gap(edit rng: Rng) -> Int {
   if rng.chance(0.7) { 0 } else { rng.below(20) }
 }
 
-pub fn any_valid_layout(edit rng: Rng) -> Layout {
+fn any_plain_layout(edit rng: Rng) -> Layout {
   var layout = Layout { shape, modules: rng.sample(catalog, 3 + rng.below(3)) }
   var address = any_gap(edit rng)
   while address < first_output {
@@ -57,7 +57,7 @@ pub fn any_valid_layout(edit rng: Rng) -> Layout {
 }
 
 // Gives a layout safe states, and perhaps a time limit and some guards.
-pub fn protect(edit rng: Rng, edit layout: Layout) {
+fn protect(edit rng: Rng, edit layout: Layout) {
   for edit a in layout.outputs { a.safe_state = pick(edit rng, SafeState.all) }
   if rng.chance(0.7) {
     layout.time_limit_ms = pick(edit rng, [1, 5, 10, u64.max_value()])
@@ -66,8 +66,15 @@ pub fn protect(edit rng: Rng, edit layout: Layout) {
   layout.guarded = rng.sample(layout.modules, rng.below(layout.modules.size + 1)).map(m => m.id)
 }
 
+// `protection` is the chance that it asks for any.
+pub fn any_valid_layout(edit rng: Rng, protection: F64) -> Layout {
+  var layout = any_plain_layout(edit rng)
+  if rng.chance(protection) { protect(edit rng, edit layout) }
+  layout
+}
+
 // Makes a small slip, which may or may not spoil the assignments.
-pub fn disturb(edit rng: Rng, edit assignments: List<Assignment>) {
+fn disturb(edit rng: Rng, edit assignments: List<Assignment>) {
   if assignments.is_empty() { return }
   edit assignment = assignments[rng.below(assignments.size)]
   match rng.below(5) {
@@ -77,4 +84,12 @@ pub fn disturb(edit rng: Rng, edit assignments: List<Assignment>) {
     3 => assignment.safe_state = pick(edit rng, SafeState.all)
     else => assignment.module = pick(edit rng, catalog + misfits).id
   }
+}
+
+// Returns a layout that may have to be refused.
+pub fn any_layout(edit rng: Rng, protection: F64) -> Layout {
+  var layout = any_valid_layout(edit rng, protection)
+  if rng.chance(0.3) { disturb(edit rng, edit layout.inputs) }
+  if rng.chance(0.3) { disturb(edit rng, edit layout.outputs) }
+  layout
 }

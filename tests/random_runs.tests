@@ -1,86 +1,25 @@
 // Compares the package with the model in model.tests, as a cabinet is rewired at random.
 
-import imagemap { Bus, Image, Mapper, Module, Plan, Status }
+import imagemap { Bus, Image, Mapper, Module, Plan }
 import random { Rng }
 import ./model { Device, Model, bit_count, first_output, is_allowed, shape }
-import ./random_layouts { any_valid_layout, any_width, catalog, disturb, misfits, pick, protect }
+import ./random_layouts { any_layout, any_valid_layout, any_width, catalog, misfits, pick }
 
-// `protection` is the chance that a layout asks for any.
+// The package and the model, side by side. `protection` is the chance that a layout asks for any.
 type World { model: Model, mapper: Mapper, bus: Bus, image: Image, protection: F64 }
 
 fn World.new(edit rng: Rng, protection: F64, bus_number: u32 = 0) -> World {
-  var layout = any_valid_layout(edit rng)
-  if rng.chance(protection) { protect(edit rng, edit layout) }
+  layout = any_valid_layout(edit rng, protection)
   var world = World {
-    model: Model {
-      running: layout,
-      next: layout,
-      devices: [],
-      image: List.filled_by(bit_count, address => if address < first_output {
-        none
-      } else {
-        false
-      }),
-      statuses: Map.of(layout.modules, module => (module.id, Status.missing)),
-    },
+    model: Model.new(layout),
     mapper: Mapper.new(Plan.compile(layout)),
     bus: Bus.new([], bus_number),
     image: Image.new(shape),
     protection,
   }
 
-  for module in catalog { world.plug(edit rng, module) }
+  for module in catalog { world.plug_anywhere(edit rng, module) }
   world
-}
-
-fn World.plug(edit self, edit rng: Rng, module: Module) {
-  position = rng.below(@model.devices.size + 1)
-  @model.devices.insert(position, Device.new(module))
-  @bus.plug(position, module)
-}
-
-fn World.maybe_change(edit self, edit rng: Rng) {
-  match rng.below(8) {
-    0 => @plug(edit rng, pick(edit rng, catalog + misfits))
-    1 | 2 => if not @model.devices.is_empty() {
-      position = rng.below(@model.devices.size)
-      @model.devices.remove(position)
-      module = @bus.unplug(position)
-      if rng.chance(0.5) { @plug(edit rng, module) }
-    }
-    3 | 4 => {
-      var layout = any_valid_layout(edit rng)
-      if rng.chance(@protection) { protect(edit rng, edit layout) }
-      if rng.chance(0.3) { disturb(edit rng, edit layout.inputs) }
-      if rng.chance(0.3) { disturb(edit rng, edit layout.outputs) }
-      var plan = Plan.compile(layout) catch _ {
-        expect not is_allowed(layout)
-        return
-      }
-
-      expect is_allowed(layout)
-      if rng.chance(0.5) { plan.link(@bus) }
-      @mapper.stage(plan)
-      @model.next = layout
-    }
-    else => {}
-  }
-}
-
-fn World.stir_signals(edit self, edit rng: Rng) {
-  for position in 0..@model.devices.size {
-    for bit in 0..@model.devices[position].inputs.size {
-      is_on = rng.chance(0.5)
-      @model.devices[position].inputs[bit] = is_on
-      @bus.set_inputs(position, bit, 1, if is_on { 1 } else { 0 })
-    }
-  }
-
-  for address in first_output..bit_count {
-    is_on = rng.chance(0.5)
-    @model.image[address] = is_on
-    @image.set(address, is_on)
-  }
 }
 
 fn World.compare(self) {
@@ -103,6 +42,81 @@ fn World.compare(self) {
   }
 }
 
+// Steps that do one thing, to both the package and the model.
+
+fn World.plug(edit self, position: Size, module: Module) {
+  @model.devices.insert(position, Device.new(module))
+  @bus.plug(position, module)
+}
+
+fn World.unplug(edit self, position: Size) -> Module {
+  @model.devices.remove(position)
+  @bus.unplug(position)
+}
+
+fn World.plug_anywhere(edit self, edit rng: Rng, module: Module) {
+  @plug(rng.below(@model.devices.size + 1), module)
+}
+
+fn World.pull_or_move_any(edit self, edit rng: Rng) {
+  if @model.devices.is_empty() { return }
+  module = @unplug(rng.below(@model.devices.size))
+  if rng.chance(0.5) { @plug_anywhere(edit rng, module) }
+}
+
+fn World.reseat_any(edit self, edit rng: Rng) {
+  if @model.devices.is_empty() { return }
+  position = rng.below(@model.devices.size)
+  module = @unplug(position)
+  @plug(position, module)
+}
+
+fn World.stage_any(edit self, edit rng: Rng) {
+  layout = any_layout(edit rng, @protection)
+  var plan = Plan.compile(layout) catch _ {
+    expect not is_allowed(layout)
+    return
+  }
+
+  expect is_allowed(layout)
+  if rng.chance(0.5) { plan.link(@bus) }
+  @mapper.stage(plan)
+  @model.next = layout
+}
+
+fn World.pass_any_time(edit self, edit rng: Rng) {
+  milliseconds: u64 = pick(edit rng, [0, 1, 1, 4, 4, 5, u64.max_value()])
+  @bus.pass_time(milliseconds)
+  @model.pass_time(milliseconds)
+}
+
+fn World.acknowledge_any(edit self, edit rng: Rng) {
+  id = pick(edit rng, catalog + misfits).id
+  expect @mapper.acknowledge(id) == @model.acknowledge(id)
+}
+
+fn World.acknowledge_all(edit self) {
+  var count = 0
+  for module in catalog { count += @model.acknowledge(module.id) }
+  expect @mapper.acknowledge_all() == count
+}
+
+fn World.stir_signals(edit self, edit rng: Rng) {
+  for position in 0..@model.devices.size {
+    for bit in 0..@model.devices[position].inputs.size {
+      is_on = rng.chance(0.5)
+      @model.devices[position].inputs[bit] = is_on
+      @bus.set_inputs(position, bit, 1, if is_on { 1 } else { 0 })
+    }
+  }
+
+  for address in first_output..bit_count {
+    is_on = rng.chance(0.5)
+    @model.image[address] = is_on
+    @image.set(address, is_on)
+  }
+}
+
 fn World.begin_cycle(edit self) {
   @mapper.begin_cycle(@bus, edit @image)
   @model.begin_cycle()
@@ -113,36 +127,25 @@ fn World.end_cycle(edit self) {
   @model.end_cycle()
 }
 
-// Now and then, it abandons a cycle.
-fn World.run_any_transfer(edit self, edit rng: Rng) {
-  @stir_signals(edit rng)
-  if @mapper.is_in_cycle and rng.chance(0.8) { @end_cycle() } else { @begin_cycle() }
-  @compare()
+// Choices of what happens next.
+
+fn World.maybe_rewire_or_stage(edit self, edit rng: Rng) {
+  match rng.below(8) {
+    0 => @plug_anywhere(edit rng, pick(edit rng, catalog + misfits))
+    1 | 2 => @pull_or_move_any(edit rng)
+    3 | 4 => @stage_any(edit rng)
+    else => {}
+  }
 }
 
-fn World.maybe_interrupt_or_acknowledge(edit self, edit rng: Rng) {
+// An event is anything that can happen between two transfers, other than to a force.
+fn World.maybe_any_event(edit self, edit rng: Rng) {
   match rng.below(10) {
-    0 | 1 => @maybe_change(edit rng)
-    2 | 3 => {
-      milliseconds: u64 = pick(edit rng, [0, 1, 1, 4, 4, 5, u64.max_value()])
-      @bus.pass_time(milliseconds)
-      @model.pass_time(milliseconds)
-    }
-    4 | 5 => {
-      id = pick(edit rng, catalog + misfits).id
-      expect @mapper.acknowledge(id) == @model.acknowledge(id)
-    }
-    6 => {
-      var count = 0
-      for module in catalog { count += @model.acknowledge(module.id) }
-      expect @mapper.acknowledge_all() == count
-    }
-    7 => if not @model.devices.is_empty() {
-      position = rng.below(@model.devices.size)
-      module = @bus.unplug(position)
-      @bus.plug(position, module)
-      @model.devices[position] = Device.new(module)
-    }
+    0 | 1 => @maybe_rewire_or_stage(edit rng)
+    2 | 3 => @pass_any_time(edit rng)
+    4 | 5 => @acknowledge_any(edit rng)
+    6 => @acknowledge_all()
+    7 => @reseat_any(edit rng)
     else => {}
   }
 }
@@ -169,16 +172,25 @@ fn World.maybe_force_or_release(edit self, edit rng: Rng) {
   }
 }
 
+// Now and then, it abandons a cycle.
+fn World.run_any_transfer(edit self, edit rng: Rng) {
+  @stir_signals(edit rng)
+  if @mapper.is_in_cycle and rng.chance(0.8) { @end_cycle() } else { @begin_cycle() }
+  @compare()
+}
+
+// The runs.
+
 test "every bit agrees with a plain model, as modules and layouts come and go" (seed: Int) {
   var rng = random.new(seed)
   var world = World.new(edit rng, protection: 0.0)
   for _ in 0..20 {
-    world.maybe_change(edit rng)
+    world.maybe_rewire_or_stage(edit rng)
     world.stir_signals(edit rng)
     world.begin_cycle()
     world.compare()
 
-    world.maybe_change(edit rng)
+    world.maybe_rewire_or_stage(edit rng)
     world.stir_signals(edit rng)
     world.end_cycle()
     world.compare()
@@ -189,7 +201,7 @@ test "every bit agrees with it through trips, interruptions and acknowledgments 
   var rng = random.new(seed)
   var world = World.new(edit rng, protection: 0.8), is_bus_new = false
   for _ in 0..60 {
-    for _ in 0..rng.below(4) { world.maybe_interrupt_or_acknowledge(edit rng) }
+    for _ in 0..rng.below(4) { world.maybe_any_event(edit rng) }
 
     // Two new buses with one number can be the same value. So a cycle ends on each one.
     if not is_bus_new and rng.chance(0.05) {
@@ -199,15 +211,8 @@ test "every bit agrees with it through trips, interruptions and acknowledgments 
     }
 
     world.compare()
-    world.stir_signals(edit rng)
-    if world.mapper.is_in_cycle and rng.chance(0.8) {
-      world.end_cycle()
-      is_bus_new = false
-    } else {
-      world.begin_cycle()
-    }
-
-    world.compare()
+    world.run_any_transfer(edit rng)
+    if not world.mapper.is_in_cycle { is_bus_new = false }
   }
 }
 
@@ -217,7 +222,7 @@ test "every bit agrees with it while addresses are forced and released too" (see
   for _ in 0..40 {
     for _ in 0..rng.below(4) {
       world.maybe_force_or_release(edit rng)
-      world.maybe_interrupt_or_acknowledge(edit rng)
+      world.maybe_any_event(edit rng)
     }
 
     world.compare()
@@ -248,7 +253,7 @@ test "every bit agrees with it as two mappers trade buses that are exactly alike
       if is_trading { world.model.change_buses() }
       var same_rng = random.new(step_seed)
       world.run_any_transfer(edit same_rng)
-      for _ in 0..4 { world.maybe_interrupt_or_acknowledge(edit same_rng) }
+      for _ in 0..4 { world.maybe_any_event(edit same_rng) }
     }
   }
 }
