@@ -69,6 +69,7 @@ pub fn Bus.new(take modules: List<Module>, number: BusNumber = 0) -> Bus {
 
   var offsets = List<Offsets>(), end = Offsets { input: 0, output: 0 }
   for position, module in modules {
+    // Each module starts where the last one ended.
     invariant end.input == input_start(modules, position)
       and end.output == output_start(modules, position)
 
